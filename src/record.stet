@@ -1,0 +1,188 @@
+// The lock record of one file: which bytes this process has locked, how, and for which holders.
+
+import ./range { Mode, Offset, Range, max_offset }
+
+// A holder is the number of a descriptor.
+pub type Holder = Int
+
+// Bytes that are all locked in the same mode by the same holders.
+pub data Span { range: Range, mode: Mode, holders: Set<Holder> }
+
+pub type Record { pub readonly spans: List<Span> = [] }
+  claim is_merged(@spans)
+
+pub fn Record.new() -> Record { Record {} }
+
+// The spans are in order and don't overlap, and two that touch differ in their mode or holders.
+pub spec fn is_merged(spans: [Span]) -> Bool {
+  (every j in 0..spans.size {
+    every i in 0..j { spans[i].range.end <= spans[j].range.start }
+  })
+    and (every i in 1..spans.size { not spans[i - 1].continues_as(spans[i]) })
+    and every span in spans { span.is_sound() }
+}
+
+// A span has a holder, and an exclusive one has no other.
+pub spec fn Span.is_sound(self) -> Bool {
+  not @holders.is_empty()
+    and if @mode is :exclusive {
+      every a in @holders {
+        every b in @holders { a == b }
+      }
+    }
+}
+
+pub spec fn holds(spans: [Span], holder: Holder, byte: Int, mode: Mode) -> Bool {
+  any span in spans { span.gives(holder, byte, mode) }
+}
+
+pub spec fn Span.gives(self, holder: Holder, byte: Int, mode: Mode) -> Bool {
+  @range.has(byte) and @mode == mode and @holders.has(holder)
+}
+
+fn Span.continues_as(self, next: Span) -> Bool {
+  @range.end == next.range.start and @mode == next.mode and @holders == next.holders
+}
+
+// Whether this span keeps `holder` from locking `range` in `mode`.
+pub fn Span.blocks(self, holder: Holder, range: Range, mode: Mode) -> Bool {
+  @range.overlaps(range)
+    and @is_held_besides(holder)
+    and (mode is :exclusive or @mode is :exclusive)
+}
+
+pub fn Span.is_held_besides(self, holder: Holder) -> Bool { @holders.any(other => other != holder) }
+
+// Gives `holder` these bytes in `mode`, in place of whatever it held there.
+pub fn Record.acquire(edit self, holder: Holder, range: Range, mode: Mode) {
+  proved require not @spans.any(span => span.blocks(holder, range, mode))
+  claim every who: Holder, byte: Int, how: Mode {
+    holds(@spans, who, byte, how)
+      == if who == holder and range.has(byte) {
+        how == mode
+      } else {
+        holds(old @spans, who, byte, how)
+      }
+  }
+
+  @spans = changed(replace(edit @spans, []), Change { holder, range, mode })
+}
+
+// Takes these bytes from `holder`, which needn't hold them all.
+pub fn Record.release(edit self, holder: Holder, range: Range) {
+  claim every who: Holder, byte: Int, how: Mode {
+    holds(@spans, who, byte, how)
+      == (holds(old @spans, who, byte, how) and not (who == holder and range.has(byte)))
+  }
+
+  @spans = changed(replace(edit @spans, []), Change { holder, range, mode: none })
+}
+
+// What one holder is to have in a range. A mode of none releases it.
+data Change { holder: Holder, range: Range, mode: Mode? }
+
+// Whether `who` holds a byte after the change, given whether it did before.
+spec fn Change.leaves(self, was_held: Bool, who: Holder, byte: Int, how: Mode) -> Bool {
+  if who == @holder and @range.has(byte) { @mode == some(how) } else { was_held }
+}
+
+spec fn Change.is_allowed_by(self, span: Span) -> Bool {
+  if @mode is some(mode) { not span.blocks(@holder, @range, mode) }
+}
+
+spec fn is_built_up_to(out: [Span], end: Int) -> Bool {
+  is_merged(out) and every span in out { span.range.end <= end }
+}
+
+// Rebuilds the list from left to right. A gap is treated as a span that has no holders.
+fn changed(take spans: List<Span>, change: Change) -> List<Span> {
+  proved require is_merged(spans) and every span in spans { change.is_allowed_by(span) }
+  claim is_merged(result)
+  claim every who: Holder, byte: Int, how: Mode {
+    holds(result, who, byte, how) == change.leaves(holds(old spans, who, byte, how), who, byte, how)
+  }
+
+  var out = List<Span>(), done: Offset = 0
+  out.reserve(spans.size + 2)
+  for at, span in take spans {
+    invariant done == if at == 0 { 0 } else { (old spans)[at - 1].range.end }
+    invariant is_built_up_to(out, done)
+    invariant every who: Holder, byte: Int, how: Mode {
+      holds(out, who, byte, how)
+        == (byte < done and change.leaves(holds(old spans, who, byte, how), who, byte, how))
+    }
+
+    add_gap(edit out, done, span.range.start, change)
+    done = span.range.end
+    add_changed(edit out, span, change)
+  }
+
+  add_gap(edit out, done, max_offset, change)
+  out
+}
+
+fn add_gap(edit out: List<Span>, start: Offset, end: Offset, change: Change) {
+  proved require is_built_up_to(out, start) and start <= end
+  claim is_built_up_to(out, end)
+  claim every who: Holder, byte: Int, how: Mode {
+    holds(out, who, byte, how)
+      == (holds(old out, who, byte, how)
+        or (start <= byte < end and change.leaves(false, who, byte, how)))
+  }
+
+  mode = change.mode else return
+  range = Range.checked(max(start, change.range.start), min(end, change.range.end)) else return
+  add_merging(edit out, Span { range, mode, holders: Set.of([change.holder]) })
+}
+
+// Adds the parts of a span that are before, inside and after the changed range.
+fn add_changed(edit out: List<Span>, take span: Span, change: Change) {
+  proved require is_built_up_to(out, span.range.start)
+    and span.is_sound()
+    and change.is_allowed_by(span)
+  claim is_built_up_to(out, (old span).range.end)
+  claim every who: Holder, byte: Int, how: Mode {
+    holds(out, who, byte, how)
+      == (holds(old out, who, byte, how)
+        or ((old span).range.has(byte)
+          and change.leaves((old span).gives(who, byte, how), who, byte, how)))
+  }
+
+  Range { start, end } = span.range
+  inside = Range.checked(max(start, change.range.start), min(end, change.range.end)) else {
+    add_merging(edit out, span)
+    return
+  }
+
+  if start < inside.start {
+    add_merging(edit out, Span { ..span, range: Range(start, inside.start) })
+  }
+
+  var middle = Span { ..span, range: inside }
+  if change.mode is some(mode) {
+    middle.mode = mode
+    middle.holders.add(change.holder)
+  } else {
+    _ = middle.holders.swap_remove(change.holder)
+  }
+
+  if not middle.holders.is_empty() { add_merging(edit out, middle) }
+  if inside.end < end {
+    add_merging(edit out, Span { ..span, range: Range(inside.end, end) })
+  }
+}
+
+fn add_merging(edit out: List<Span>, take span: Span) {
+  proved require is_built_up_to(out, span.range.start) and span.is_sound()
+  claim is_built_up_to(out, (old span).range.end)
+  claim every who: Holder, byte: Int, how: Mode {
+    holds(out, who, byte, how)
+      == (holds(old out, who, byte, how) or (old span).gives(who, byte, how))
+  }
+
+  if edit out.last() is some(last) and last.continues_as(span) {
+    last.range = Range(last.range.start, span.range.end)
+  } else {
+    out.push(span)
+  }
+}
