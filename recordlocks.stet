@@ -2,11 +2,44 @@
 
 pub module
 
-import ./src/range
+part src/error, src/files, src/table
 
-pub type Mode = range.Mode
-pub type Offset = range.Offset
-pub type Range = range.Range
+import system { FsError }
+import ./src/range as ranges
 
-pub const max_offset = range.max_offset
-pub const whole_file: range.Range = range.whole_file
+pub type Mode = ranges.Mode
+pub type Offset = ranges.Offset
+pub type Range = ranges.Range
+
+pub const max_offset = ranges.max_offset
+pub const whole_file: Range = ranges.whole_file
+
+// `:write` also allows reading. So does `:create`, which makes the file if it's missing.
+pub type Access = read | write | create
+
+// Identifies a file, whichever of its names it was reached by.
+pub data FileKey { device: Int, inode: Int }
+
+// Refers to one opening of a file. Dropping it closes nothing, since that could release locks. Its
+// number is never used again, so a copy that outlives the close can't reach another file.
+pub type Descriptor {
+  pub readonly number: Int,
+  pub readonly name: Text,
+  pub readonly access: Access,
+  pub readonly file: FileKey,
+}
+
+Descriptor is Shown {
+  fn text(self) -> Text { "descriptor {@number} ({@name})" }
+}
+
+// What a program calls. A `LockTable` provides it.
+pub port Locks {
+  open(name: Str, access: Access) reads name, writes name, keeps -> Descriptor fails Error
+
+  // If the system reports an error, the descriptor is closed all the same.
+  close(descriptor: Descriptor) writes descriptor fails Error
+
+  // The open descriptors of the same file, oldest first. That includes this one.
+  descriptors(descriptor: Descriptor) readonly -> List<Descriptor> fails Error
+}

@@ -1,0 +1,73 @@
+// A file system in memory, with hard links, for the tests of programs that import this package. A
+// test that says `with recordlocks` gets an empty one, and reaches its methods through `Files`.
+
+with Files = replaceable(FakeFiles.new()), Locks = replaceable(LockTable.new())
+
+pub shared type FakeFiles {
+  names: Map<Text, FileKey> = Map(),
+  inodes: Map<FileKey, FakeInode> = Map(),
+  opened: Map<Int, FileKey> = Map(),
+  last_number: Int = 0,
+  fault: Fault? = none,
+}
+
+type FakeInode { contents: List<u8> }
+
+data Fault { calls_before: Size, error: FsError }
+
+pub fn FakeFiles.new() -> FakeFiles { FakeFiles {} }
+
+// Makes a new file, which takes the name from any other. Each device numbers its own inodes, and
+// reuses the number of a file that has no name or descriptor left, as real ones do.
+pub fn FakeFiles.add_file(edit self, name: Str, contents: [u8] = [], device: Int = 1) {
+  var key = FileKey { device, inode: 1 }
+  while @names.values().has(key) or @opened.values().has(key) { key.inode += 1 }
+  @inodes[key] = FakeInode { contents: copy contents }
+  @names[name] = key
+}
+
+// Gives the file `existing` another name.
+pub fn FakeFiles.add_hard_link(edit self, existing: Str, name: Str) {
+  @names[name] = @key_of(existing)
+}
+
+// Removes one name. The file's other names and its descriptors go on working.
+pub fn FakeFiles.remove(edit self, name: Str) {
+  _ = @names.swap_remove(name) else panic("the fake has no file of that name")
+}
+
+// How many descriptors are open, on all files.
+pub fn FakeFiles.open_count(self) -> Int { @opened.size }
+
+// Lets `calls_before` more system calls through, and fails the next one.
+pub fn FakeFiles.fail_next(edit self, error: FsError, calls_before: Size = 0) {
+  @fault = Fault { calls_before, error }
+}
+
+fn FakeFiles.key_of(self, name: Str) -> FileKey {
+  @names.get(name) else panic("the fake has no file of that name")
+}
+
+fn FakeFiles.next_fault(edit self) -> FsError? {
+  Fault { calls_before, error } = try @fault.take()
+  if calls_before == 0 { return error }
+  @fault = Fault { calls_before: calls_before - 1, error }
+  none
+}
+
+pub FakeFiles is Files {
+  fn open(edit self, number: Int, name: Str, access: Access) -> Files.open {
+    if number <= @last_number { return :number_taken }
+    if @next_fault() is some(error) { return :failed(error) }
+    if access is :create and not @names.has(name) { @add_file(name) }
+    key = @names.get(name) else return :failed(:missing)
+    @opened[number] = key
+    @last_number = number
+    :ok(key)
+  }
+
+  fn close(edit self, descriptor: Descriptor) -> Files.close {
+    _ = @opened.swap_remove(descriptor.number) else return :failed(:closed)
+    if @next_fault() is some(error) { :failed(error) } else { :done }
+  }
+}
