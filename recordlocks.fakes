@@ -1,5 +1,8 @@
 // A file system in memory, with hard links, for the tests of programs that import this package. A
 // test that says `with recordlocks` gets an empty one, and reaches its methods through `Files`.
+//
+// Its locks are as treacherous as POSIX's: they belong to the process, and any close of a file
+// releases them all. One other process can be made to hold locks too.
 
 with Files = replaceable(FakeFiles.new()), Locks = replaceable(LockTable.new())
 
@@ -11,7 +14,9 @@ pub shared type FakeFiles {
   fault: Fault? = none,
 }
 
-type FakeInode { contents: List<u8> }
+type FakeInode { contents: List<u8>, ours: List<FakeLock> = [], theirs: List<FakeLock> = [] }
+
+data FakeLock { range: Range, mode: Mode }
 
 data Fault { calls_before: Size, error: FsError }
 
@@ -36,6 +41,21 @@ pub fn FakeFiles.remove(edit self, name: Str) {
   _ = @names.swap_remove(name) else panic("the fake has no file of that name")
 }
 
+// Has the other process try for a lock, and returns whether it got it.
+pub fn FakeFiles.lock_elsewhere(edit self, name: Str, range: Range, mode: Mode) -> Bool {
+  edit inode = @inodes[@key_of(name)]
+  fake_lock(edit inode.theirs, inode.ours, FakeLock { range, mode })
+}
+
+pub fn FakeFiles.unlock_elsewhere(edit self, name: Str, range: Range) {
+  fake_unlock(edit @inodes[@key_of(name)].theirs, range)
+}
+
+// The lock that the system has on a byte for this process, whatever the table believes.
+pub fn FakeFiles.mode_at(self, name: Str, byte: Int) -> Mode? {
+  @inodes[@key_of(name)].ours.first_where(lock => lock.range.has(byte))?.mode
+}
+
 // How many descriptors are open, on all files.
 pub fn FakeFiles.open_count(self) -> Int { @opened.size }
 
@@ -55,6 +75,26 @@ fn FakeFiles.next_fault(edit self) -> FsError? {
   none
 }
 
+fn fake_lock(edit own: List<FakeLock>, others: [FakeLock], wanted: FakeLock) -> Bool {
+  is_busy = others.any(
+    lock => lock.range.overlaps(wanted.range) and (lock.mode, wanted.mode) != (:shared, :shared)
+  )
+  if is_busy { return false }
+  fake_unlock(edit own, wanted.range)
+  own.push(wanted)
+  true
+}
+
+fn fake_unlock(edit own: List<FakeLock>, range: Range) {
+  for lock in replace(edit own, []) {
+    before = Range.checked(lock.range.start, min(lock.range.end, range.start))
+    after = Range.checked(max(lock.range.start, range.end), lock.range.end)
+    for part in [before, after] {
+      if part is some(left) { own.push(FakeLock { range: left, mode: lock.mode }) }
+    }
+  }
+}
+
 pub FakeFiles is Files {
   fn open(edit self, number: Int, name: Str, access: Access) -> Files.open {
     if number <= @last_number { return :number_taken }
@@ -66,8 +106,15 @@ pub FakeFiles is Files {
     :ok(key)
   }
 
+  fn lock(edit self, descriptor: Descriptor, range: Range, mode: Mode) -> Files.lock {
+    if @next_fault() is some(error) { return :failed(error) }
+    edit inode = @inodes[descriptor.file]
+    if fake_lock(edit inode.ours, inode.theirs, FakeLock { range, mode }) { :done } else { :busy }
+  }
+
   fn close(edit self, descriptor: Descriptor) -> Files.close {
-    _ = @opened.swap_remove(descriptor.number) else return :failed(:closed)
+    key = @opened.swap_remove(descriptor.number) else return :failed(:closed)
+    @inodes[key].ours.clear()
     if @next_fault() is some(error) { :failed(error) } else { :done }
   }
 }

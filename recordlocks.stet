@@ -6,6 +6,7 @@ part src/error, src/files, src/table
 
 import system { FsError }
 import ./src/range as ranges
+import ./src/record { Record, Span }
 
 pub type Mode = ranges.Mode
 pub type Offset = ranges.Offset
@@ -33,13 +34,31 @@ Descriptor is Shown {
   fn text(self) -> Text { "descriptor {@number} ({@name})" }
 }
 
+// Bytes of a file that are all locked in the same mode by the same descriptors, oldest first.
+pub data HeldRange { range: Range, mode: Mode, holders: List<Descriptor> }
+
+HeldRange is Shown {
+  fn text(self) -> Text {
+    holders = @holders.map(holder => "{holder}").join(" and ")
+    "bytes {@range} {@mode}, held by {holders}"
+  }
+}
+
 // What a program calls. A `LockTable` provides it.
 pub port Locks {
   open(name: Str, access: Access) reads name, writes name, keeps -> Descriptor fails Error
 
-  // If the system reports an error, the descriptor is closed all the same.
+  // Locks the bytes without waiting, and replaces the mode of any that the descriptor already
+  // holds. It locks all of them or none.
+  lock(descriptor: Descriptor, range: Range, mode: Mode) writes descriptor fails Error
+
+  // Refuses, and changes nothing, while any descriptor of the file holds a lock. If the system
+  // reports an error, the descriptor is closed all the same.
   close(descriptor: Descriptor) writes descriptor fails Error
 
   // The open descriptors of the same file, oldest first. That includes this one.
   descriptors(descriptor: Descriptor) readonly -> List<Descriptor> fails Error
+
+  // The file's lock record: what all of its descriptors hold, in order.
+  held(descriptor: Descriptor) readonly -> List<HeldRange> fails Error
 }

@@ -4,6 +4,14 @@ part of recordlocks
 pub data Error { name: Text, reason: Reason }
 
 pub type Reason =
+  // The close was refused, since it would have released these.
+  | would_drop_locks(List<HeldRange>)
+  // Other descriptors of this program hold these ranges, which are in the way.
+  | held_here(List<HeldRange>)
+  // Another process holds a lock that's in the way. It may be worth trying again.
+  | held_elsewhere
+  // The descriptor was opened with `:read`, and this needs more.
+  | read_only
   // The descriptor has been closed.
   | closed
   // Another `LockTable` is using the same `Files`, and wouldn't know of this one's locks.
@@ -16,10 +24,16 @@ Error is Shown {
 
 fn Reason.explanation(self) -> Text {
   match self {
+    :would_drop_locks(held) => "closing it would drop locks: {listed(held)}"
+    :held_here(held) => "locked by this program: {listed(held)}"
+    :held_elsewhere => "locked by another process"
+    :read_only => "it's only open for reading"
     :closed => "the descriptor is closed"
     :second_table => "another lock table is already in use"
     :system(error) => "{error}"
   }
 }
+
+fn listed(held: [HeldRange]) -> Text { held.map(range => "{range}").join("; ") }
 
 fn Descriptor.error(self, take reason: Reason) -> Error { Error { name: @name, reason } }

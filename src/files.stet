@@ -2,6 +2,9 @@ part of recordlocks
 
 // The system beneath a `LockTable`. Its operations are internal, so that no importer can go around
 // the table.
+//
+// It has the rules of POSIX record locks. A lock belongs to the process, so it makes no difference
+// which of a file's descriptors is passed, and only another process's lock can be in the way.
 pub port Files {
   // A table numbers its descriptors from 1. So a number that has been seen before comes from a
   // second table, and is refused.
@@ -10,6 +13,10 @@ pub port Files {
   internal open(number: Int, name: Str, access: Access) keeps
     -> ok(FileKey) | number_taken | failed(FsError)
 
-  // The descriptor is closed even if this fails.
+  // Replaces whatever lock the process has on these bytes. Unless it's `done`, nothing changes.
+  internal lock(descriptor: Descriptor, range: Range, mode: Mode) -> done | busy | failed(FsError)
+
+  // Releases every lock that the process has on the file. The descriptor is closed even if this
+  // fails.
   internal close(descriptor: Descriptor) -> done | failed(FsError)
 }

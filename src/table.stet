@@ -1,6 +1,7 @@
 part of recordlocks
 
-// Knows every descriptor that the program has open. Provide one, in `main`. Tasks can share it.
+// Knows every descriptor that the program has open, and what each one holds. Provide one, in
+// `main`. Tasks can share it.
 pub shared type LockTable { files: Map<FileKey, SharedFile> = Map(), last_number: Size = 0 }
   claim every key, file in @files {
     every number, descriptor in file.descriptors {
@@ -9,7 +10,10 @@ pub shared type LockTable { files: Map<FileKey, SharedFile> = Map(), last_number
   }
 
 // What all the descriptors of one file share. They're keyed by number.
-type SharedFile { descriptors: Map<Int, Descriptor> = Map() }
+type SharedFile { descriptors: Map<Int, Descriptor> = Map(), record: Record = Record() }
+  claim every holder: Int, byte: Int, mode: Mode {
+    if record.holds(@record.spans, holder, byte, mode) { @descriptors.has(holder) }
+  }
 
 pub fn LockTable.new() -> LockTable { LockTable {} }
 
@@ -21,6 +25,28 @@ fn LockTable.is_open(self, descriptor: Descriptor) -> Bool {
 fn LockTable.check_open(self, descriptor: Descriptor) fails Error {
   if not @is_open(descriptor) { fail descriptor.error(:closed) }
 }
+
+spec fn LockTable.holds(self, descriptor: Descriptor, byte: Int, mode: Mode) -> Bool {
+  @is_open(descriptor)
+    and record.holds(@files[descriptor.file].record.spans, descriptor.number, byte, mode)
+}
+
+spec fn LockTable.has_locks_on(self, key: FileKey) -> Bool {
+  @files.get(key) is some(file) and not file.record.spans.is_empty()
+}
+
+spec fn hold_the_same(a: LockTable, b: LockTable) -> Bool {
+  every who: Descriptor, byte: Int, how: Mode { a.holds(who, byte, how) == b.holds(who, byte, how) }
+}
+
+fn SharedFile.describe(self, span: Span) -> HeldRange {
+  holders = span.holders.keys()
+    .sorted()
+    .map(number => @descriptors.get(number) else panic("a holder is an open descriptor"))
+  HeldRange { range: span.range, mode: span.mode, holders }
+}
+
+fn SharedFile.held(self) -> List<HeldRange> { @record.spans.map(span => @describe(span)) }
 
 pub LockTable is Locks {
   fn open(edit self, name: Str, access: Access) -> Descriptor fails Error uses Files {
@@ -35,6 +61,7 @@ pub LockTable is Locks {
       }
     }
 
+    claim hold_the_same(self, old self)
     claim if fails { identical(self, old self) }
 
     number = @last_number + 1
@@ -50,14 +77,70 @@ pub LockTable is Locks {
     descriptor
   }
 
+  fn lock(edit self, descriptor: Descriptor, range: Range, mode: Mode) fails Error uses Files {
+    // A lock is recorded exactly when the system has granted it.
+    claim succeeds == (Files.lock(descriptor, range, mode) returned :done)
+    claim if fails { identical(self, old self) }
+    claim if succeeds {
+      every who: Descriptor, byte: Int, how: Mode {
+        @holds(who, byte, how)
+          == if who == descriptor and range.has(byte) {
+            how == mode
+          } else {
+            (old self).holds(who, byte, how)
+          }
+      }
+    }
+
+    // The system is never asked to change a lock that another descriptor relies on.
+    claim before Files.lock(through, asked, asked_mode) {
+      every who: Descriptor, byte: Int, how: Mode {
+        if who != descriptor
+            and who.file == through.file
+            and asked.has(byte)
+            and (old self).holds(who, byte, how) {
+          how == asked_mode
+        }
+      }
+    }
+
+    @check_open(descriptor)
+    if mode is :exclusive and descriptor.access is :read { fail descriptor.error(:read_only) }
+    edit file = @files[descriptor.file]
+    in_the_way = file.record.spans.filter(span => span.blocks(descriptor.number, range, mode))
+    if not in_the_way.is_empty() {
+      fail descriptor.error(:held_here(in_the_way.map(span => file.describe(span))))
+    }
+
+    match Files.lock(descriptor, range, mode) {
+      :done => file.record.acquire(descriptor.number, range, mode)
+      :busy => fail descriptor.error(:held_elsewhere)
+      :failed(error) => fail descriptor.error(:system(error))
+    }
+  }
+
   fn close(edit self, descriptor: Descriptor) fails Error uses Files {
-    claim not @is_open(descriptor)
+    claim if (old self).has_locks_on(descriptor.file) {
+      fails and identical(self, old self) and Files.close never called
+    } else {
+      not @is_open(descriptor)
+    }
+
+    // Nobody loses a lock, either in the table or in the system.
+    claim hold_the_same(self, old self)
+    claim before Files.close(closed) {
+      every who: Descriptor, byte: Int, how: Mode {
+        if (old self).holds(who, byte, how) { who.file != closed.file }
+      }
+    }
+
     claim every other: Descriptor {
       other == descriptor or @is_open(other) == (old self).is_open(other)
     }
 
     @check_open(descriptor)
     edit file = @files[descriptor.file]
+    if not file.record.spans.is_empty() { fail descriptor.error(:would_drop_locks(file.held())) }
     _ = file.descriptors.swap_remove(descriptor.number)
     if file.descriptors.is_empty() { _ = @files.swap_remove(descriptor.file) }
     if Files.close(descriptor) is :failed(error) { fail descriptor.error(:system(error)) }
@@ -66,5 +149,10 @@ pub LockTable is Locks {
   fn descriptors(self, descriptor: Descriptor) -> List<Descriptor> fails Error {
     @check_open(descriptor)
     @files[descriptor.file].descriptors.values().sorted_by(other => other.number)
+  }
+
+  fn held(self, descriptor: Descriptor) -> List<HeldRange> fails Error {
+    @check_open(descriptor)
+    @files[descriptor.file].held()
   }
 }
