@@ -112,6 +112,12 @@ pub FakeFiles is Files {
     if fake_lock(edit inode.ours, inode.theirs, FakeLock { range, mode }) { :done } else { :busy }
   }
 
+  fn unlock(edit self, descriptor: Descriptor, range: Range) -> Files.unlock {
+    if @next_fault() is some(error) { return :failed(error) }
+    fake_unlock(edit @inodes[descriptor.file].ours, range)
+    :done
+  }
+
   fn close(edit self, descriptor: Descriptor) -> Files.close {
     key = @opened.swap_remove(descriptor.number) else return :failed(:closed)
     @inodes[key].ours.clear()

@@ -52,6 +52,10 @@ pub port Locks {
   // holds. It locks all of them or none.
   lock(descriptor: Descriptor, range: Range, mode: Mode) writes descriptor fails Error
 
+  // Releases whichever of the bytes the descriptor holds. Those that it shares with another stay
+  // locked for that one. If the system fails partway, the later bytes are still held.
+  unlock(descriptor: Descriptor, range: Range) writes descriptor fails Error
+
   // Refuses, and changes nothing, while any descriptor of the file holds a lock. If the system
   // reports an error, the descriptor is closed all the same.
   close(descriptor: Descriptor) writes descriptor fails Error

@@ -16,6 +16,9 @@ pub port Files {
   // Replaces whatever lock the process has on these bytes. Unless it's `done`, nothing changes.
   internal lock(descriptor: Descriptor, range: Range, mode: Mode) -> done | busy | failed(FsError)
 
+  // Releases these bytes for the whole process. Unless it's `done`, nothing changes.
+  internal unlock(descriptor: Descriptor, range: Range) -> done | failed(FsError)
+
   // Releases every lock that the process has on the file. The descriptor is closed even if this
   // fails.
   internal close(descriptor: Descriptor) -> done | failed(FsError)

@@ -40,4 +40,8 @@ pub const whole_file = Range.onward(0)
 
 pub fn Range.has(self, byte: Int) -> Bool { @start <= byte < @end }
 
+pub fn Range.intersection(self, other: Range) -> Range? {
+  Range.checked(max(@start, other.start), min(@end, other.end))
+}
+
 pub fn Range.overlaps(self, other: Range) -> Bool { @start < other.end and other.start < @end }

@@ -51,7 +51,12 @@ pub fn Span.blocks(self, holder: Holder, range: Range, mode: Mode) -> Bool {
     and (mode is :exclusive or @mode is :exclusive)
 }
 
-pub fn Span.is_held_besides(self, holder: Holder) -> Bool { @holders.any(other => other != holder) }
+// The part of this span that nobody would hold once `holder` has released `range`.
+pub fn Span.freed_by(self, holder: Holder, range: Range) -> Range? {
+  if @is_held_besides(holder) { none } else { @range.intersection(range) }
+}
+
+fn Span.is_held_besides(self, holder: Holder) -> Bool { @holders.any(other => other != holder) }
 
 // Gives `holder` these bytes in `mode`, in place of whatever it held there.
 pub fn Record.acquire(edit self, holder: Holder, range: Range, mode: Mode) {
@@ -149,7 +154,7 @@ fn add_changed(edit out: List<Span>, take span: Span, change: Change) {
   }
 
   Range { start, end } = span.range
-  inside = Range.checked(max(start, change.range.start), min(end, change.range.end)) else {
+  inside = span.range.intersection(change.range) else {
     add_merging(edit out, span)
     return
   }

@@ -119,6 +119,59 @@ pub LockTable is Locks {
     }
   }
 
+  fn unlock(edit self, descriptor: Descriptor, range: Range) fails Error uses Files {
+    claim fails == (not (old self).is_open(descriptor) or Files.unlock returned :failed(_))
+    claim every who: Descriptor, byte: Int, how: Mode {
+      if who == descriptor and range.has(byte) {
+        if @holds(who, byte, how) { fails and (old self).holds(who, byte, how) }
+      } else {
+        @holds(who, byte, how) == (old self).holds(who, byte, how)
+      }
+    }
+
+    // The system only releases bytes that were asked for, and that no other descriptor holds.
+    claim before Files.unlock(through, freed) {
+      through == descriptor
+        and range.start <= freed.start
+        and freed.end <= range.end
+        and every who: Descriptor, byte: Int, how: Mode {
+          if who.file == through.file and freed.has(byte) and (old self).holds(who, byte, how) {
+            who == descriptor
+          }
+        }
+    }
+
+    // What the system has released is no longer recorded as held, even after a failure.
+    claim every Files.unlock(_, freed) returned answer {
+      every byte: Int, how: Mode {
+        if answer is :done and freed.has(byte) { not @holds(descriptor, byte, how) }
+      }
+    }
+
+    @check_open(descriptor)
+    edit file = @files[descriptor.file]
+    for at in 0..file.record.spans.size {
+      invariant identical(file, (old self).files[descriptor.file])
+      invariant every Files.unlock(_, freed) returned answer {
+        answer is :done
+          and at > 0
+          and range.start <= freed.start
+          and freed.end <= min(range.end, file.record.spans[at - 1].range.end)
+      }
+
+      freed = file.record.spans[at].freed_by(descriptor.number, range) else continue
+      if Files.unlock(descriptor, freed) is :failed(error) {
+        if Range.checked(range.start, freed.start) is some(done) {
+          file.record.release(descriptor.number, done)
+        }
+
+        fail descriptor.error(:system(error))
+      }
+    }
+
+    file.record.release(descriptor.number, range)
+  }
+
   fn close(edit self, descriptor: Descriptor) fails Error uses Files {
     claim if (old self).has_locks_on(descriptor.file) {
       fails and identical(self, old self) and Files.close never called
