@@ -60,9 +60,22 @@ pub port Locks {
   // reports an error, the descriptor is closed all the same.
   close(descriptor: Descriptor) writes descriptor fails Error
 
+  // Only `close_dropping_locks` calls this.
+  internal force_close(descriptor: Descriptor) -> List<HeldRange> fails Error
+
   // The open descriptors of the same file, oldest first. That includes this one.
   descriptors(descriptor: Descriptor) readonly -> List<Descriptor> fails Error
 
   // The file's lock record: what all of its descriptors hold, in order.
   held(descriptor: Descriptor) readonly -> List<HeldRange> fails Error
+}
+
+// Closes the descriptor even if its file has locks, and returns the locks that were lost. The
+// file's other descriptors stay open, and hold nothing. If the system reports an error, the
+// descriptor and the locks are gone all the same.
+pub restricted fn close_dropping_locks(descriptor: Descriptor) -> List<HeldRange> fails Error
+    uses Locks {
+  weakens "Every lock on the file is dropped, and the descriptors that held them aren't told."
+
+  Locks.force_close(descriptor)
 }

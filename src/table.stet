@@ -48,6 +48,16 @@ fn SharedFile.describe(self, span: Span) -> HeldRange {
 
 fn SharedFile.held(self) -> List<HeldRange> { @record.spans.map(span => @describe(span)) }
 
+fn LockTable.close_and_forget_locks(edit self, descriptor: Descriptor) fails Error {
+  require @is_open(descriptor)
+
+  edit file = @files[descriptor.file]
+  file.record = Record()
+  _ = file.descriptors.swap_remove(descriptor.number)
+  if file.descriptors.is_empty() { _ = @files.swap_remove(descriptor.file) }
+  if Files.close(descriptor) is :failed(error) { fail descriptor.error(:system(error)) }
+}
+
 pub LockTable is Locks {
   fn open(edit self, name: Str, access: Access) -> Descriptor fails Error uses Files {
     claim if succeeds {
@@ -192,11 +202,28 @@ pub LockTable is Locks {
     }
 
     @check_open(descriptor)
-    edit file = @files[descriptor.file]
+    file = @files[descriptor.file]
     if not file.record.spans.is_empty() { fail descriptor.error(:would_drop_locks(file.held())) }
-    _ = file.descriptors.swap_remove(descriptor.number)
-    if file.descriptors.is_empty() { _ = @files.swap_remove(descriptor.file) }
-    if Files.close(descriptor) is :failed(error) { fail descriptor.error(:system(error)) }
+    @close_and_forget_locks(descriptor)
+  }
+
+  fn force_close(edit self, descriptor: Descriptor) -> List<HeldRange> fails Error uses Files {
+    claim not @is_open(descriptor)
+    claim every other: Descriptor {
+      other == descriptor or @is_open(other) == (old self).is_open(other)
+    }
+
+    // The file's locks are no longer recorded as held, and other files keep theirs.
+    claim every who: Descriptor, byte: Int, how: Mode {
+      @holds(who, byte, how)
+        == ((old self).holds(who, byte, how)
+          and not ((old self).is_open(descriptor) and who.file == descriptor.file))
+    }
+
+    @check_open(descriptor)
+    lost = @files[descriptor.file].held()
+    @close_and_forget_locks(descriptor)
+    lost
   }
 
   fn descriptors(self, descriptor: Descriptor) -> List<Descriptor> fails Error {

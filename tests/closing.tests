@@ -41,3 +41,34 @@ test "a refusal's message names the ranges and their holders" {
       + "bytes 0..10 exclusive, held by descriptor 1 (inbox); "
       + "bytes 64.. shared, held by descriptor 1 (inbox) and descriptor 2 (alias)"
 }
+
+test "the override closes anyway, and returns what was lost" {
+  inbox = Locks.open("inbox", :create)
+  Files.add_hard_link("inbox", "alias")
+  alias = Locks.open("alias", :read)
+  other = Locks.open("other", :create)
+  for descriptor in [inbox, other] { Locks.lock(descriptor, Range(0, 10), :exclusive) }
+
+  lost = recordlocks.close_dropping_locks(alias)
+  expect lost == [HeldRange { range: Range(0, 10), mode: :exclusive, holders: [inbox] }]
+  expect Locks.descriptors(inbox) == [inbox] and Locks.held(inbox).is_empty()
+  expect Files.mode_at("inbox", 0) is none and Files.mode_at("other", 0) == :exclusive
+}
+
+test "the override of a closed descriptor drops nothing" {
+  closed = Locks.open("inbox", :create)
+  Locks.close(closed)
+  inbox = Locks.open("inbox", :write)
+  Locks.lock(inbox, whole_file, :exclusive)
+  expect recordlocks.close_dropping_locks(closed) fails Error { reason: :closed, .. }
+  expect Locks.held(inbox).size == 1 and Files.mode_at("inbox", 0) == :exclusive
+}
+
+test "an override that the system fails still forgets the locks" {
+  inbox = Locks.open("inbox", :create)
+  second = Locks.open("inbox", :read)
+  Locks.lock(inbox, whole_file, :exclusive)
+  Files.fail_next(:other)
+  expect recordlocks.close_dropping_locks(second) fails Error { reason: :system(:other), .. }
+  expect Locks.held(inbox).is_empty() and Files.mode_at("inbox", 0) is none
+}
