@@ -2,9 +2,11 @@
 
 pub module
 
-part src/error, src/files, src/table
+part src/disk, src/error, src/files, src/table
 
-import system { FsError }
+import grants
+import io
+import system { Disk, FsError }
 import ./src/range as ranges
 import ./src/record { Record, Span }
 

@@ -1,0 +1,116 @@
+part of recordlocks
+
+// The real files in one folder and below it.
+//
+// Stet's locks conflict with other programs' POSIX record locks, but each belongs to one handle and
+// not to the process. So all of a file's locks are taken through one descriptor, its carrier. As a
+// result, code that opens and closes the file without this package can't drop them.
+pub shared type DiskFiles {
+  folder: grants.Writable,
+  handles: Map<Int, io.File> = Map(),
+  carriers: Map<FileKey, Carrier> = Map(),
+  last_number: Int = 0,
+}
+
+// A descriptor that only reads can't take an exclusive lock. So while it's the carrier, `to_move`
+// lists its locks, for a writer to take over.
+type Carrier { number: Int, can_write: Bool, to_move: Record = Record() }
+  claim every holder: Int, byte: Int { not record.holds(@to_move.spans, holder, byte, :exclusive) }
+
+pub fn DiskFiles.new(take folder: grants.Writable) -> DiskFiles { DiskFiles { folder } }
+
+fn Carrier.of(descriptor: Descriptor) -> Carrier {
+  Carrier { number: descriptor.number, can_write: descriptor.access is not :read }
+}
+
+fn handle_of(handles: Map<Int, io.File>, number: Int) -> read io.File {
+  handles.get(number) else panic("a table only passes descriptors that are open")
+}
+
+fn set_lock(file: io.File, range: Range, lock: system.Lock) fails FsError {
+  if Disk.lock(file.handle, range.start, range.end - range.start, lock) is :failed(error) {
+    fail error
+  }
+}
+
+// The new handle takes each lock before the old one lets go, so no other process can get in
+// between.
+fn move_shared_locks(spans: [Span], from: io.File, to: io.File) fails FsError {
+  {
+    for span in spans { set_lock(to, span.range, :shared) }
+    set_lock(from, whole_file, :unlock)
+  } catch error {
+    set_lock(to, whole_file, :unlock)
+    fail error
+  }
+}
+
+fn DiskFiles.take_lock(edit self, descriptor: Descriptor, range: Range, mode: Mode) fails FsError {
+  edit carrier = @carriers.get_or_insert(descriptor.file, Carrier.of(descriptor))
+  if mode is :exclusive and not carrier.can_write {
+    move_shared_locks(
+      carrier.to_move.spans,
+      handle_of(@handles, carrier.number),
+      handle_of(@handles, descriptor.number),
+    )
+    carrier = Carrier.of(descriptor)
+  }
+
+  set_lock(
+    handle_of(@handles, carrier.number),
+    range,
+    if mode is :shared { :shared } else { :exclusive },
+  )
+  proof record.every_span_is_held(carrier.to_move)
+  if not carrier.can_write { carrier.to_move.acquire(carrier.number, range, :shared) }
+}
+
+fn DiskFiles.release(edit self, key: FileKey, range: Range) fails FsError {
+  edit carrier = @carriers.get(key) else return
+  set_lock(handle_of(@handles, carrier.number), range, :unlock)
+  carrier.to_move.release(carrier.number, range)
+}
+
+table open_mode(access: Access) -> system.OpenMode {
+  :read   => :read
+  :write  => :write
+  :create => :open_or_create
+}
+
+pub DiskFiles is Files {
+  fn open(edit self, number: Int, name: Str, access: Access) -> Files.open uses files {
+    if number <= @last_number { return :number_taken }
+    file = @folder.open(name, open_mode(access), none) catch error { return :failed(error.reason) }
+    stat = file.stat() catch error { return :failed(error.reason) }
+    @handles[number] = file
+    @last_number = number
+    :ok(FileKey { device: stat.device, inode: stat.inode })
+  }
+
+  fn lock(edit self, descriptor: Descriptor, range: Range, mode: Mode) -> Files.lock uses files {
+    @take_lock(descriptor, range, mode) catch error {
+      return if error is :busy { :busy } else { :failed(error) }
+    }
+
+    :done
+  }
+
+  fn unlock(edit self, descriptor: Descriptor, range: Range) -> Files.unlock uses files {
+    @release(descriptor.file, range) catch error { return :failed(error) }
+    :done
+  }
+
+  fn close(edit self, descriptor: Descriptor) -> Files.close uses files {
+    var outcome = Files.close.done
+    if @carriers.get(descriptor.file)?.number == descriptor.number {
+      _ = @carriers.swap_remove(descriptor.file)
+    } else {
+      @release(descriptor.file, whole_file) catch error { outcome = :failed(error) }
+    }
+
+    file =
+      @handles.swap_remove(descriptor.number) else panic("a table closes a descriptor only once")
+    file.close() catch error { return :failed(error.reason) }
+    outcome
+  }
+}

@@ -1,0 +1,98 @@
+// DiskFiles, on std's fake disk. Another process is played by a handle that the package doesn't
+// know of.
+import file_details
+import grants
+import io
+import recordlocks {
+  DiskFiles, Error, Files, LockTable, Locks, Mode, Range, max_offset, whole_file,
+}
+import system { Disk, FakeDisk, Fs }
+import unix { FileControl, FileInfo }
+
+with Fs, Disk, FileInfo, FileControl = FakeDisk.new()
+with Files = DiskFiles.new(grants.writable(".")), Locks = LockTable.new()
+
+// Finds the lock on a byte of "inbox" by what another process can get.
+pub fn mode_on_disk(byte: Int) -> Mode? {
+  outsider = io.open_to_write("inbox", durable: false)
+  if Disk.lock(outsider.handle, byte, 1, :shared) is not :done { return :exclusive }
+  if Disk.lock(outsider.handle, byte, 1, :exclusive) is not :done { :shared } else { none }
+}
+
+test "hard and symbolic links lead to one lock record" {
+  inbox = Locks.open("inbox", :create)
+  file_details.make_hard_link("inbox", "hard")
+  file_details.make_symlink("inbox", "soft")
+  alias = Locks.open(each("hard", "soft", "inbox"), :read)
+  Locks.lock(inbox, whole_file, :exclusive)
+  expect Locks.close(alias) fails Error { reason: :would_drop_locks(_), .. }
+  expect mode_on_disk(0) == :exclusive and mode_on_disk(max_offset - 1) == :exclusive
+}
+
+test "a name outside the folder is refused" {
+  expect Locks.open(each("../inbox", "/etc/inbox", ""), :create) fails Error {
+    reason: :system(:invalid),
+    ..,
+  }
+}
+
+test "another process's lock is in the way" {
+  outsider = io.open_to_write("inbox")
+  expect Disk.lock(outsider.handle, 5, 1, :shared) is :done
+  inbox = Locks.open("inbox", :write)
+  expect Locks.lock(inbox, Range(0, 6), :exclusive) fails Error { reason: :held_elsewhere, .. }
+  expect Locks.lock(inbox, Range(0, 6), :shared) succeeds
+  outsider.close()
+}
+
+test "a writer can lock after a reader, and the reader's locks stay" {
+  writer = Locks.open("inbox", :create)
+  reader = Locks.open("inbox", :read)
+  Locks.lock(reader, Range(0, 3), :shared)
+  Locks.unlock(reader, Range(1, 2))
+  Locks.lock(writer, Range(3, 4), :exclusive)
+  expect [0, 1, 2, 3].map(mode_on_disk) == [:shared, none, :shared, :exclusive]
+  Locks.unlock(reader, whole_file)
+  expect [0, 1, 2, 3].map(mode_on_disk) == [none, none, none, :exclusive]
+}
+
+test "a failure while a writer takes over leaves the reader's locks as they were" {
+  writer = Locks.open("inbox", :create)
+  reader = Locks.open("inbox", :read)
+  for start in [0, 2] { Locks.lock(reader, Range(start, start + 1), :shared) }
+
+  // It takes three locks. The fake disk never fails an unlock, so the next test scripts that.
+  Fs.failing_calls = [each(0..3)]
+  expect Locks.lock(writer, Range(3, 4), :exclusive) fails Error { reason: :system(_), .. }
+  expect [0, 1, 2, 3].map(mode_on_disk) == [:shared, none, :shared, none]
+  Locks.unlock(reader, whole_file)
+  expect [0, 1, 2, 3].map(mode_on_disk) == [none, none, none, none]
+}
+
+test "a writer gives its copies back if the reader can't let go" {
+  writer = Locks.open("inbox", :create)
+  reader = Locks.open("inbox", :read)
+  Locks.lock(reader, Range(0, 1), :shared)
+  Disk.lock.answer_next(:done)
+  Disk.lock.answer_next(:failed(:other))
+  expect Locks.lock(writer, Range(3, 4), :exclusive) fails Error { reason: :system(:other), .. }
+  expect Disk.lock.calls.map(call => call.args.mode) == [:shared, :shared, :unlock, :unlock]
+  expect [0, 3].map(mode_on_disk) == [:shared, none]
+}
+
+test "the override releases the locks, whichever descriptor it closes" {
+  descriptors = [Locks.open("inbox", :create), Locks.open("inbox", :write)]
+  Locks.lock(descriptors[0], Range(0, 1), :exclusive)
+  closed = each(0, 1)
+  _ = recordlocks.close_dropping_locks(descriptors[closed])
+  expect mode_on_disk(0) is none
+  Locks.lock(descriptors[1 - closed], Range(0, 1), :shared)
+  expect mode_on_disk(0) == :shared
+}
+
+test "a second table is refused on the disk too" {
+  _ = Locks.open("inbox", :create)
+  with Locks = LockTable.new() {
+    expect Locks.open("inbox", :read) fails Error { reason: :second_table, .. }
+  }
+}
