@@ -7,6 +7,8 @@
 with Files = replaceable(FakeFiles.new()), Locks = replaceable(LockTable.new())
 
 pub shared type FakeFiles {
+  // Every byte takes memory here, so making a file larger than this fails with `:too_large`.
+  pub max_file_size: Size = 1 << 30,
   names: Map<Text, FileKey> = Map(),
   inodes: Map<FileKey, FakeInode> = Map(),
   opened: Map<Int, FileKey> = Map(),
@@ -40,6 +42,8 @@ pub fn FakeFiles.add_hard_link(edit self, existing: Str, name: Str) {
 pub fn FakeFiles.remove(edit self, name: Str) {
   _ = @names.swap_remove(name) else panic("the fake has no file of that name")
 }
+
+pub fn FakeFiles.contents(self, name: Str) -> List<u8> { @inodes[@key_of(name)].contents }
 
 // Has the other process try for a lock, and returns whether it got it.
 pub fn FakeFiles.lock_elsewhere(edit self, name: Str, range: Range, mode: Mode) -> Bool {
@@ -121,6 +125,40 @@ pub FakeFiles is Files {
   fn close(edit self, descriptor: Descriptor) -> Files.close {
     key = @opened.swap_remove(descriptor.number) else return :failed(:closed)
     @inodes[key].ours.clear()
+    if @next_fault() is some(error) { :failed(error) } else { :done }
+  }
+
+  fn size(edit self, descriptor: Descriptor) -> Files.size {
+    if @next_fault() is some(error) { return :failed(error) }
+    :ok(@inodes[descriptor.file].contents.size)
+  }
+
+  fn read(edit self, descriptor: Descriptor, range: Range) -> Files.read {
+    if @next_fault() is some(error) { return :failed(error) }
+    contents = @inodes[descriptor.file].contents
+    :ok(copy contents[min(range.start, contents.size)..min(range.end, contents.size)])
+  }
+
+  fn write(edit self, descriptor: Descriptor, at: Offset, data: [u8]) -> Files.write {
+    if @next_fault() is some(error) { return :failed(error) }
+    if data.is_empty() { return :done }
+    if at + data.size > @max_file_size { return :failed(:too_large) }
+    edit contents = @inodes[descriptor.file].contents
+    contents.grow_to(at + data.size, 0)
+    for index, byte in data { contents[at + index] = byte }
+    :done
+  }
+
+  fn resize(edit self, descriptor: Descriptor, size: Offset) -> Files.resize {
+    if @next_fault() is some(error) { return :failed(error) }
+    if size > @max_file_size { return :failed(:too_large) }
+    edit contents = @inodes[descriptor.file].contents
+    contents.truncate(size)
+    contents.grow_to(size, 0)
+    :done
+  }
+
+  fn sync(edit self, _descriptor: Descriptor) -> Files.sync {
     if @next_fault() is some(error) { :failed(error) } else { :done }
   }
 }

@@ -70,6 +70,22 @@ pub port Locks {
 
   // The file's lock record: what all of its descriptors hold, in order.
   held(descriptor: Descriptor) readonly -> List<HeldRange> fails Error
+
+  // The rest work on a file's contents, so that there's no need to open it another way. Locks are
+  // advisory, so none of these needs one.
+  size(descriptor: Descriptor) readonly -> Int fails Error
+
+  // Returns fewer bytes only if the file ends first, so `whole_file` reads all of it.
+  read(descriptor: Descriptor, range: Range) readonly -> List<u8> fails Error
+
+  // If the system fails, part of the data may have been written.
+  write(descriptor: Descriptor, at: Offset, data: [u8]) keeps fails Error
+
+  // Cuts the file short, or extends it with zeros. Its locks stay as they are.
+  resize(descriptor: Descriptor, size: Offset) keeps fails Error
+
+  // Makes the contents durable. A new file's name needs `io.sync_parent` too.
+  sync(descriptor: Descriptor) keeps fails Error
 }
 
 // Closes the descriptor even if its file has locks, and returns the locks that were lost. The

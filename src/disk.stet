@@ -113,4 +113,42 @@ pub DiskFiles is Files {
     file.close() catch error { return :failed(error.reason) }
     outcome
   }
+
+  fn size(self, descriptor: Descriptor) -> Files.size uses files.read {
+    :ok(handle_of(@handles, descriptor.number).size() catch error { return :failed(error.reason) })
+  }
+
+  fn read(self, descriptor: Descriptor, range: Range) -> Files.read uses files.read {
+    file = handle_of(@handles, descriptor.number)
+    size = file.size() catch error { return :failed(error.reason) }
+    var data = List.filled(max(min(range.end, size) - range.start, 0), u8(0))
+    count = match Disk.read_at(file.handle, range.start, edit data) {
+      :ok(count) => count
+      :failed(error) => return :failed(error)
+    }
+
+    data.truncate(count)
+    :ok(data)
+  }
+
+  fn write(self, descriptor: Descriptor, at: Offset, data: [u8]) -> Files.write uses files {
+    handle_of(@handles, descriptor.number).write_at(at, data) catch error {
+      return :failed(error.reason)
+    }
+
+    :done
+  }
+
+  fn resize(self, descriptor: Descriptor, size: Offset) -> Files.resize uses files {
+    handle_of(@handles, descriptor.number).resize(size) catch error { return :failed(error.reason) }
+    :done
+  }
+
+  // `io.File.sync` waits, which a shared type's method can't do.
+  fn sync(self, descriptor: Descriptor) -> Files.sync uses files {
+    match Disk.sync(handle_of(@handles, descriptor.number).handle, true) {
+      :done => :done
+      :failed(error) => :failed(error)
+    }
+  }
 }

@@ -22,4 +22,10 @@ pub port Files {
   // Releases every lock that the process has on the file. The descriptor is closed even if this
   // fails.
   internal close(descriptor: Descriptor) -> done | failed(FsError)
+
+  internal size(descriptor: Descriptor) readonly -> ok(Int) | failed(FsError)
+  internal read(descriptor: Descriptor, range: Range) readonly -> ok(List<u8>) | failed(FsError)
+  internal write(descriptor: Descriptor, at: Offset, data: [u8]) keeps -> done | failed(FsError)
+  internal resize(descriptor: Descriptor, size: Offset) keeps -> done | failed(FsError)
+  internal sync(descriptor: Descriptor) keeps -> done | failed(FsError)
 }

@@ -26,6 +26,11 @@ fn LockTable.check_open(self, descriptor: Descriptor) fails Error {
   if not @is_open(descriptor) { fail descriptor.error(:closed) }
 }
 
+fn LockTable.check_writable(self, descriptor: Descriptor) fails Error {
+  @check_open(descriptor)
+  if descriptor.access is :read { fail descriptor.error(:read_only) }
+}
+
 spec fn LockTable.holds(self, descriptor: Descriptor, byte: Int, mode: Mode) -> Bool {
   @is_open(descriptor)
     and record.holds(@files[descriptor.file].record.spans, descriptor.number, byte, mode)
@@ -114,8 +119,7 @@ pub LockTable is Locks {
       }
     }
 
-    @check_open(descriptor)
-    if mode is :exclusive and descriptor.access is :read { fail descriptor.error(:read_only) }
+    if mode is :exclusive { @check_writable(descriptor) } else { @check_open(descriptor) }
     edit file = @files[descriptor.file]
     in_the_way = file.record.spans.filter(span => span.blocks(descriptor.number, range, mode))
     if not in_the_way.is_empty() {
@@ -234,5 +238,36 @@ pub LockTable is Locks {
   fn held(self, descriptor: Descriptor) -> List<HeldRange> fails Error {
     @check_open(descriptor)
     @files[descriptor.file].held()
+  }
+
+  fn size(self, descriptor: Descriptor) -> Int fails Error uses Files {
+    @check_open(descriptor)
+    match Files.size(descriptor) {
+      :ok(size) => size
+      :failed(error) => fail descriptor.error(:system(error))
+    }
+  }
+
+  fn read(self, descriptor: Descriptor, range: Range) -> List<u8> fails Error uses Files {
+    @check_open(descriptor)
+    match Files.read(descriptor, range) {
+      :ok(data) => data
+      :failed(error) => fail descriptor.error(:system(error))
+    }
+  }
+
+  fn write(self, descriptor: Descriptor, at: Offset, data: [u8]) fails Error uses Files {
+    @check_writable(descriptor)
+    if Files.write(descriptor, at, data) is :failed(error) { fail descriptor.error(:system(error)) }
+  }
+
+  fn resize(self, descriptor: Descriptor, size: Offset) fails Error uses Files {
+    @check_writable(descriptor)
+    if Files.resize(descriptor, size) is :failed(error) { fail descriptor.error(:system(error)) }
+  }
+
+  fn sync(self, descriptor: Descriptor) fails Error uses Files {
+    @check_open(descriptor)
+    if Files.sync(descriptor) is :failed(error) { fail descriptor.error(:system(error)) }
   }
 }

@@ -1,0 +1,67 @@
+// Each test runs on the package's fake and on DiskFiles, so that the two can't drift apart.
+import grants
+import recordlocks {
+  DiskFiles, Error, FakeFiles, Files, LockTable, Locks, Range, max_offset, whole_file,
+}
+import system { Disk, FakeDisk, Fs }
+import unix { FileControl, FileInfo }
+
+with Fs, Disk, FileInfo, FileControl = FakeDisk.new()
+
+fn writes_and_reads() {
+  inbox = Locks.open("inbox", :create)
+  reader = Locks.open("inbox", :read)
+  Locks.write(inbox, 2, "hello")
+  Locks.write(inbox, 3, "a")
+  Locks.write(inbox, 50, "")
+  Locks.sync(inbox)
+  expect Locks.size(reader) == 7 and Locks.read(reader, whole_file) == "\0\0hallo".bytes
+  expect Locks.read(reader, Range(3, 5)) == "al".bytes
+  expect Locks.read(reader, Range(6, 9)) == "o".bytes and Locks.read(reader, Range(8, 9)).is_empty()
+
+  Locks.resize(inbox, 3)
+  Locks.resize(inbox, 4)
+  expect Locks.read(reader, whole_file) == "\0\0h\0".bytes
+}
+
+fn refuses_what_it_must() {
+  inbox = Locks.open("inbox", :create)
+  reader = Locks.open("inbox", :read)
+  expect Locks.write(reader, 0, "x") fails Error { reason: :read_only, .. }
+  expect Locks.resize(reader, 1) fails Error { reason: :read_only, .. }
+  expect Locks.write(inbox, max_offset, "x") fails Error { reason: :system(:too_large), .. }
+  expect Locks.resize(inbox, max_offset) fails Error { reason: :system(:too_large), .. }
+
+  Locks.close(inbox)
+  expect Locks.size(inbox) fails Error { reason: :closed, .. }
+  expect Locks.read(inbox, whole_file) fails Error { reason: :closed, .. }
+  expect Locks.write(inbox, 0, "x") fails Error { reason: :closed, .. }
+  expect Locks.resize(inbox, 1) fails Error { reason: :closed, .. }
+  expect Locks.sync(inbox) fails Error { reason: :closed, .. }
+  expect Locks.size(reader) == 0
+}
+
+test "what's written through one descriptor is read through another" {
+  with Files = FakeFiles.new(), Locks = LockTable.new() { writes_and_reads() }
+  with Files = DiskFiles.new(grants.writable(".")), Locks = LockTable.new() { writes_and_reads() }
+}
+
+test "a closed or read-only descriptor can't change a file" {
+  with Files = FakeFiles.new(), Locks = LockTable.new() { refuses_what_it_must() }
+  with Files = DiskFiles.new(grants.writable(".")), Locks = LockTable.new() {
+    refuses_what_it_must()
+  }
+}
+
+test "a failing disk is reported" {
+  with Files = DiskFiles.new(grants.writable(".")), Locks = LockTable.new() {
+    inbox = Locks.open("inbox", :create)
+    Locks.write(inbox, 0, "x")
+    if each(true, false) { Disk.size.answer_next(:failed(:other)) } else { Fs.failing_calls = [0] }
+    expect Locks.read(inbox, whole_file) fails Error { name: "inbox", reason: :system(:other) }
+    Disk.size.answer_next(:failed(:other))
+    expect Locks.size(inbox) fails Error { name: "inbox", reason: :system(:other) }
+    Fs.failing_syncs = 1
+    expect Locks.sync(inbox) fails Error { name: "inbox", reason: :system(:other) }
+  }
+}
