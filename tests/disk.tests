@@ -12,9 +12,9 @@ import unix { FileControl, FileInfo }
 with Fs, Disk, FileInfo, FileControl = FakeDisk.new()
 with Files = DiskFiles.new(grants.writable(".")), Locks = LockTable.new()
 
-// Finds the lock on a byte of "inbox" by what another process can get.
-pub fn mode_on_disk(byte: Int) -> Mode? {
-  outsider = io.open_to_write("inbox", durable: false)
+// Finds the lock on a byte by what another process can get.
+pub fn mode_on_disk(byte: Int, name: Str = "inbox") -> Mode? {
+  outsider = io.open_to_write("./{name}", durable: false)
   if Disk.lock(outsider.handle, byte, 1, :shared) is not :done { return :exclusive }
   if Disk.lock(outsider.handle, byte, 1, :exclusive) is not :done { :shared } else { none }
 }
@@ -51,9 +51,9 @@ test "a writer can lock after a reader, and the reader's locks stay" {
   Locks.lock(reader, Range(0, 3), :shared)
   Locks.unlock(reader, Range(1, 2))
   Locks.lock(writer, Range(3, 4), :exclusive)
-  expect [0, 1, 2, 3].map(mode_on_disk) == [:shared, none, :shared, :exclusive]
+  expect [0, 1, 2, 3].map(byte => mode_on_disk(byte)) == [:shared, none, :shared, :exclusive]
   Locks.unlock(reader, whole_file)
-  expect [0, 1, 2, 3].map(mode_on_disk) == [none, none, none, :exclusive]
+  expect [0, 1, 2, 3].map(byte => mode_on_disk(byte)) == [none, none, none, :exclusive]
 }
 
 test "a failure while a writer takes over leaves the reader's locks as they were" {
@@ -64,9 +64,9 @@ test "a failure while a writer takes over leaves the reader's locks as they were
   // It takes three locks. The fake disk never fails an unlock, so the next test scripts that.
   Fs.failing_calls = [each(0..3)]
   expect Locks.lock(writer, Range(3, 4), :exclusive) fails Error { reason: :system(_), .. }
-  expect [0, 1, 2, 3].map(mode_on_disk) == [:shared, none, :shared, none]
+  expect [0, 1, 2, 3].map(byte => mode_on_disk(byte)) == [:shared, none, :shared, none]
   Locks.unlock(reader, whole_file)
-  expect [0, 1, 2, 3].map(mode_on_disk) == [none, none, none, none]
+  expect [0, 1, 2, 3].map(byte => mode_on_disk(byte)) == [none, none, none, none]
 }
 
 test "a writer gives its copies back if the reader can't let go" {
@@ -77,7 +77,7 @@ test "a writer gives its copies back if the reader can't let go" {
   Disk.lock.answer_next(:failed(:other))
   expect Locks.lock(writer, Range(3, 4), :exclusive) fails Error { reason: :system(:other), .. }
   expect Disk.lock.calls.map(call => call.args.mode) == [:shared, :shared, :unlock, :unlock]
-  expect [0, 3].map(mode_on_disk) == [:shared, none]
+  expect [0, 3].map(byte => mode_on_disk(byte)) == [:shared, none]
 }
 
 test "the override releases the locks, whichever descriptor it closes" {
@@ -95,4 +95,34 @@ test "a second table is refused on the disk too" {
   with Locks = LockTable.new() {
     expect Locks.open("inbox", :read) fails Error { reason: :second_table, .. }
   }
+}
+
+test "a file that can't be identified isn't opened" {
+  Disk.stat_file.answer_next(:failed(:other))
+  expect Locks.open("inbox", :create) fails Error { reason: :system(:other), .. }
+  expect Locks.open("inbox", :create) succeeds
+}
+
+test "an unlock that the disk fails leaves the lock recorded" {
+  inbox = Locks.open("inbox", :create)
+  Locks.lock(inbox, whole_file, :exclusive)
+  Disk.lock.answer_next(:failed(:other))
+  expect Locks.unlock(inbox, whole_file) fails Error { reason: :system(:other), .. }
+  expect Locks.held(inbox).size == 1 and mode_on_disk(0) == :exclusive
+}
+
+test "a close that the disk fails is reported" {
+  inbox = Locks.open("inbox", :create)
+  Disk.close.answer_next(:failed(:other))
+  expect Locks.close(inbox) fails Error { reason: :system(:other), .. }
+}
+
+test "locks that an override fails to release go with the next close" {
+  inbox = Locks.open("inbox", :create)
+  second = Locks.open("inbox", :read)
+  Locks.lock(inbox, whole_file, :exclusive)
+  Disk.lock.answer_next(:failed(:other))
+  expect recordlocks.close_dropping_locks(second) fails Error { reason: :system(:other), .. }
+  Locks.close(inbox)
+  expect mode_on_disk(0) is none
 }

@@ -1,0 +1,43 @@
+import recordlocks { Error, Files, Locks, Range }
+import tasks
+
+with recordlocks
+
+// Adds one to the file's first byte, and lets other tasks run between the read and the write.
+fn count_one(name: Str) {
+  counter = Locks.open(name, :write)
+  loop {
+    Locks.lock(counter, Range(0, 1), :exclusive) catch Error { reason: :held_here(_), .. } {
+      _ = tasks.sleep(1ms)
+      continue
+    }
+
+    break
+  }
+
+  count = Locks.read(counter, Range(0, 1))[0]
+  _ = tasks.sleep(5ms)
+  expect Files.mode_at(name, 0) == :exclusive
+  Locks.write(counter, 0, [count + 1])
+  Locks.unlock(counter, Range(0, 1))
+}
+
+fn close_when_allowed(name: Str) {
+  bystander = Locks.open(name, :read)
+  loop {
+    _ = tasks.sleep(1ms)
+    Locks.close(bystander) catch Error { reason: :would_drop_locks(_), .. } { continue }
+    return
+  }
+}
+
+test "tasks exclude each other, and their closes drop nobody's lock" {
+  Files.add_file("counter", [0])
+  Files.add_hard_link("counter", "alias")
+  simulate(only: [], () => tasks.each_index(6, task => {
+    name = if task % 2 == 0 { "counter" } else { "alias" }
+    if task < 4 { count_one(name) } else { close_when_allowed(name) }
+  }))
+
+  expect Files.contents("counter") == [4] and Files.open_count() == 4
+}
