@@ -2,6 +2,9 @@
 
 pub module
 
+// A panic in a shared value ends the whole process, and its locks with it.
+must only panic explicitly
+
 part src/disk, src/error, src/files, src/table
 
 import grants

@@ -87,7 +87,7 @@ pub LockTable is Locks {
     }
 
     descriptor = Descriptor { number, name, access, file: key }
-    @last_number = number
+    @last_number += 1
     @files.get_or_insert(key, SharedFile {}).descriptors[number] = descriptor
     descriptor
   }
