@@ -60,6 +60,11 @@ pub fn Span.blocks(self, holder: Holder, range: Range, mode: Mode) -> Bool {
 
 // The part of this span that nobody would hold once `holder` has released `range`.
 pub fn Span.freed_by(self, holder: Holder, range: Range) -> Range? {
+  claim every byte: Int {
+    (result is some(freed) and freed.has(byte))
+      == (@range.has(byte) and range.has(byte) and every other in @holders { other == holder })
+  }
+
   if @is_held_besides(holder) { none } else { @range.intersection(range) }
 }
 

@@ -44,6 +44,19 @@ spec fn hold_the_same(a: LockTable, b: LockTable) -> Bool {
   every who: Descriptor, byte: Int, how: Mode { a.holds(who, byte, how) == b.holds(who, byte, how) }
 }
 
+// Bytes that one descriptor holds exclusively are held by no other, under any name of the file.
+pub proof fn exclusive_means_alone(
+  locks: LockTable,
+  a: Descriptor,
+  b: Descriptor,
+  byte: Int,
+  mode: Mode,
+) {
+  claim if a.file == b.file and locks.holds(a, byte, :exclusive) and locks.holds(b, byte, mode) {
+    a == b and mode is :exclusive
+  }
+}
+
 fn SharedFile.describe(self, span: Span) -> HeldRange {
   holders = span.holders.keys()
     .sorted()
@@ -155,6 +168,15 @@ pub LockTable is Locks {
         }
     }
 
+    // No byte is left locked in the system for nobody.
+    claim if succeeds {
+      every span in (old self).files[descriptor.file].record.spans {
+        if span.freed_by(descriptor.number, range) is some(freed) {
+          Files.unlock(descriptor, freed) returned :done
+        }
+      }
+    }
+
     // What the system has released is no longer recorded as held, even after a failure.
     claim every Files.unlock(_, freed) returned answer {
       every byte: Int, how: Mode {
@@ -166,6 +188,12 @@ pub LockTable is Locks {
     edit file = @files[descriptor.file]
     for at in 0..file.record.spans.size {
       invariant identical(file, (old self).files[descriptor.file])
+      invariant every span in file.record.spans[..at] {
+        if span.freed_by(descriptor.number, range) is some(freed) {
+          Files.unlock(descriptor, freed) returned :done
+        }
+      }
+
       invariant every Files.unlock(_, freed) returned answer {
         answer is :done
           and at > 0
