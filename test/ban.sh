@@ -1,0 +1,52 @@
+#!/bin/sh
+set -e
+# Adds the package to a new program, as an untrusted package, and checks that the program can ban
+# the override and that there's no other way to reach it.
+package=$PWD
+app=$(mktemp -d)
+trap 'rm -rf "$app"' EXIT
+cd "$app"
+mkdir src
+head -n 1 "$package/package.stet" > package.stet
+
+# Writes a program that ends with this statement.
+program() {
+  cat > src/main.stet <<END
+import acme/recordlocks { DiskFiles, Files, LockTable, Locks }
+import grants
+
+fn main() {
+  with Files = DiskFiles.new(grants.writable("mail")), Locks = LockTable.new() {
+    inbox = Locks.open("inbox", :create)
+    $1
+  }
+}
+END
+}
+
+builds() { stet build --dev -o app > log 2>&1 || { cat log; exit 1; }; }
+
+is_refused_with() {
+  if stet build --dev -o app > log 2>&1; then echo "it built, without: $1"; exit 1; fi
+  grep -q "$1" log || { cat log; exit 1; }
+}
+
+stet add "$package" acme/recordlocks > /dev/null
+printf '  may use files\n\nlimits\n  may edit mail\n' >> package.stet
+program '_ = recordlocks.close_dropping_locks(inbox)'
+builds
+
+echo '  nobody may use acme/recordlocks.close_dropping_locks' >> package.stet
+is_refused_with 'over-limits.*close_dropping_locks'
+program '_ = Locks.force_close(inbox)'
+is_refused_with 'force_close.*internal'
+program '_ = Files.close(inbox)'
+is_refused_with 'close.*internal'
+program 'var locks = LockTable.new(); _ = locks.force_close(inbox)'
+is_refused_with 'not-public.*force_close'
+
+program 'Locks.close(inbox)'
+builds
+mkdir mail
+./app
+test -f mail/inbox

@@ -1,0 +1,94 @@
+#!/usr/bin/env python3
+"""Checks the package on a real disk, against this process's own POSIX record locks."""
+import fcntl
+import os
+import subprocess
+import tempfile
+
+MAX_OFFSET = 1 << 61
+MANY = 5_000
+
+
+def call(line):
+    driver.stdin.write(line + "\n")
+    driver.stdin.flush()
+    return driver.stdout.readline().rstrip("\n")
+
+
+def expect(line, wanted="ok"):
+    answer = call(line)
+    assert answer == wanted, f"{line}: {answer}"
+
+
+def can_lock(byte, mode):
+    try:
+        fcntl.lockf(inbox, mode | fcntl.LOCK_NB, 1, byte)
+    except (BlockingIOError, PermissionError):
+        return False
+    fcntl.lockf(inbox, fcntl.LOCK_UN, 1, byte)
+    return True
+
+
+def expect_locks(wanted, offsets=range(10)):
+    """Compares the driver's locks with a picture: x is exclusive, s is shared and . is free."""
+    found = "".join(
+        "." if can_lock(byte, fcntl.LOCK_EX) else "s" if can_lock(byte, fcntl.LOCK_SH) else "x"
+        for byte in offsets
+    )
+    assert found == wanted, f"{found} isn't {wanted}"
+
+
+def check_closing():
+    expect("open alias read")
+    expect("open inbox write")
+    expect("lock alias 0 3 shared")
+    expect("lock inbox 2 4 shared")
+    expect("lock inbox 5 9 exclusive")
+    expect("unlock inbox 6 7")
+    expect_locks("ssss.x.xx.")
+
+    expect("unlock alias 0 10")
+    expect(
+        "close alias",
+        "alias: closing it would drop locks: bytes 2..4 shared, held by descriptor 2 (inbox); "
+        "bytes 5..6 exclusive, held by descriptor 2 (inbox); "
+        "bytes 7..9 exclusive, held by descriptor 2 (inbox)",
+    )
+    expect("peek alias")
+    expect_locks("..ss.x.xx.")
+
+    expect("force alias")
+    expect_locks("..........")
+
+
+def check_other_process():
+    fcntl.lockf(inbox, fcntl.LOCK_SH, 1, 4)
+    expect(f"lock inbox 0 {MAX_OFFSET} exclusive", "inbox: locked by another process")
+    fcntl.lockf(inbox, fcntl.LOCK_UN)
+    expect(f"lock inbox 0 {MAX_OFFSET} exclusive")
+    expect_locks("xx", [0, MAX_OFFSET - 1])
+    expect(f"unlock inbox 0 {MAX_OFFSET}")
+
+
+def check_many_ranges():
+    for row in range(MANY):
+        expect(f"lock inbox {2 * row} {2 * row + 1} exclusive")
+    expect("count inbox", str(MANY))
+    expect_locks("x.x..", range(2 * MANY - 4, 2 * MANY + 1))
+    expect(f"unlock inbox 0 {MAX_OFFSET}")
+    expect_locks("..", [0, 2 * MANY - 2])
+    expect("close inbox")
+
+
+with tempfile.TemporaryDirectory() as folder:
+    program = f"{folder}/driver"
+    subprocess.run(["stet", "build", "testdata/driver.stet", "-o", program], check=True)
+    os.mkdir(f"{folder}/data")
+    inbox = open(f"{folder}/data/inbox", "w+")
+    os.link(f"{folder}/data/inbox", f"{folder}/data/alias")
+    pipes = {"stdin": subprocess.PIPE, "stdout": subprocess.PIPE}
+    with subprocess.Popen([program], cwd=folder, text=True, **pipes) as driver:
+        check_closing()
+        check_other_process()
+        check_many_ranges()
+    assert driver.returncode == 0

@@ -1,0 +1,41 @@
+// An importer for the scripts in test/. It makes the call on each line of its input, on the files
+// in data/, and answers with one line.
+import grants
+import io
+import recordlocks { Access, Descriptor, DiskFiles, Files, LockTable, Locks, Mode, Range }
+
+fn main() {
+  var descriptors = Map<Text, Descriptor>()
+  with Files = DiskFiles.new(grants.writable("data")), Locks = LockTable.new() {
+    io.each_stdin_line(line => {
+      words = line.utf8_lossy().words().map(word => Text(word))
+      answer = run(words, edit descriptors) catch error { "{error}" }
+      Console.print(answer)
+    })
+  }
+}
+
+fn run(words: [Text], edit descriptors: Map<Text, Descriptor>) -> Text {
+  match words {
+    ["open", name, access] =>
+      descriptors[name] = Locks.open(name, Access.from_name(access) else panic("no such access"))
+    ["lock", name, start, end, mode] => Locks.lock(
+      descriptors[name],
+      range(start, end),
+      Mode.from_name(mode) else panic("no such mode"),
+    )
+    ["unlock", name, start, end] => Locks.unlock(descriptors[name], range(start, end))
+    ["close", name] => Locks.close(descriptors[name])
+    ["force", name] => _ = recordlocks.close_dropping_locks(descriptors[name])
+    ["count", name] => return "{Locks.held(descriptors[name]).size}"
+    // What a careless library does.
+    ["peek", name] => _ = io.read("data/{name}")
+    else => panic("no such command")
+  }
+
+  "ok"
+}
+
+fn range(start: Str, end: Str) -> Range {
+  Range(start.to_int() else panic("not a number"), end.to_int() else panic("not a number"))
+}
