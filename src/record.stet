@@ -18,7 +18,11 @@ pub spec fn is_merged(spans: [Span]) -> Bool {
   (every j in 0..spans.size {
     every i in 0..j { spans[i].range.end <= spans[j].range.start }
   })
-    and (every i in 1..spans.size { not spans[i - 1].continues_as(spans[i]) })
+    and (every i in 1..spans.size {
+      if spans[i - 1].range.end == spans[i].range.start {
+        spans[i - 1].mode != spans[i].mode or spans[i - 1].holders != spans[i].holders
+      }
+    })
     and every span in spans { span.is_sound() }
 }
 

@@ -91,6 +91,7 @@ pub LockTable is Locks {
 
     claim hold_the_same(self, old self)
     claim if fails { identical(self, old self) }
+    claim never uses Files except [Files.open]
 
     number = @last_number + 1
     key = match Files.open(number, name, access) {
@@ -106,6 +107,8 @@ pub LockTable is Locks {
   }
 
   fn lock(edit self, descriptor: Descriptor, range: Range, mode: Mode) fails Error uses Files {
+    claim never uses Files except [Files.lock]
+
     // A lock is recorded exactly when the system has granted it.
     claim succeeds == (Files.lock(descriptor, range, mode) returned :done)
     claim if fails { identical(self, old self) }
@@ -147,6 +150,7 @@ pub LockTable is Locks {
   }
 
   fn unlock(edit self, descriptor: Descriptor, range: Range) fails Error uses Files {
+    claim never uses Files except [Files.unlock]
     claim fails == (not (old self).is_open(descriptor) or Files.unlock returned :failed(_))
     claim every who: Descriptor, byte: Int, how: Mode {
       if who == descriptor and range.has(byte) {
@@ -215,10 +219,12 @@ pub LockTable is Locks {
   }
 
   fn close(edit self, descriptor: Descriptor) fails Error uses Files {
+    claim never uses Files except [Files.close]
     claim if (old self).has_locks_on(descriptor.file) {
       fails and identical(self, old self) and Files.close never called
     } else {
       not @is_open(descriptor)
+        and if (old self).is_open(descriptor) { Files.close(descriptor) called }
     }
 
     // Nobody loses a lock, either in the table or in the system.
