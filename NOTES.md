@@ -17,3 +17,18 @@
 5. Releasing a range frees exactly the bytes that I asked for, and none that another descriptor holds.
 6. If the package says that I hold a lock, the system is holding it against other processes.
 7. If I ban the override, a program that uses it doesn't build.
+
+## Other rules
+- Dropping a `Descriptor` doesn't close it, and a refused close isn't retried for you. So a program
+  that always has some lock on a file should reuse its descriptors, since none can be closed.
+- Locking bytes that the descriptor already holds replaces their mode. Locks aren't counted, so one
+  unlock releases them, and unlocking bytes that it doesn't hold does nothing.
+- An exclusive lock needs a descriptor that can write. Reading and writing need no lock.
+- If the system fails an unlock partway, the earlier bytes are released and the later ones still held.
+- If the system reports an error on a close, the descriptor is closed all the same.
+- After the override, the file's other descriptors stay open and hold nothing.
+- A name has to stay inside the granted folder. A new file is private to its owner, unless the grant
+  says otherwise.
+- `open`, `lock`, `unlock` and `close` declare the files that they touch, so only the program and its
+  trusted packages can call them. An untrusted one can read and write through a descriptor that
+  it's given.
