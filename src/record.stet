@@ -126,8 +126,9 @@ fn changed(take spans: List<Span>, change: Change) -> List<Span> {
   var out = List<Span>(), done: Offset = 0
   out.reserve(spans.size + 2)
   for at, span in take spans {
-    invariant done == if at == 0 { 0 } else { (old spans)[at - 1].range.end }
+    // `out` is the finished record for the bytes before `done`.
     invariant is_built_up_to(out, done)
+    invariant done == if at == 0 { 0 } else { (old spans)[at - 1].range.end }
     invariant every who: Holder, byte: Int, how: Mode {
       holds(out, who, byte, how)
         == (byte < done and change.leaves(holds(old spans, who, byte, how), who, byte, how))
