@@ -79,6 +79,8 @@ table open_mode(access: Access) -> system.OpenMode {
 
 pub DiskFiles is Files {
   fn open(edit self, number: Int, name: Str, access: Access) -> Files.open uses files {
+    claim never uses files except [grants.Writable.open, io.File.stat]
+
     if number <= @last_number { return :number_taken }
     file = @folder.open(name, open_mode(access), none) catch error { return :failed(error.reason) }
     stat = file.stat() catch error { return :failed(error.reason) }
@@ -114,11 +116,16 @@ pub DiskFiles is Files {
     outcome
   }
 
+  // The calls on the contents can't lock, unlock, close or reopen a handle.
   fn size(self, descriptor: Descriptor) -> Files.size uses files.read {
+    claim never uses files except [io.File.size]
+
     :ok(handle_of(@handles, descriptor.number).size() catch error { return :failed(error.reason) })
   }
 
   fn read(self, descriptor: Descriptor, range: Range) -> Files.read uses files.read {
+    claim never uses files except [io.File.size, Disk.read_at]
+
     file = handle_of(@handles, descriptor.number)
     size = file.size() catch error { return :failed(error.reason) }
     var data = List.filled(max(min(range.end, size) - range.start, 0), u8(0))
@@ -132,6 +139,8 @@ pub DiskFiles is Files {
   }
 
   fn write(self, descriptor: Descriptor, at: Offset, data: [u8]) -> Files.write uses files {
+    claim never uses files except [Disk.write_at]
+
     handle_of(@handles, descriptor.number).write_at(at, data) catch error {
       return :failed(error.reason)
     }
@@ -140,12 +149,16 @@ pub DiskFiles is Files {
   }
 
   fn resize(self, descriptor: Descriptor, size: Offset) -> Files.resize uses files {
+    claim never uses files except [Disk.resize]
+
     handle_of(@handles, descriptor.number).resize(size) catch error { return :failed(error.reason) }
     :done
   }
 
   // `io.File.sync` waits, which a shared type's method can't do.
   fn sync(self, descriptor: Descriptor) -> Files.sync uses files {
+    claim never uses files except [Disk.sync]
+
     match Disk.sync(handle_of(@handles, descriptor.number).handle, true) {
       :done => :done
       :failed(error) => :failed(error)

@@ -8,6 +8,8 @@ pub shared type LockTable { files: Map<FileKey, SharedFile> = Map(), last_number
       descriptor.file == key and descriptor.number == number and number <= @last_number
     }
   }
+  // Only these three change who holds what. That covers a method that's added later too.
+  claim every pub method except [lock, unlock, force_close] { hold_the_same(self, old self) }
 
 // What all the descriptors of one file share. They're keyed by number.
 type SharedFile { descriptors: Map<Int, Descriptor> = Map(), record: Record = Record() }
@@ -274,7 +276,10 @@ pub LockTable is Locks {
     @files[descriptor.file].held()
   }
 
+  // Each call on the contents makes its own system call and no other, so it can't touch a lock.
   fn size(self, descriptor: Descriptor) -> Int fails Error uses Files {
+    claim never uses Files except [Files.size]
+
     @check_open(descriptor)
     match Files.size(descriptor) {
       :ok(size) => size
@@ -283,6 +288,8 @@ pub LockTable is Locks {
   }
 
   fn read(self, descriptor: Descriptor, range: Range) -> List<u8> fails Error uses Files {
+    claim never uses Files except [Files.read]
+
     @check_open(descriptor)
     match Files.read(descriptor, range) {
       :ok(data) => data
@@ -291,16 +298,22 @@ pub LockTable is Locks {
   }
 
   fn write(self, descriptor: Descriptor, at: Offset, data: [u8]) fails Error uses Files {
+    claim never uses Files except [Files.write]
+
     @check_writable(descriptor)
     if Files.write(descriptor, at, data) is :failed(error) { fail descriptor.error(:system(error)) }
   }
 
   fn resize(self, descriptor: Descriptor, size: Offset) fails Error uses Files {
+    claim never uses Files except [Files.resize]
+
     @check_writable(descriptor)
     if Files.resize(descriptor, size) is :failed(error) { fail descriptor.error(:system(error)) }
   }
 
   fn sync(self, descriptor: Descriptor) fails Error uses Files {
+    claim never uses Files except [Files.sync]
+
     @check_open(descriptor)
     if Files.sync(descriptor) is :failed(error) { fail descriptor.error(:system(error)) }
   }

@@ -70,6 +70,20 @@ def check_other_process():
     expect(f"unlock inbox 0 {MAX_OFFSET}")
 
 
+def check_contents():
+    expect("lock inbox 1 8 exclusive")
+    for line, answer in [
+        ("write inbox 0 hello", "ok"),
+        ("sync inbox", "ok"),
+        ("resize inbox 2", "ok"),
+        ("size inbox", "2"),
+        ("read inbox", "he"),
+    ]:
+        expect(line, answer)
+        expect_locks(".xxxxxxx..")
+    expect("unlock inbox 0 10")
+
+
 def check_many_ranges():
     for row in range(MANY):
         expect(f"lock inbox {2 * row} {2 * row + 1} exclusive")
@@ -90,5 +104,6 @@ with tempfile.TemporaryDirectory() as folder:
     with subprocess.Popen([program], cwd=folder, text=True, **pipes) as driver:
         check_closing()
         check_other_process()
+        check_contents()
         check_many_ranges()
     assert driver.returncode == 0

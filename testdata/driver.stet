@@ -2,7 +2,9 @@
 // in data/, and answers with one line.
 import grants
 import io
-import recordlocks { Access, Descriptor, DiskFiles, Files, LockTable, Locks, Mode, Range }
+import recordlocks {
+  Access, Descriptor, DiskFiles, Files, LockTable, Locks, Mode, Offset, Range, whole_file,
+}
 
 fn main() {
   var descriptors = Map<Text, Descriptor>()
@@ -27,6 +29,11 @@ fn run(words: [Text], edit descriptors: Map<Text, Descriptor>) -> Text {
     ["unlock", name, start, end] => Locks.unlock(descriptors[name], range(start, end))
     ["close", name] => Locks.close(descriptors[name])
     ["force", name] => _ = recordlocks.close_dropping_locks(descriptors[name])
+    ["write", name, at, text] => Locks.write(descriptors[name], offset(at), text)
+    ["resize", name, size] => Locks.resize(descriptors[name], offset(size))
+    ["sync", name] => Locks.sync(descriptors[name])
+    ["size", name] => return "{Locks.size(descriptors[name])}"
+    ["read", name] => return Locks.read(descriptors[name], whole_file).utf8_lossy()
     ["count", name] => return "{Locks.held(descriptors[name]).size}"
     // What a careless library does.
     ["peek", name] => _ = io.read("data/{name}")
@@ -36,6 +43,6 @@ fn run(words: [Text], edit descriptors: Map<Text, Descriptor>) -> Text {
   "ok"
 }
 
-fn range(start: Str, end: Str) -> Range {
-  Range(start.to_int() else panic("not a number"), end.to_int() else panic("not a number"))
-}
+fn offset(word: Str) -> Offset { Offset(word.to_int() else panic("not a number")) }
+
+fn range(start: Str, end: Str) -> Range { Range(offset(start), offset(end)) }

@@ -1,10 +1,12 @@
 // Each test runs on the package's fake and on DiskFiles, so that the two can't drift apart.
 import grants
+import io
 import recordlocks {
-  DiskFiles, Error, FakeFiles, Files, LockTable, Locks, Range, max_offset, whole_file,
+  DiskFiles, Error, FakeFiles, Files, LockTable, Locks, Mode, Range, max_offset, whole_file,
 }
 import system { Disk, FakeDisk, Fs }
 import unix { FileControl, FileInfo }
+import ./disk { mode_on_disk }
 
 with Fs, Disk, FileInfo, FileControl = FakeDisk.new()
 
@@ -39,6 +41,34 @@ fn refuses_what_it_must() {
   expect Locks.resize(inbox, 1) fails Error { reason: :closed, .. }
   expect Locks.sync(inbox) fails Error { reason: :closed, .. }
   expect Locks.size(reader) == 0
+}
+
+fn keeps_its_locks(system_mode: fn(Int) -> Mode? fails io.Error) {
+  writer = Locks.open("inbox", :create)
+  reader = Locks.open("inbox", :read)
+  Locks.lock(writer, Range(0, 2), :exclusive)
+  Locks.lock(reader, Range(3, 4), :shared)
+  before = Locks.held(writer)
+
+  Locks.write(writer, 0, "hello")
+  Locks.resize(writer, 1)
+  for descriptor in [writer, reader] {
+    Locks.sync(descriptor)
+    expect Locks.size(descriptor) == 1 and Locks.read(descriptor, whole_file) == "h".bytes
+  }
+
+  expect Locks.held(writer) == before
+  expect [0, 1, 2, 3, 4].map(system_mode) == [:exclusive, :exclusive, none, :shared, none]
+}
+
+test "working on the contents leaves the locks alone" {
+  with Files = FakeFiles.new(), Locks = LockTable.new() {
+    keeps_its_locks(byte => Files.mode_at("inbox", byte))
+  }
+
+  with Files = DiskFiles.new(grants.writable(".")), Locks = LockTable.new() {
+    keeps_its_locks(byte => mode_on_disk(byte))
+  }
 }
 
 test "what's written through one descriptor is read through another" {
