@@ -5,7 +5,7 @@ part of recordlocks
 pub shared type LockTable { files: Map<FileKey, SharedFile> = Map(), last_number: Size = 0 }
   claim every key, file in @files {
     every number, descriptor in file.descriptors {
-      descriptor.file == key and descriptor.number == number and number <= @last_number
+      descriptor.file == key and number <= @last_number
     }
   }
   // Only these three change who holds what. That covers a method that's added later too.
@@ -13,6 +13,7 @@ pub shared type LockTable { files: Map<FileKey, SharedFile> = Map(), last_number
 
 // What all the descriptors of one file share. They're keyed by number.
 type SharedFile { descriptors: Map<Int, Descriptor> = Map(), record: Record = Record() }
+  claim every number, descriptor in @descriptors { descriptor.number == number }
   claim every holder: Int, byte: Int, mode: Mode {
     if record.holds(@record.spans, holder, byte, mode) { @descriptors.has(holder) }
   }
@@ -46,6 +47,19 @@ spec fn hold_the_same(a: LockTable, b: LockTable) -> Bool {
   every who: Descriptor, byte: Int, how: Mode { a.holds(who, byte, how) == b.holds(who, byte, how) }
 }
 
+// The list has all that the file's descriptors hold and nothing else, in order and without overlap.
+spec fn LockTable.is_listed_in(self, key: FileKey, held: [HeldRange]) -> Bool {
+  (every who: Descriptor, byte: Int, how: Mode {
+    lists(held, who, byte, how) == (who.file == key and @holds(who, byte, how))
+  }) and every i in 1..held.size { held[i - 1].range.end <= held[i].range.start }
+}
+
+spec fn lists(held: [HeldRange], who: Descriptor, byte: Int, mode: Mode) -> Bool {
+  any entry in held {
+    entry.range.has(byte) and entry.mode == mode and entry.holders.has(who)
+  }
+}
+
 // Bytes that one descriptor holds exclusively are held by no other, under any name of the file.
 pub proof fn exclusive_means_alone(
   locks: LockTable,
@@ -60,13 +74,29 @@ pub proof fn exclusive_means_alone(
 }
 
 fn SharedFile.describe(self, span: Span) -> HeldRange {
+  claim result.range == span.range and result.mode == span.mode
+  claim every who: Descriptor {
+    result.holders.has(who)
+      == (span.holders.has(who.number) and @descriptors.get(who.number) == who)
+  }
+
   holders = span.holders.keys()
     .sorted()
     .map(number => @descriptors.get(number) else panic("a holder is an open descriptor"))
   HeldRange { range: span.range, mode: span.mode, holders }
 }
 
-fn SharedFile.held(self) -> List<HeldRange> { @record.spans.map(span => @describe(span)) }
+fn SharedFile.held(self) -> List<HeldRange> {
+  claim every who: Descriptor, byte: Int, how: Mode {
+    lists(result, who, byte, how)
+      == (@descriptors.get(who.number) == who
+        and record.holds(@record.spans, who.number, byte, how))
+  }
+
+  claim every i in 1..result.size { result[i - 1].range.end <= result[i].range.start }
+
+  @record.spans.map(span => @describe(span))
+}
 
 fn LockTable.close_and_forget_locks(edit self, descriptor: Descriptor) fails Error {
   require @is_open(descriptor)
@@ -134,6 +164,17 @@ pub LockTable is Locks {
             and (old self).holds(who, byte, how) {
           how == asked_mode
         }
+      }
+    }
+
+    // A valid request reaches the system, unless another descriptor's lock is in the way.
+    claim if (old self).is_open(descriptor)
+        and (mode is :shared or descriptor.access is not :read)
+        and Files.lock never called {
+      any span in (old self).files[descriptor.file].record.spans {
+        max(span.range.start, range.start) < min(span.range.end, range.end)
+          and (span.mode, mode) != (:shared, :shared)
+          and any holder in span.holders { holder != descriptor.number }
       }
     }
 
@@ -229,6 +270,13 @@ pub LockTable is Locks {
         and if (old self).is_open(descriptor) { Files.close(descriptor) called }
     }
 
+    // The refusal names the locked ranges and the descriptors that hold them.
+    claim if (old self).is_open(descriptor) and (old self).has_locks_on(descriptor.file) {
+      fails Error { name, reason: :would_drop_locks(held) }
+        and name == descriptor.name
+        and (old self).is_listed_in(descriptor.file, held)
+    }
+
     // Nobody loses a lock, either in the table or in the system.
     claim hold_the_same(self, old self)
     claim before Files.close(closed) {
@@ -260,6 +308,8 @@ pub LockTable is Locks {
           and not ((old self).is_open(descriptor) and who.file == descriptor.file))
     }
 
+    claim if succeeds { (old self).is_listed_in(descriptor.file, result) }
+
     @check_open(descriptor)
     lost = @files[descriptor.file].held()
     @close_and_forget_locks(descriptor)
@@ -267,11 +317,21 @@ pub LockTable is Locks {
   }
 
   fn descriptors(self, descriptor: Descriptor) -> List<Descriptor> fails Error {
+    claim succeeds == @is_open(descriptor)
+    claim if succeeds {
+      every who: Descriptor {
+        result.has(who) == (who.file == descriptor.file and @is_open(who))
+      }
+    }
+
     @check_open(descriptor)
     @files[descriptor.file].descriptors.values().sorted_by(other => other.number)
   }
 
   fn held(self, descriptor: Descriptor) -> List<HeldRange> fails Error {
+    claim succeeds == @is_open(descriptor)
+    claim if succeeds { @is_listed_in(descriptor.file, result) }
+
     @check_open(descriptor)
     @files[descriptor.file].held()
   }
