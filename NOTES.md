@@ -27,8 +27,9 @@
 - If the system fails an unlock partway, the earlier bytes are released and the later ones still held.
 - If the system reports an error on a close, the descriptor is closed all the same.
 - After the override, the file's other descriptors stay open and hold nothing.
-- A name has to stay inside the granted folder. A new file is private to its owner, unless the grant
-  says otherwise.
+- A name has to stay inside the granted folder, and have no part that's empty, `.` or `..`. A new file
+  is private to its owner, unless the grant says otherwise. `:create` makes no folders.
+- A folder can be opened with `:read`, and so can `.`, but reading one fails.
 - `open`, `lock`, `unlock` and `close` declare the files that they touch, so only the program and its
   trusted packages can call them. An untrusted one can read and write through a descriptor that
   it's given.

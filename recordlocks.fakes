@@ -9,14 +9,25 @@ with Files = replaceable(FakeFiles.new()), Locks = replaceable(LockTable.new())
 pub shared type FakeFiles {
   // Every byte takes memory here, so making a file larger than this fails with `:too_large`.
   pub max_file_size: Size = 1 << 30,
-  names: Map<Text, FileKey> = Map(),
-  inodes: Map<FileKey, FakeInode> = Map(),
+  names: Map<Text, FileKey> = Map.of_pairs([(".", top_folder)]),
+  inodes: Map<FileKey, FakeInode> = Map.of_pairs([(top_folder, FakeInode { is_folder: true })]),
   opened: Map<Int, FileKey> = Map(),
   last_number: Int = 0,
   fault: Fault? = none,
 }
 
-type FakeInode { contents: List<u8>, ours: List<FakeLock> = [], theirs: List<FakeLock> = [] }
+const top_folder = FileKey { device: 1, inode: 0 }
+
+// Linux's limits, in bytes, on a whole name and on each part between its slashes.
+const max_name_size = 4095
+const max_part_size = 255
+
+type FakeInode {
+  contents: List<u8> = [],
+  is_folder: Bool = false,
+  ours: List<FakeLock> = [],
+  theirs: List<FakeLock> = [],
+}
 
 data FakeLock { range: Range, mode: Mode }
 
@@ -24,17 +35,18 @@ data Fault { calls_before: Size, error: FsError }
 
 pub fn FakeFiles.new() -> FakeFiles { FakeFiles {} }
 
-// Makes a new file, which takes the name from any other. Each device numbers its own inodes, and
-// reuses the number of a file that has no name or descriptor left, as real ones do.
+// Makes a new file, which takes the name from any other, and the folders above it.
 pub fn FakeFiles.add_file(edit self, name: Str, contents: [u8] = [], device: Int = 1) {
-  var key = FileKey { device, inode: 1 }
-  while @names.values().has(key) or @opened.values().has(key) { key.inode += 1 }
-  @inodes[key] = FakeInode { contents: copy contents }
-  @names[name] = key
+  @add_folders_above(name)
+  @add_inode(name, FakeInode { contents: copy contents }, device)
 }
+
+// Makes a folder and those above it, unless they exist. `Locks.open` never makes one.
+pub fn FakeFiles.add_folder(edit self, name: Str) { @add_folders_above("{name}/") }
 
 // Gives the file `existing` another name.
 pub fn FakeFiles.add_hard_link(edit self, existing: Str, name: Str) {
+  @add_folders_above(name)
   @names[name] = @key_of(existing)
 }
 
@@ -72,6 +84,57 @@ fn FakeFiles.key_of(self, name: Str) -> FileKey {
   @names.get(name) else panic("the fake has no file of that name")
 }
 
+// Each device numbers its own inodes, and reuses the number of a file that has no name or
+// descriptor left, as real ones do.
+fn FakeFiles.add_inode(edit self, name: Str, take inode: FakeInode, device: Int) {
+  var key = FileKey { device, inode: 1 }
+  while @names.values().has(key) or @opened.values().has(key) { key.inode += 1 }
+  @inodes[key] = inode
+  @names[name] = key
+}
+
+fn FakeFiles.add_folders_above(edit self, name: Str) {
+  for at, byte in name.bytes {
+    if byte == '/' and not @names.has(name[..at]) {
+      @add_inode(name[..at], FakeInode { is_folder: true }, top_folder.device)
+    }
+  }
+}
+
+// Why a disk would refuse to open this name, if it would.
+fn FakeFiles.refusal_of(self, name: Str, access: Access) -> FsError? {
+  if name == "." and access is :read { return none }
+  if name.size > max_name_size or not name.split('/').all(is_valid_part) { return :invalid }
+
+  var end = 0
+  for part in name.split('/') {
+    end += part.size
+    is_last = end == name.size
+    if part.size > max_part_size { return :invalid }
+    key = @names.get(name[..end]) else {
+      return if is_last and access is :create { none } else { :missing }
+    }
+
+    is_folder = @inodes[key].is_folder
+    if not is_last and not is_folder { return :not_folder }
+    if is_last and is_folder and access is not :read { return :is_folder }
+    end += 1
+  }
+
+  none
+}
+
+fn is_valid_part(part: Str) -> Bool {
+  part is not "" | "." | ".." and not part.has(0) and not is_unfinished_save(part)
+}
+
+// A grant refuses the hidden file that a save writes, such as .inbox.08f74e07b5925515.saving~.
+fn is_unfinished_save(part: Str) -> Bool {
+  part.split('.').list() is ["", _, .., tag, "saving~"]
+    and tag.size == 16
+    and tag.bytes.all(digit => digit.to_digit(16) is not none)
+}
+
 fn FakeFiles.next_fault(edit self) -> FsError? {
   Fault { calls_before, error } = try @fault.take()
   if calls_before == 0 { return error }
@@ -103,8 +166,9 @@ pub FakeFiles is Files {
   fn open(edit self, number: Int, name: Str, access: Access) -> Files.open {
     if number <= @last_number { return :number_taken }
     if @next_fault() is some(error) { return :failed(error) }
-    if access is :create and not @names.has(name) { @add_file(name) }
-    key = @names.get(name) else return :failed(:missing)
+    if @refusal_of(name, access) is some(error) { return :failed(error) }
+    if not @names.has(name) { @add_file(name) }
+    key = @key_of(name)
     @opened[number] = key
     @last_number = number
     :ok(key)
@@ -135,6 +199,7 @@ pub FakeFiles is Files {
 
   fn read(edit self, descriptor: Descriptor, range: Range) -> Files.read {
     if @next_fault() is some(error) { return :failed(error) }
+    if @inodes[descriptor.file].is_folder { return :failed(:is_folder) }
     contents = @inodes[descriptor.file].contents
     :ok(copy contents[min(range.start, contents.size)..min(range.end, contents.size)])
   }

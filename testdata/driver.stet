@@ -3,24 +3,31 @@
 import grants
 import io
 import recordlocks {
-  Access, Descriptor, DiskFiles, Files, LockTable, Locks, Mode, Offset, Range, whole_file,
+  Access, Descriptor, DiskFiles, Error, Files, LockTable, Locks, Mode, Offset, Range, whole_file,
 }
 
 fn main() {
   var descriptors = Map<Text, Descriptor>()
   with Files = DiskFiles.new(grants.writable("data")), Locks = LockTable.new() {
     io.each_stdin_line(line => {
-      words = line.utf8_lossy().words().map(word => Text(word))
-      answer = run(words, edit descriptors) catch error { "{error}" }
-      Console.print(answer)
+      Console.print(answer_to(words_of(line.utf8_lossy()), edit descriptors))
     })
+  }
+}
+
+fn words_of(line: Str) -> List<Text> { line.words().map(word => Text(word)) }
+
+fn answer_to(words: [Text], edit descriptors: Map<Text, Descriptor>) -> Text {
+  run(words, edit descriptors) catch Error(error) {
+    if error.reason is :system(cause) { "system: {cause.name}" } else { "{error}" }
   }
 }
 
 fn run(words: [Text], edit descriptors: Map<Text, Descriptor>) -> Text {
   match words {
-    ["open", name, access] =>
-      descriptors[name] = Locks.open(name, Access.from_name(access) else panic("no such access"))
+    // Later lines refer to a descriptor by its name, unless it's given a label.
+    ["open", name, access] => descriptors[name] = open(name, access)
+    ["open", name, access, "as", label] => descriptors[label] = open(name, access)
     ["lock", name, start, end, mode] => Locks.lock(
       descriptors[name],
       range(start, end),
@@ -41,6 +48,10 @@ fn run(words: [Text], edit descriptors: Map<Text, Descriptor>) -> Text {
   }
 
   "ok"
+}
+
+fn open(name: Str, access: Str) -> Descriptor {
+  Locks.open(name, Access.from_name(access) else panic("no such access"))
 }
 
 fn offset(word: Str) -> Offset { Offset(word.to_int() else panic("not a number")) }
