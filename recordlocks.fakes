@@ -12,6 +12,9 @@ pub shared type FakeFiles {
   names: Map<Text, FileKey> = Map.of_pairs([(".", top_folder)]),
   inodes: Map<FileKey, FakeInode> = Map.of_pairs([(top_folder, FakeInode { is_folder: true })]),
   opened: Map<Int, FileKey> = Map(),
+  // As on a disk, a descriptor whose sync has failed repeats that error for each later write,
+  // resize and sync, and for its close.
+  sync_errors: Map<Int, FsError> = Map(),
   last_number: Int = 0,
   fault: Fault? = none,
 }
@@ -50,7 +53,8 @@ pub fn FakeFiles.add_hard_link(edit self, existing: Str, name: Str) {
   @names[name] = @key_of(existing)
 }
 
-// Removes one name. The file's other names and its descriptors go on working.
+// Removes one name. The file's other names and its descriptors go on working, but once it has no
+// name, a writer's sync fails with `:missing`.
 pub fn FakeFiles.remove(edit self, name: Str) {
   _ = @names.swap_remove(name) else panic("the fake has no file of that name")
 }
@@ -142,6 +146,11 @@ fn FakeFiles.next_fault(edit self) -> FsError? {
   none
 }
 
+fn FakeFiles.change_error(edit self, descriptor: Descriptor) -> FsError? {
+  fault = @next_fault()
+  if @sync_errors.get(descriptor.number) is some(error) { error } else { fault }
+}
+
 fn fake_lock(edit own: List<FakeLock>, others: [FakeLock], wanted: FakeLock) -> Bool {
   is_busy = others.any(
     lock => lock.range.overlaps(wanted.range) and (lock.mode, wanted.mode) != (:shared, :shared)
@@ -189,7 +198,7 @@ pub FakeFiles is Files {
   fn close(edit self, descriptor: Descriptor) -> Files.close {
     key = @opened.swap_remove(descriptor.number) else return :failed(:closed)
     @inodes[key].ours.clear()
-    if @next_fault() is some(error) { :failed(error) } else { :done }
+    if @change_error(descriptor) is some(error) { :failed(error) } else { :done }
   }
 
   fn size(edit self, descriptor: Descriptor) -> Files.size {
@@ -205,7 +214,7 @@ pub FakeFiles is Files {
   }
 
   fn write(edit self, descriptor: Descriptor, at: Offset, data: [u8]) -> Files.write {
-    if @next_fault() is some(error) { return :failed(error) }
+    if @change_error(descriptor) is some(error) { return :failed(error) }
     if data.is_empty() { return :done }
     if at + data.size > @max_file_size { return :failed(:too_large) }
     edit contents = @inodes[descriptor.file].contents
@@ -215,7 +224,7 @@ pub FakeFiles is Files {
   }
 
   fn resize(edit self, descriptor: Descriptor, size: Offset) -> Files.resize {
-    if @next_fault() is some(error) { return :failed(error) }
+    if @change_error(descriptor) is some(error) { return :failed(error) }
     if size > @max_file_size { return :failed(:too_large) }
     edit contents = @inodes[descriptor.file].contents
     contents.truncate(size)
@@ -223,7 +232,10 @@ pub FakeFiles is Files {
     :done
   }
 
-  fn sync(edit self, _descriptor: Descriptor) -> Files.sync {
-    if @next_fault() is some(error) { :failed(error) } else { :done }
+  fn sync(edit self, descriptor: Descriptor) -> Files.sync {
+    is_lost = descriptor.access is not :read and not @names.values().has(descriptor.file)
+    error = @change_error(descriptor) else if is_lost { FsError.missing } else { return :done }
+    @sync_errors[descriptor.number] = error
+    :failed(error)
   }
 }

@@ -87,7 +87,9 @@ pub port Locks {
   // Cuts the file short, or extends it with zeros. Its locks stay as they are.
   resize(descriptor: Descriptor, size: Offset) keeps fails Error
 
-  // Makes the contents durable. A new file's name needs `io.sync_parent` too.
+  // Makes the contents durable. A new file's name needs `io.sync_parent` too. A writer's sync fails
+  // with `:missing` if the file has no name left. After any failure here, this descriptor's writes,
+  // resizes and syncs fail in the same way, and its close reports it. Its locks are unaffected.
   sync(descriptor: Descriptor) keeps fails Error
 }
 

@@ -54,9 +54,27 @@ fn append(mailbox: Descriptor, message: [u8]) {
     Locks.write(mailbox, end, message)
     Locks.sync(mailbox)
   } catch error {
-    Locks.resize(mailbox, end)
+    Locks.resize(mailbox, end) catch _ { cut_off_and_unlock(mailbox, end) }
     fail error
   }
+}
+
+// A descriptor whose sync has failed can't change its file, so this takes another. That one can't
+// be closed until the lock is released.
+fn cut_off_and_unlock(mailbox: Descriptor, end: Offset) {
+  spare = Locks.open(mailbox.name, :write)
+  {
+    // The name may lead to another file by now, and that one isn't locked.
+    if spare.file == mailbox.file {
+      Locks.resize(spare, end)
+      Locks.sync(spare)
+    }
+  } catch error {
+    Log.line("the message may still be there: {error}")
+  }
+
+  Locks.unlock(mailbox, whole_file)
+  finish(spare)
 }
 
 // Another part of the program may have this file locked, perhaps under another name. The close is

@@ -1,5 +1,7 @@
 import recordlocks { Range }
+import system { Disk, FakeDisk, Fs }
 import tasks
+import unix { FileControl, FileInfo }
 
 with recordlocks
 
@@ -29,6 +31,22 @@ test "a message that can't be synced is taken out again" {
   Files.fail_next(:full, calls_before: 4)  // Open, lock, size and write come first.
   expect deliver("ann", "two\n") fails Error { reason: :system(:full), .. }
   expect Files.contents("ann") == "one\n".bytes and Files.open_count() == 0
+}
+
+test "it's taken out again on a disk too" with Fs, Disk, FileInfo, FileControl = FakeDisk.new() {
+  Fs.write_file("ann", "one\n")
+  Fs.failing_syncs = 1
+  with Files = DiskFiles.new(grants.writable(".")), Locks = LockTable.new() {
+    expect deliver("ann", "two\n") fails Error { reason: :system(:other), .. }
+    expect Fs.files["ann"] == "one\n".bytes and Fs.open_count() == 0
+  }
+}
+
+test "taking a message out doesn't cut a file that has replaced the mailbox" {
+  mailbox = Locks.open("ann", :create)
+  Files.add_file("ann", "new\n")
+  expect append(mailbox, "one\n") fails Error { reason: :system(:missing), .. }
+  expect Files.contents("ann") == "new\n".bytes
 }
 
 test "giving up on an alias doesn't drop the lock on the mailbox itself" {

@@ -2,6 +2,7 @@
 // test/transcripts.py replays the same ones on a real disk, so the three can't drift apart.
 //
 // A line is a call and its answer, or a `$` and what another program does to the folder.
+import file_details
 import recordlocks { FakeFiles }
 import system { Disk, FakeDisk, Fs }
 import unix { FileControl, FileInfo }
@@ -26,6 +27,8 @@ test "the fake gives each transcript's answers" {
   with Files = FakeFiles.new(), Locks = LockTable.new() {
     replay_each(words => match words {
       ["mkdir", name] => Files.add_folder(name)
+      ["rm", name] => Files.remove(name)
+      ["ln", from, to] | ["ln", "-f", from, to] => Files.add_hard_link(from, to)
       else => panic("no such command")
     })
   }
@@ -36,6 +39,12 @@ test "DiskFiles gives each transcript's answers"
   with Files = DiskFiles.new(grants.writable(".")), Locks = LockTable.new() {
     replay_each(words => match words {
       ["mkdir", name] => io.make_folders("./{name}")
+      ["rm", name] => io.remove("./{name}")
+      ["ln", from, to] => file_details.make_hard_link("./{from}", "./{to}")
+      ["ln", "-f", from, to] => {
+        io.remove("./{to}")
+        file_details.make_hard_link("./{from}", "./{to}")
+      }
       else => panic("no such command")
     })
   }

@@ -71,6 +71,38 @@ test "working on the contents leaves the locks alone" {
   }
 }
 
+fn gives_up_after_a_failed_sync(fail_next_sync: fn()) {
+  inbox = Locks.open("inbox", :create)
+  spare = Locks.open("inbox", :write)
+  Locks.lock(inbox, whole_file, :exclusive)
+  Locks.write(inbox, 0, "hello")
+  fail_next_sync()
+  failure = Error { name: "inbox", reason: :system(:other) }
+  for _ in 0..2 { expect Locks.sync(inbox) fails failure }
+  expect Locks.write(inbox, 0, "x") fails failure
+  expect Locks.write(inbox, 0, "") fails failure
+  expect Locks.resize(inbox, 0) fails failure
+
+  Locks.resize(spare, 1)
+  Locks.sync(spare)
+  expect Locks.size(inbox) == 1
+  expect Locks.close(inbox) fails Error { reason: :would_drop_locks(_), .. }
+  Locks.unlock(inbox, whole_file)
+  expect Locks.close(inbox) fails failure
+  expect Locks.descriptors(spare) == [spare]
+  Locks.close(spare)
+}
+
+test "after a failed sync, only another descriptor can change the file" {
+  with Files = FakeFiles.new(), Locks = LockTable.new() {
+    gives_up_after_a_failed_sync(() => Files.fail_next(:other))
+  }
+
+  with Files = DiskFiles.new(grants.writable(".")), Locks = LockTable.new() {
+    gives_up_after_a_failed_sync(() => { Fs.failing_syncs = 1 })
+  }
+}
+
 test "what's written through one descriptor is read through another" {
   with Files = FakeFiles.new(), Locks = LockTable.new() { writes_and_reads() }
   with Files = DiskFiles.new(grants.writable(".")), Locks = LockTable.new() { writes_and_reads() }
