@@ -1,6 +1,10 @@
 # Notes
 
 ## Open questions
+- **Should a second table with its own `DiskFiles` be refused?** Rule 2 holds within a table. With two
+  on one folder, a file has a record in each. They exclude each other as two processes would, neither
+  can drop the other's locks, and neither takes the other's descriptors. Refusing the second would
+  take a register for the whole process, and would rule out a table for each core.
 - **May a descriptor be closed when the only locks on the file are its own?** The spec refuses a close
   that would release "locks still in use", and doesn't say whose. Every held lock counts as in use,
   so the close is refused until they're released.

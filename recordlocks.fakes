@@ -16,6 +16,7 @@ pub shared type FakeFiles {
   // resize and sync, and for its close.
   sync_errors: Map<Int, FsError> = Map(),
   last_number: Int = 0,
+  origin: Origin,
   fault: Fault? = none,
 }
 
@@ -36,7 +37,7 @@ data FakeLock { range: Range, mode: Mode }
 
 data Fault { calls_before: Size, error: FsError }
 
-pub fn FakeFiles.new() -> FakeFiles { FakeFiles {} }
+pub fn FakeFiles.new() -> FakeFiles { FakeFiles { origin: :fake(Random.below(1 << 62)) } }
 
 // Makes a new file, which takes the name from any other, and the folders above it.
 pub fn FakeFiles.add_file(edit self, name: Str, contents: [u8] = [], device: Int = 1) {
@@ -180,7 +181,7 @@ pub FakeFiles is Files {
     key = @key_of(name)
     @opened[number] = key
     @last_number = number
-    :ok(key)
+    :ok(key, @origin)
   }
 
   fn lock(edit self, descriptor: Descriptor, range: Range, mode: Mode) -> Files.lock {

@@ -33,7 +33,13 @@ pub type Descriptor {
   pub readonly name: Text,
   pub readonly access: Access,
   pub readonly file: FileKey,
+  origin: Frozen<Origin>,  // With a bare FileId in it, importers would have to write `copy`.
 }
+
+Descriptor is Equal
+
+// Every table numbers its descriptors from 1, so this tells those of two tables apart.
+type Origin = disk(system.FileId) | fake(Int)
 
 Descriptor is Shown {
   fn text(self) -> Text { "descriptor {@number} ({@name})" }

@@ -84,9 +84,10 @@ pub DiskFiles is Files {
     if number <= @last_number { return :number_taken }
     file = @folder.open(name, open_mode(access), none) catch error { return :failed(error.reason) }
     stat = file.stat() catch error { return :failed(error.reason) }
+    origin = Origin.disk(file.handle.id())
     @handles[number] = file
     @last_number = number
-    :ok(FileKey { device: stat.device, inode: stat.inode })
+    :ok(FileKey { device: stat.device, inode: stat.inode }, origin)
   }
 
   fn lock(edit self, descriptor: Descriptor, range: Range, mode: Mode) -> Files.lock uses files {

@@ -12,7 +12,7 @@ pub type Reason =
   | held_elsewhere
   // The descriptor was opened with `:read`, and this needs more.
   | read_only
-  // The descriptor has been closed.
+  // The descriptor has been closed, or was opened by another table.
   | closed
   // Another `LockTable` is using the same `Files`, and wouldn't know of this one's locks.
   | second_table

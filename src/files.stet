@@ -11,7 +11,7 @@ pub port Files {
   //
   // The key has to come from the open file. A lookup of the name could find a newer one.
   internal open(number: Int, name: Str, access: Access) keeps
-    -> ok(FileKey) | number_taken | failed(FsError)
+    -> ok(FileKey, Origin) | number_taken | failed(FsError)
 
   // Replaces whatever lock the process has on these bytes. Unless it's `done`, nothing changes.
   internal lock(descriptor: Descriptor, range: Range, mode: Mode) -> done | busy | failed(FsError)

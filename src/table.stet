@@ -111,7 +111,7 @@ fn LockTable.close_and_forget_locks(edit self, descriptor: Descriptor) fails Err
 pub LockTable is Locks {
   fn open(edit self, name: Str, access: Access) -> Descriptor fails Error uses Files {
     claim if succeeds {
-      last Files.open returned answer and answer == :ok(result.file)
+      last Files.open returned answer and answer == :ok(result.file, result.origin.value)
     }
 
     claim if succeeds { @is_open(result) and not (old self).is_open(result) }
@@ -126,13 +126,13 @@ pub LockTable is Locks {
     claim never uses Files except [Files.open]
 
     number = @last_number + 1
-    key = match Files.open(number, name, access) {
-      :ok(key) => key
+    (key, origin) = match Files.open(number, name, access) {
+      :ok(key, origin) => (key, origin)
       :number_taken => fail Error { name, reason: :second_table }
       :failed(error) => fail Error { name, reason: :system(error) }
     }
 
-    descriptor = Descriptor { number, name, access, file: key }
+    descriptor = Descriptor { number, name, access, file: key, origin: Frozen.of(origin) }
     @last_number += 1
     @files.get_or_insert(key, SharedFile {}).descriptors[number] = descriptor
     descriptor

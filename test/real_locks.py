@@ -55,6 +55,7 @@ def check_closing():
         "bytes 7..9 exclusive, held by descriptor 2 (inbox)",
     )
     expect("peek alias")
+    expect("close_in_second_table alias", "alias: the descriptor is closed")
     expect_locks("..ss.x.xx.")
 
     expect("force alias")

@@ -35,6 +35,7 @@ fn run(words: [Text], edit descriptors: Map<Text, Descriptor>) -> Text {
     )
     ["unlock", name, start, end] => Locks.unlock(descriptors[name], range(start, end))
     ["close", name] => Locks.close(descriptors[name])
+    ["close_in_second_table", name] => close_in_second_table(descriptors[name])
     ["force", name] => _ = recordlocks.close_dropping_locks(descriptors[name])
     ["write", name, at, text] => Locks.write(descriptors[name], offset(at), text)
     ["resize", name, size] => Locks.resize(descriptors[name], offset(size))
@@ -52,6 +53,13 @@ fn run(words: [Text], edit descriptors: Map<Text, Descriptor>) -> Text {
 
 fn open(name: Str, access: Str) -> Descriptor {
   Locks.open(name, Access.from_name(access) else panic("no such access"))
+}
+
+fn close_in_second_table(descriptor: Descriptor) {
+  with Files = DiskFiles.new(grants.writable("data")), Locks = LockTable.new() {
+    _ = Locks.open(descriptor.name, descriptor.access)
+    Locks.close(descriptor)
+  }
 }
 
 fn offset(word: Str) -> Offset { Offset(word.to_int() else panic("not a number")) }
