@@ -2,7 +2,11 @@ part of recordlocks
 
 // Knows every descriptor that the program has open, and what each one holds. Provide one, in
 // `main`. Tasks can share it.
-pub shared type LockTable { files: Map<FileKey, SharedFile> = Map(), last_number: Size = 0 }
+pub shared type LockTable {
+  files: Map<FileKey, SharedFile> = Map(),
+  last_number: Size = 0,
+  no_copies: NoCopies = NoCopies {},
+}
   claim every key, file in @files {
     every number, descriptor in file.descriptors {
       descriptor.file == key and number <= @last_number
@@ -10,6 +14,9 @@ pub shared type LockTable { files: Map<FileKey, SharedFile> = Map(), last_number
   }
   // Only these three change who holds what. That covers a method that's added later too.
   claim every pub method except [lock, unlock, force_close] { hold_the_same(self, old self) }
+
+// A copy of a table would have its descriptors, and could close one without knowing of later locks.
+unique type NoCopies {}
 
 // What all the descriptors of one file share. They're keyed by number.
 type SharedFile { descriptors: Map<Int, Descriptor> = Map(), record: Record = Record() }

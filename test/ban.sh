@@ -1,7 +1,7 @@
 #!/bin/sh
 set -e
 # Adds the package to a new program, as an untrusted package, and checks that the program can ban
-# the override and that there's no other way to reach it.
+# the override and that there's no other way to reach it, such as through a copy of the table.
 package=$PWD
 app=$(mktemp -d)
 trap 'rm -rf "$app"' EXIT
@@ -44,6 +44,8 @@ program '_ = Files.close(inbox)'
 is_refused_with 'close.*internal'
 program 'var locks = LockTable.new(); _ = locks.force_close(inbox)'
 is_refused_with 'not-public.*force_close'
+program 'locks = LockTable.new(); with Locks = copy locks { Locks.close(inbox) }'
+is_refused_with "LockTable.*can't be copied"
 
 program 'Locks.close(inbox)'
 builds
