@@ -1,23 +1,17 @@
 // Runs generated calls on the package and on a list of single locked bytes. After each call it
-// compares the answer, the lock records, and the locks that the system really has.
-import file_details
+// compares the answer, the lock records, the contents, and the locks that the system really has.
 import grants
-import io
 import recordlocks {
-  Access, Descriptor, DiskFiles, Error, Files, HeldRange, LockTable, Locks, Mode, Range,
+  Access, Descriptor, DiskFiles, Error, Files, HeldRange, LockTable, Locks, Mode, Range, Reason,
+  whole_file,
 }
-import system { Disk, FakeDisk, Fs }
+import system { Disk, FakeDisk, Fs, FsError }
 import unix { FileControl, FileInfo }
-import ./disk { mode_on_disk }
+import ./worlds { DiskWorld, FakeWorld, World }
 
 const file_size = 5
 
-table Name | file: Int {
-  inbox    | 0
-  alias    | 0
-  other    | 1
-}
-
+type Name = inbox | alias | other
 type Slot = Int where 0 <= it < 4
 type Byte = Int where 0 <= it < file_size
 
@@ -27,28 +21,49 @@ type Step =
   | close(Slot)
   | force_close(Slot)
   | reopen(Slot, Name, Access)
+  | write(Slot, Byte, u8)
+  | resize(Slot, Byte)
+  | sync(Slot)
+  // The rest are another process's.
+  | lock_elsewhere(Name, Byte, Byte, Mode)
+  | unlock_elsewhere(Name, Byte, Byte)
+  | remove(Name)
+  | replace(Name)
+  | link(Name, Name)
 
-data ModelDescriptor { real: Descriptor, file: Int, can_write: Bool, is_open: Bool = true }
-data LockedByte { slot: Slot, file: Int, byte: Int, mode: Mode }
-data Model { slots: List<ModelDescriptor>, locked: List<LockedByte> = [] }
+data ModelDescriptor {
+  real: Descriptor,
+  file: Int,
+  can_write: Bool,
+  is_open: Bool = true,
+  sync_error: FsError? = none,
+}
 
-fn open(name: Name, access: Access) -> ModelDescriptor {
-  ModelDescriptor {
-    real: Locks.open(name.name, access),
-    file: name.file,
-    can_write: access != :read,
-  }
+// A slot of none is the other process.
+data LockedByte { slot: Slot?, file: Int, byte: Int, mode: Mode }
+
+// A file is a position in `contents`.
+data Model<W: World> {
+  world: W,
+  names: Map<Name, Int> = Map(),
+  contents: List<List<u8>> = [],
+  slots: List<ModelDescriptor> = [],
+  locked: List<LockedByte> = [],
 }
 
 fn between(a: Byte, b: Byte) -> Range { Range(min(a, b), max(a, b) + 1) }
+
+fn Model.ours_at(self, file: Int, byte: Int) -> List<LockedByte> {
+  @locked.filter(lock => lock.slot is not none and lock.file == file and lock.byte == byte)
+}
 
 // Builds a file's record a byte at a time.
 fn Model.held(self, file: Int) -> List<HeldRange> {
   var held = List<HeldRange>()
   for byte in 0..file_size {
-    here = @locked.filter(lock => lock.file == file and lock.byte == byte)
+    here = @ours_at(file, byte)
     mode = here.first()?.mode else continue
-    holders = here.map(lock => @slots[lock.slot].real).sorted_by(holder => holder.number)
+    holders = here.filter_map(lock => @slots[try lock.slot].real).sorted_by(holder => holder.number)
     if edit held.last() is some(last)
         and last.range.end == byte
         and last.mode == mode
@@ -62,106 +77,228 @@ fn Model.held(self, file: Int) -> List<HeldRange> {
   held
 }
 
-fn Model.forget(edit self, slot: Slot, range: Range) {
-  @locked.retain(lock => lock.slot != slot or lock.byte < range.start or lock.byte >= range.end)
-}
-
-fn Model.lock(edit self, slot: Slot, range: Range, mode: Mode) {
-  ModelDescriptor { real, file, can_write, is_open } = copy @slots[slot]
-  clashes = @locked.filter(
+fn Model.clashes(self, slot: Slot?, file: Int, range: Range, mode: Mode) -> List<LockedByte> {
+  @locked.filter(
     lock => lock.file == file
       and lock.slot != slot
       and range.start <= lock.byte < range.end
       and (lock.mode, mode) != (:shared, :shared)
   )
-  in_the_way =
-    @held(file).filter(held => clashes.any(lock => held.range.start <= lock.byte < held.range.end))
-  if not is_open {
-    expect Locks.lock(real, range, mode) fails Error { reason: :closed, .. }
+}
+
+fn Model.forget(edit self, slot: Slot?, file: Int, range: Range) {
+  @locked.retain(
+    lock => lock.slot != slot or lock.file != file or not range.start <= lock.byte < range.end
+  )
+}
+
+fn Model.grant(edit self, slot: Slot?, file: Int, range: Range, mode: Mode) {
+  @forget(slot, file, range)
+  for byte in range.start..range.end { @locked.push(LockedByte { slot, file, byte, mode }) }
+}
+
+fn Model.add_file(edit self, name: Name) {
+  @names[name] = @contents.size
+  @contents.push([])
+}
+
+// Makes a call, which has to fail for this reason if there is one. Returns whether it succeeded.
+fn ends_with(name: Str, reason: Reason?, call: fn() fails Error) -> Bool {
+  call() catch error {
+    expect error.name == name and error.reason == reason
+    return false
+  }
+
+  expect reason is none
+  true
+}
+
+fn Model.open(edit self, name: Name, access: Access) -> ModelDescriptor? {
+  var real: Descriptor? = none
+  reason: Reason? = if @names.has(name) or access == :create { none } else { :system(:missing) }
+  if not ends_with(name.name, reason, () => { real = Locks.open(name.name, access) }) {
+    return none
+  }
+
+  if not @names.has(name) { @add_file(name) }
+  ModelDescriptor { real: try real, file: @names[name], can_write: access != :read }
+}
+
+fn Model.lock(edit self, slot: Slot, range: Range, mode: Mode) {
+  ModelDescriptor { real, file, can_write, is_open, .. } = copy @slots[slot]
+  clashes = @clashes(slot, file, range, mode)
+  in_the_way = @held(file).filter(
+    held => clashes.any(
+      lock => lock.slot is not none and held.range.start <= lock.byte < held.range.end
+    )
+  )
+  reason: Reason? = if not is_open {
+    :closed
   } else if mode == :exclusive and not can_write {
-    expect Locks.lock(real, range, mode) fails Error { reason: :read_only, .. }
+    :read_only
+  } else if not in_the_way.is_empty() {
+    :held_here(in_the_way)
   } else if not clashes.is_empty() {
-    expect Locks.lock(real, range, mode) fails Error {
-      name: real.name,
-      reason: :held_here(in_the_way),
-    }
+    :held_elsewhere
   } else {
-    Locks.lock(real, range, mode)
-    @forget(slot, range)
-    for byte in range.start..range.end { @locked.push(LockedByte { slot, file, byte, mode }) }
+    none
+  }
+
+  if ends_with(real.name, reason, () => Locks.lock(real, range, mode)) {
+    @grant(slot, file, range, mode)
   }
 }
 
 fn Model.unlock(edit self, slot: Slot, range: Range) {
-  if @slots[slot].is_open {
-    Locks.unlock(@slots[slot].real, range)
-    @forget(slot, range)
-  } else {
-    expect Locks.unlock(@slots[slot].real, range) fails Error { reason: :closed, .. }
-  }
+  ModelDescriptor { real, file, is_open, .. } = copy @slots[slot]
+  reason: Reason? = if is_open { none } else { :closed }
+  if ends_with(real.name, reason, () => Locks.unlock(real, range)) { @forget(slot, file, range) }
 }
 
 fn Model.close(edit self, slot: Slot, is_forced: Bool) {
-  ModelDescriptor { real, file, is_open, .. } = copy @slots[slot]
+  ModelDescriptor { real, file, is_open, sync_error, .. } = copy @slots[slot]
   held = @held(file)
-  if not is_open {
-    expect Locks.close(real) fails Error { reason: :closed, .. }
-    expect recordlocks.close_dropping_locks(real) fails Error { reason: :closed, .. }
-  } else if is_forced {
-    expect recordlocks.close_dropping_locks(real) == held
-    @locked.retain(lock => lock.file != file)
-    @slots[slot].is_open = false
-  } else if held.is_empty() {
-    Locks.close(real)
-    @slots[slot].is_open = false
+  is_refused = not is_forced and not held.is_empty()
+  reason: Reason? = if not is_open {
+    :closed
+  } else if is_refused {
+    :would_drop_locks(held)
   } else {
-    expect Locks.close(real) fails Error { name: real.name, reason: :would_drop_locks(held) }
+    sync_error.map(error => Reason.system(error))
+  }
+
+  _ = ends_with(real.name, reason, () => {
+    if is_forced {
+      lost = recordlocks.close_dropping_locks(real)
+      expect lost == held
+    } else {
+      Locks.close(real)
+    }
+  })
+
+  if is_open and not is_refused {
+    @locked.retain(lock => lock.slot is none or lock.file != file)
+    @slots[slot].is_open = false
   }
 }
 
-fn follow(steps: [Step], system_mode: fn(Str, Int) -> Mode? fails io.Error) {
-  var model = Model {
-    slots: [open(:inbox, :write), open(:alias, :write), open(:alias, :read), open(:other, :write)],
+// Why a write or a resize has to fail.
+fn ModelDescriptor.refusal(self) -> Reason? {
+  if not @is_open { return :closed }
+  if not @can_write { :read_only } else { :system(try @sync_error) }
+}
+
+fn Model.write(edit self, slot: Slot, at: Byte, value: u8) {
+  writer = copy @slots[slot]
+  if ends_with(writer.real.name, writer.refusal(), () => Locks.write(writer.real, at, [value])) {
+    @contents[writer.file].grow_to(at + 1, 0)
+    @contents[writer.file][at] = value
+  }
+}
+
+fn Model.resize(edit self, slot: Slot, size: Byte) {
+  writer = copy @slots[slot]
+  if ends_with(writer.real.name, writer.refusal(), () => Locks.resize(writer.real, size)) {
+    @contents[writer.file] = List.filled_by(size, at => @contents[writer.file].get(at) else 0)
+  }
+}
+
+fn Model.sync(edit self, slot: Slot) {
+  ModelDescriptor { real, file, can_write, is_open, sync_error } = copy @slots[slot]
+  is_lost = can_write and not @names.values().has(file)
+  error: FsError? = sync_error else if is_lost { :missing } else { none }
+  reason: Reason? = if is_open { error.map(cause => Reason.system(cause)) } else { :closed }
+  _ = ends_with(real.name, reason, () => Locks.sync(real))
+  @slots[slot].sync_error = error
+}
+
+fn Model.remove(edit self, name: Name) {
+  if @names.swap_remove(name) is not none { @world.remove(name.name) }
+}
+
+fn Model.take_step(edit self, step: Step) {
+  match step {
+    :lock(slot, a, b, mode) => @lock(slot, between(a, b), mode)
+    :unlock(slot, a, b) => @unlock(slot, between(a, b))
+    :close(slot) => @close(slot, is_forced: false)
+    :force_close(slot) => @close(slot, is_forced: true)
+    :reopen(slot, name, access) => if not @slots[slot].is_open {
+      @slots[slot] = @open(name, access) else return
+    }
+    :write(slot, at, value) => @write(slot, at, value)
+    :resize(slot, size) => @resize(slot, size)
+    :sync(slot) => @sync(slot)
+    :lock_elsewhere(name, a, b, mode) => {
+      file = @names.get(name) else return
+      is_free = @clashes(none, file, between(a, b), mode).is_empty()
+      expect @world.lock_elsewhere(name.name, between(a, b), mode) == is_free
+      if is_free { @grant(none, file, between(a, b), mode) }
+    }
+    :unlock_elsewhere(name, a, b) => {
+      file = @names.get(name) else return
+      @world.unlock_elsewhere(name.name, between(a, b))
+      @forget(none, file, between(a, b))
+    }
+    :remove(name) => @remove(name)
+    :replace(name) => {
+      @remove(name)
+      @world.add_file(name.name)
+      @add_file(name)
+    }
+    :link(existing, name) => if existing != name {
+      file = @names.get(existing) else return
+      @remove(name)
+      @world.add_hard_link(existing.name, name.name)
+      @names[name] = file
+    }
+  }
+}
+
+fn Model.compare(edit self) {
+  still_open = @slots.filter(slot => slot.is_open).sorted_by(slot => slot.real.number)
+  for slot in still_open {
+    expect Locks.held(slot.real) == @held(slot.file)
+    expect Locks.descriptors(slot.real)
+      == still_open.filter(other => other.file == slot.file).map(other => other.real)
+    expect Locks.read(slot.real, whole_file) == @contents[slot.file]
+    expect Locks.size(slot.real) == @contents[slot.file].size
+  }
+
+  for name, file in @names {
+    for byte in 0..file_size {
+      expect @world.mode_at(name.name, byte) == @ours_at(file, byte).first()?.mode
+    }
+  }
+}
+
+fn follow<W: World>(take world: W, steps: [Step]) {
+  var model = Model { world }
+  for step in [Step.replace(:inbox), :link(:inbox, :alias), :replace(:other)] {
+    model.take_step(step)
+  }
+
+  for (name, access) in [
+    (Name.inbox, Access.write),
+    (:alias, :write),
+    (:alias, :read),
+    (:other, :write),
+  ] {
+    model.slots.push(model.open(name, access) else panic("the file was just made"))
   }
 
   for step in steps {
-    match step {
-      :lock(slot, a, b, mode) => model.lock(slot, between(a, b), mode)
-      :unlock(slot, a, b) => model.unlock(slot, between(a, b))
-      :close(slot) => model.close(slot, is_forced: false)
-      :force_close(slot) => model.close(slot, is_forced: true)
-      :reopen(slot, name, access) => if not model.slots[slot].is_open {
-        model.slots[slot] = open(name, access)
-      }
-    }
-
-    still_open = model.slots.filter(slot => slot.is_open).sorted_by(slot => slot.real.number)
-    for slot in still_open {
-      expect Locks.held(slot.real) == model.held(slot.file)
-      expect Locks.descriptors(slot.real)
-        == still_open.filter(other => other.file == slot.file).map(other => other.real)
-    }
-
-    for name in [Name.inbox, :other] {
-      for byte in 0..file_size {
-        expect system_mode(name.name, byte)
-          == model.locked.first_where(lock => lock.file == name.file and lock.byte == byte)?.mode
-      }
-    }
+    model.take_step(step)
+    model.compare()
   }
 }
 
 test "the package agrees with the model on its fake" (steps: List<Step>) with recordlocks {
-  for name in ["inbox", "other"] { Files.add_file(name) }
-  Files.add_hard_link("inbox", "alias")
-  follow(steps, (name, byte) => Files.mode_at(name, byte))
+  follow(FakeWorld {}, steps)
 }
 
 test "the package agrees with the model on a disk" (steps: List<Step>)
     with Fs, Disk, FileInfo, FileControl = FakeDisk.new() {
-  for name in ["inbox", "other"] { Fs.files[name] = [] }
-  file_details.make_hard_link("inbox", "alias")
   with Files = DiskFiles.new(grants.writable(".")), Locks = LockTable.new() {
-    follow(steps, (name, byte) => mode_on_disk(byte, name))
+    follow(DiskWorld {}, steps)
   }
 }

@@ -1,0 +1,73 @@
+// What surrounds a table in the model's tests: the file system, and another process that uses it.
+import file_details
+import io
+import recordlocks { Files, Mode, Range }
+import system { Disk, FakeDisk, Fs }
+import unix { FileControl, FileInfo }
+import ./disk { mode_on_disk }
+
+with recordlocks
+with Fs, Disk, FileInfo, FileControl = FakeDisk.new()
+
+pub trait World {
+  add_file(self, name: Str) fails io.Error
+  add_hard_link(self, existing: Str, name: Str) fails io.Error
+  remove(self, name: Str) fails io.Error
+  lock_elsewhere(edit self, name: Str, range: Range, mode: Mode) -> Bool fails io.Error
+  unlock_elsewhere(edit self, name: Str, range: Range) fails io.Error
+
+  // The lock that the system has on a byte for this process.
+  mode_at(edit self, name: Str, byte: Int) -> Mode? fails io.Error
+}
+
+pub data FakeWorld {}
+
+pub FakeWorld is World {
+  fn add_file(self, name: Str) { Files.add_file(name) }
+  fn add_hard_link(self, existing: Str, name: Str) { Files.add_hard_link(existing, name) }
+  fn remove(self, name: Str) { Files.remove(name) }
+
+  fn lock_elsewhere(edit self, name: Str, range: Range, mode: Mode) -> Bool {
+    Files.lock_elsewhere(name, range, mode)
+  }
+
+  fn unlock_elsewhere(edit self, name: Str, range: Range) { Files.unlock_elsewhere(name, range) }
+  fn mode_at(edit self, name: Str, byte: Int) -> Mode? { Files.mode_at(name, byte) }
+}
+
+// The other process has one handle for each inode.
+pub data DiskWorld { outsiders: Map<Int, io.File> = Map() }
+
+fn DiskWorld.outsider(edit self, name: Str) -> system.FileId {
+  file = io.open_to_write("./{name}", durable: false)
+  inode = file.stat().inode
+  @outsiders.get_or_insert(inode, file).handle.id()
+}
+
+pub DiskWorld is World {
+  fn add_file(self, name: Str) { Fs.write_file(name, []) }
+
+  fn add_hard_link(self, existing: Str, name: Str) {
+    file_details.make_hard_link("./{existing}", "./{name}")
+  }
+
+  fn remove(self, name: Str) { io.remove("./{name}") }
+
+  fn lock_elsewhere(edit self, name: Str, range: Range, mode: Mode) -> Bool {
+    lock: system.Lock = if mode is :shared { :shared } else { :exclusive }
+    Disk.lock(@outsider(name), range.start, range.end - range.start, lock) is :done
+  }
+
+  fn unlock_elsewhere(edit self, name: Str, range: Range) {
+    expect Disk.lock(@outsider(name), range.start, range.end - range.start, :unlock) is :done
+  }
+
+  // Asking through the other process's handle leaves its own locks out.
+  fn mode_at(edit self, name: Str, byte: Int) -> Mode? {
+    if Disk.is_locked(@outsider(name), byte, 1) is :locked {
+      mode_on_disk(byte, name)
+    } else {
+      none
+    }
+  }
+}
