@@ -30,7 +30,8 @@
 - An exclusive lock needs a descriptor that can write. Reading and writing need no lock.
 - If the system fails an unlock partway, the earlier bytes are released and the later ones still held.
 - If the system reports an error on a close, the descriptor is closed all the same.
-- After the override, the file's other descriptors stay open and hold nothing.
+- After the override, the file's other descriptors stay open and hold nothing. If the system fails
+  the override, it may keep other processes out of those bytes until the file's next close.
 - A name has to stay inside the granted folder, and have no part that's empty, `.` or `..`. A new file
   is private to its owner, unless the grant says otherwise. `:create` makes no folders.
 - A folder can be opened with `:read`, and so can `.`, but reading one fails.

@@ -85,6 +85,9 @@ pub fn FakeFiles.fail_next(edit self, error: FsError, calls_before: Size = 0) {
   @fault = Fault { calls_before, error }
 }
 
+// Takes back a `fail_next`, and returns whether its failure was still to come.
+pub fn FakeFiles.cancel_failure(edit self) -> Bool { @fault.take() is not none }
+
 fn FakeFiles.key_of(self, name: Str) -> FileKey {
   @names.get(name) else panic("the fake has no file of that name")
 }

@@ -1,19 +1,23 @@
 // Runs generated calls on the package and on a list of single locked bytes. After each call it
 // compares the answer, the lock records, the contents, and the locks that the system really has.
 import grants
+import random
 import recordlocks {
   Access, Descriptor, DiskFiles, Error, Files, HeldRange, LockTable, Locks, Mode, Range, Reason,
   whole_file,
 }
 import system { Disk, FakeDisk, Fs, FsError }
 import unix { FileControl, FileInfo }
-import ./worlds { DiskWorld, FakeWorld, World }
+import ./worlds { Countdown, DiskWorld, FakeWorld, Faults, FlakyDisk, World }
+
+with Fs, Disk, FileInfo, FileControl = FakeDisk.new(), Faults = Countdown {}
 
 const file_size = 5
 
 type Name = inbox | alias | other
 type Slot = Int where 0 <= it < 4
 type Byte = Int where 0 <= it < file_size
+type CallCount = Int where 0 <= it < 5
 
 type Step =
   | lock(Slot, Byte, Byte, Mode)
@@ -24,6 +28,9 @@ type Step =
   | write(Slot, Byte, u8)
   | resize(Slot, Byte)
   | sync(Slot)
+  | read(Slot)
+  // During the package's next call, the system lets this many calls through and fails one.
+  | fail_next(CallCount)
   // The rest are another process's.
   | lock_elsewhere(Name, Byte, Byte, Mode)
   | unlock_elsewhere(Name, Byte, Byte)
@@ -49,6 +56,9 @@ data Model<W: World> {
   contents: List<List<u8>> = [],
   slots: List<ModelDescriptor> = [],
   locked: List<LockedByte> = [],
+  fault: CallCount? = none,
+  // After a failed override, the system may keep these files' locks until their next close.
+  lingering: Set<Int> = Set(),
 }
 
 fn between(a: Byte, b: Byte) -> Range { Range(min(a, b), max(a, b) + 1) }
@@ -102,25 +112,46 @@ fn Model.add_file(edit self, name: Name) {
   @contents.push([])
 }
 
-// Makes a call, which has to fail for this reason if there is one. Returns whether it succeeded.
-fn ends_with(name: Str, reason: Reason?, call: fn() fails Error) -> Bool {
+// Makes a call, and returns why it failed. That has to be the reason that's given, unless the
+// system was made to fail. A refusal mustn't reach the system at all.
+fn Model.call(edit self, name: Str, reason: Reason?, call: fn() fails Error) -> Reason? {
+  fault = @fault.take()
+  if fault is some(calls_before) { @world.fail_next(calls_before) }
+  var found: Reason? = none
   call() catch error {
-    expect error.name == name and error.reason == reason
-    return false
+    expect error.name == name
+    found = error.reason
   }
 
-  expect reason is none
-  true
+  if fault is not none and not @world.cancel_failure() {
+    expect found == :system(:other) and reason is none | some(:held_elsewhere | :system(_))
+  } else {
+    expect found == reason
+  }
+
+  found
+}
+
+// A descriptor whose sync has failed gives that error whatever the system would have said, so a
+// fault is saved for a later call.
+fn Model.change(edit self, slot: Slot, reason: Reason?, call: fn() fails Error) -> Reason? {
+  ModelDescriptor { real, sync_error, .. } = copy @slots[slot]
+  saved = if sync_error is none { none } else { @fault.take() }
+  found = @call(real.name, reason, call)
+  @fault = saved
+  found
 }
 
 fn Model.open(edit self, name: Name, access: Access) -> ModelDescriptor? {
   var real: Descriptor? = none
   reason: Reason? = if @names.has(name) or access == :create { none } else { :system(:missing) }
-  if not ends_with(name.name, reason, () => { real = Locks.open(name.name, access) }) {
-    return none
+  failure = @call(name.name, reason, () => { real = Locks.open(name.name, access) })
+  if access == :create and not @names.has(name) {
+    // A failed open may or may not have made the file.
+    if failure is not none { @world.add_file(name.name) }
+    @add_file(name)
   }
 
-  if not @names.has(name) { @add_file(name) }
   ModelDescriptor { real: try real, file: @names[name], can_write: access != :read }
 }
 
@@ -144,7 +175,7 @@ fn Model.lock(edit self, slot: Slot, range: Range, mode: Mode) {
     none
   }
 
-  if ends_with(real.name, reason, () => Locks.lock(real, range, mode)) {
+  if @call(real.name, reason, () => Locks.lock(real, range, mode)) is none {
     @grant(slot, file, range, mode)
   }
 }
@@ -152,7 +183,17 @@ fn Model.lock(edit self, slot: Slot, range: Range, mode: Mode) {
 fn Model.unlock(edit self, slot: Slot, range: Range) {
   ModelDescriptor { real, file, is_open, .. } = copy @slots[slot]
   reason: Reason? = if is_open { none } else { :closed }
-  if ends_with(real.name, reason, () => Locks.unlock(real, range)) { @forget(slot, file, range) }
+  match @call(real.name, reason, () => Locks.unlock(real, range)) {
+    none => @forget(slot, file, range)
+    some(:system(_)) => {
+      // It stopped at some byte. Those before it are released, and the rest are still held.
+      kept =
+        Locks.held(real).first_where(held => held.holders.has(real) and held.range.overlaps(range))
+      stop = kept?.range.start else panic("a failed unlock keeps a byte")
+      if Range.checked(range.start, stop) is some(released) { @forget(slot, file, released) }
+    }
+    else => {}
+  }
 }
 
 fn Model.close(edit self, slot: Slot, is_forced: Bool) {
@@ -167,7 +208,7 @@ fn Model.close(edit self, slot: Slot, is_forced: Bool) {
     sync_error.map(error => Reason.system(error))
   }
 
-  _ = ends_with(real.name, reason, () => {
+  failure = @change(slot, reason, () => {
     if is_forced {
       lost = recordlocks.close_dropping_locks(real)
       expect lost == held
@@ -179,6 +220,11 @@ fn Model.close(edit self, slot: Slot, is_forced: Bool) {
   if is_open and not is_refused {
     @locked.retain(lock => lock.slot is none or lock.file != file)
     @slots[slot].is_open = false
+    if failure is none or sync_error is not none {
+      _ = @lingering.swap_remove(file)
+    } else if not held.is_empty() {
+      @lingering.add(file)
+    }
   }
 }
 
@@ -190,7 +236,7 @@ fn ModelDescriptor.refusal(self) -> Reason? {
 
 fn Model.write(edit self, slot: Slot, at: Byte, value: u8) {
   writer = copy @slots[slot]
-  if ends_with(writer.real.name, writer.refusal(), () => Locks.write(writer.real, at, [value])) {
+  if @change(slot, writer.refusal(), () => Locks.write(writer.real, at, [value])) is none {
     @contents[writer.file].grow_to(at + 1, 0)
     @contents[writer.file][at] = value
   }
@@ -198,7 +244,7 @@ fn Model.write(edit self, slot: Slot, at: Byte, value: u8) {
 
 fn Model.resize(edit self, slot: Slot, size: Byte) {
   writer = copy @slots[slot]
-  if ends_with(writer.real.name, writer.refusal(), () => Locks.resize(writer.real, size)) {
+  if @change(slot, writer.refusal(), () => Locks.resize(writer.real, size)) is none {
     @contents[writer.file] = List.filled_by(size, at => @contents[writer.file].get(at) else 0)
   }
 }
@@ -208,8 +254,15 @@ fn Model.sync(edit self, slot: Slot) {
   is_lost = can_write and not @names.values().has(file)
   error: FsError? = sync_error else if is_lost { :missing } else { none }
   reason: Reason? = if is_open { error.map(cause => Reason.system(cause)) } else { :closed }
-  _ = ends_with(real.name, reason, () => Locks.sync(real))
-  @slots[slot].sync_error = error
+  if @change(slot, reason, () => Locks.sync(real)) is some(:system(cause)) {
+    @slots[slot].sync_error = cause
+  }
+}
+
+fn Model.read(edit self, slot: Slot) {
+  ModelDescriptor { real, is_open, .. } = copy @slots[slot]
+  reason: Reason? = if is_open { none } else { :closed }
+  _ = @call(real.name, reason, () => { _ = Locks.read(real, whole_file) })
 }
 
 fn Model.remove(edit self, name: Name) {
@@ -228,8 +281,11 @@ fn Model.take_step(edit self, step: Step) {
     :write(slot, at, value) => @write(slot, at, value)
     :resize(slot, size) => @resize(slot, size)
     :sync(slot) => @sync(slot)
+    :read(slot) => @read(slot)
+    :fail_next(calls_before) => @fault = calls_before
     :lock_elsewhere(name, a, b, mode) => {
       file = @names.get(name) else return
+      if @lingering.has(file) { return }
       is_free = @clashes(none, file, between(a, b), mode).is_empty()
       expect @world.lock_elsewhere(name.name, between(a, b), mode) == is_free
       if is_free { @grant(none, file, between(a, b), mode) }
@@ -266,7 +322,9 @@ fn Model.compare(edit self) {
 
   for name, file in @names {
     for byte in 0..file_size {
-      expect @world.mode_at(name.name, byte) == @ours_at(file, byte).first()?.mode
+      mode = @ours_at(file, byte).first()?.mode
+      if mode is none and @lingering.has(file) { continue }
+      expect @world.mode_at(name.name, byte) == mode
     }
   }
 }
@@ -296,9 +354,65 @@ test "the package agrees with the model on its fake" (steps: List<Step>) with re
   follow(FakeWorld {}, steps)
 }
 
-test "the package agrees with the model on a disk" (steps: List<Step>)
-    with Fs, Disk, FileInfo, FileControl = FakeDisk.new() {
-  with Files = DiskFiles.new(grants.writable(".")), Locks = LockTable.new() {
+test "the package agrees with the model on a disk" (steps: List<Step>) {
+  with Disk = FlakyDisk {}, Files = DiskFiles.new(grants.writable(".")), Locks = LockTable.new() {
     follow(DiskWorld {}, steps)
+  }
+}
+
+// Generated lists are short and spread evenly over the steps. They seldom have a reader hold
+// several ranges when a writer takes over, or a failure in the middle of that, so this walk leans
+// that way.
+fn long_walk(seed: Int) -> List<Step> {
+  var rng = random.new(seed), steps = List<Step>()
+  for _ in 0..150 {
+    (slot, name, access) = (rng.below(4), Name.all[rng.below(3)], Access.all[rng.below(3)])
+    a = rng.below(file_size)
+    b = if rng.below(2) == 0 { a } else { rng.below(file_size) }
+    if rng.below(4) == 0 { steps.push(:fail_next(rng.below(5))) }
+    steps.append(match rng.below(26) {
+      0..=3 => [:lock(slot, a, b, :shared)]
+      4..=7 => [:lock(slot, a, b, :exclusive)]
+      8..=10 => [:unlock(slot, a, b)]
+      11 => [:unlock(slot, 0, file_size - 1)]
+      12 => [:close(slot), :reopen(slot, name, access)]
+      13 => [:force_close(slot), :reopen(slot, name, access)]
+      14..=16 => [:reopen(slot, name, access)]
+      17 => [:write(slot, a, 'x'), :sync(slot)]
+      18 => [:resize(slot, a), :read(slot)]
+      19 => [:lock_elsewhere(name, a, b, Mode.all[rng.below(2)])]
+      20 => [:unlock_elsewhere(name, 0, file_size - 1)]
+      21 => [:remove(name)]
+      22 => [:replace(:inbox), :link(:inbox, :alias)]
+      else => writer_after_reader(a, unlock_fault: rng.below(2), lock_fault: rng.below(5))
+    })
+  }
+
+  steps
+}
+
+// Closes everything, so that the reader is the first to lock the file.
+fn writer_after_reader(byte: Byte, unlock_fault: CallCount, lock_fault: CallCount) -> List<Step> {
+  [0, 1, 2, 3].map(slot => Step.force_close(slot)) + [
+    :reopen(0, :inbox, :create),
+    :reopen(1, :inbox, :write),
+    :reopen(2, :inbox, :read),
+    :lock(2, 0, 0, :shared),
+    :lock(1, 2, 3, :shared),
+    :fail_next(unlock_fault),
+    :unlock(1, byte, byte),
+    :fail_next(lock_fault),
+    :lock(0, byte, byte, :exclusive),
+  ]
+}
+
+test "the package agrees with the model on its fake, over a long walk" (seed: Int)
+    with recordlocks {
+  follow(FakeWorld {}, long_walk(seed))
+}
+
+test "the package agrees with the model on a disk, over a long walk" (seed: Int) {
+  with Disk = FlakyDisk {}, Files = DiskFiles.new(grants.writable(".")), Locks = LockTable.new() {
+    follow(DiskWorld {}, long_walk(seed))
   }
 }

@@ -2,12 +2,12 @@
 import file_details
 import io
 import recordlocks { Files, Mode, Range }
-import system { Disk, FakeDisk, Fs }
+import system { Disk, FakeDisk, Fs, OpenFile }
 import unix { FileControl, FileInfo }
 import ./disk { mode_on_disk }
 
 with recordlocks
-with Fs, Disk, FileInfo, FileControl = FakeDisk.new()
+with Fs, Disk, FileInfo, FileControl = FakeDisk.new(), Faults = Countdown {}
 
 pub trait World {
   add_file(self, name: Str) fails io.Error
@@ -18,6 +18,10 @@ pub trait World {
 
   // The lock that the system has on a byte for this process.
   mode_at(edit self, name: Str, byte: Int) -> Mode? fails io.Error
+
+  // These are like the fake's methods. The error is `:other`.
+  fail_next(self, calls_before: Size)
+  cancel_failure(self) -> Bool
 }
 
 pub data FakeWorld {}
@@ -33,6 +37,8 @@ pub FakeWorld is World {
 
   fn unlock_elsewhere(edit self, name: Str, range: Range) { Files.unlock_elsewhere(name, range) }
   fn mode_at(edit self, name: Str, byte: Int) -> Mode? { Files.mode_at(name, byte) }
+  fn fail_next(self, calls_before: Size) { Files.fail_next(:other, calls_before) }
+  fn cancel_failure(self) -> Bool { Files.cancel_failure() }
 }
 
 // The other process has one handle for each inode.
@@ -70,4 +76,62 @@ pub DiskWorld is World {
       none
     }
   }
+
+  fn fail_next(self, calls_before: Size) { Faults.calls_before = calls_before }
+  fn cancel_failure(self) -> Bool { Faults.calls_before.take() is not none }
+}
+
+// This is apart from FlakyDisk, which can't be shared since some of the disk's calls wait.
+pub port Faults {
+  is_due() -> Bool
+}
+
+pub shared type Countdown { pub calls_before: Size? = none }
+
+pub Countdown is Faults {
+  fn is_due(edit self) -> Bool {
+    left = @calls_before else return false
+    @calls_before = Size.of(left - 1)
+    left == 0
+  }
+}
+
+// Fails a call on an open file. FakeDisk's own `failing_calls` passes over an unlock.
+pub data FlakyDisk {}
+
+pub FlakyDisk is Disk {
+  fn stat_file(self, file: OpenFile) -> Disk.stat_file {
+    if Faults.is_due() { :failed(:other) } else { Disk.stat_file(file) }
+  }
+
+  fn lock(self, file: OpenFile, at: Int, count: Int, mode: system.Lock) -> Disk.lock {
+    if Faults.is_due() { :failed(:other) } else { Disk.lock(file, at, count, mode) }
+  }
+
+  fn read_at(self, file: OpenFile, at: Int, edit into: [u8]) -> Disk.read_at {
+    if Faults.is_due() { :failed(:other) } else { Disk.read_at(file, at, edit into) }
+  }
+
+  fn write_at(self, file: OpenFile, at: Int, data: [u8]) -> Disk.write_at {
+    if Faults.is_due() { :failed(:other) } else { Disk.write_at(file, at, data) }
+  }
+
+  fn resize(self, file: OpenFile, size: Int) -> Disk.resize {
+    if Faults.is_due() { :failed(:other) } else { Disk.resize(file, size) }
+  }
+
+  // The disk beneath has to fail this itself, since the handle remembers it.
+  fn sync(self, file: OpenFile, whole: Bool) -> Disk.sync {
+    Fs.failing_syncs = if Faults.is_due() { 1 } else { 0 }
+    Disk.sync(file, whole)
+  }
+
+  fn close(self, file: OpenFile) -> Disk.close {
+    outcome = Disk.close(file)
+    if Faults.is_due() { :failed(:other) } else { outcome }
+  }
+
+  forward open, open_like, open_to_change, open_above, save_target, draft, draft_in_turn, draft_like
+  forward create_to_replace, publish, copy_range, read_at_yielding, sync_yielding, reserve, size
+  forward truncate_and_reopen, is_locked, sync_parent, unlink, keep_open, free_space, real_path
 }
