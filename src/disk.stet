@@ -28,14 +28,40 @@ fn handle_of(handles: Map<Int, io.File>, number: Int) -> read io.File {
 }
 
 fn set_lock(file: io.File, range: Range, lock: system.Lock) fails FsError {
+  claim succeeds
+    == (Disk.lock(file.handle, range.start, range.end - range.start, lock) returned :done)
+  claim Disk.lock.calls.size == 1
+  claim never uses files except [Disk.lock]
+
   if Disk.lock(file.handle, range.start, range.end - range.start, lock) is :failed(error) {
     fail error
   }
 }
 
-// The new handle takes each lock before the old one lets go, so no other process can get in
-// between.
+spec fn has_taken(file: io.File, spans: [Span]) -> Bool {
+  every span in spans { set_lock(file, span.range, :shared) returned _ }
+}
+
+spec fn has_kept_its_locks(file: io.File) -> Bool {
+  every set_lock(through, _, lock) returned _ { through.handle != file.handle or lock is :shared }
+}
+
 fn move_shared_locks(spans: [Span], from: io.File, to: io.File) fails FsError {
+  claim never uses files except [set_lock]
+
+  // The new handle takes each lock before the old one lets go, so no other process can get in
+  // between.
+  claim before set_lock(file, _, _) { file.handle == to.handle or has_taken(to, spans) }
+
+  // Afterward one of them has all the locks, and hasn't been told to let go.
+  claim if from.handle != to.handle {
+    if succeeds {
+      has_taken(to, spans) and has_kept_its_locks(to)
+    } else {
+      has_kept_its_locks(from)
+    }
+  }
+
   {
     for span in spans { set_lock(to, span.range, :shared) }
     set_lock(from, whole_file, :unlock)
@@ -80,6 +106,9 @@ table open_mode(access: Access) -> system.OpenMode {
 pub DiskFiles is Files {
   fn open(edit self, number: Int, name: Str, access: Access) -> Files.open uses files {
     claim never uses files except [grants.Writable.open, io.File.stat]
+    claim if result is :ok(key, _) {
+      last io.File.stat returned stat and key.device == stat.device and key.inode == stat.inode
+    }
 
     if number <= @last_number { return :number_taken }
     file = @folder.open(name, open_mode(access), none) catch error { return :failed(error.reason) }
@@ -91,6 +120,13 @@ pub DiskFiles is Files {
   }
 
   fn lock(edit self, descriptor: Descriptor, range: Range, mode: Mode) -> Files.lock uses files {
+    claim never uses files except [set_lock]
+    claim if result is :done {
+      last set_lock(_, asked, lock) returned _
+        and asked == range
+        and lock == if mode is :shared { system.Lock.shared } else { :exclusive }
+    }
+
     @take_lock(descriptor, range, mode) catch error {
       return if error is :busy { :busy } else { :failed(error) }
     }
@@ -99,6 +135,9 @@ pub DiskFiles is Files {
   }
 
   fn unlock(edit self, descriptor: Descriptor, range: Range) -> Files.unlock uses files {
+    claim never uses files except [set_lock]
+    claim before set_lock(_, asked, lock) { asked == range and lock is :unlock }
+
     @release(descriptor.file, range) catch error { return :failed(error) }
     :done
   }
