@@ -1,0 +1,191 @@
+#!/usr/bin/env python3
+"""Makes random calls on a real disk, and compares the kernel's locks with a model after each.
+
+This process is the other one. It takes POSIX locks of its own, and removes and replaces names.
+"""
+import collections
+import fcntl
+import os
+import random
+import struct
+import subprocess
+import tempfile
+
+SIZE = 6
+NAMES = ["inbox", "alias", "other"]
+FLOCK = struct.Struct("hhqqi4x")
+MODES = {fcntl.F_UNLCK: None, fcntl.F_RDLCK: "shared", fcntl.F_WRLCK: "exclusive"}
+
+
+class File:
+    def __init__(self, path):
+        self.fd = os.open(path, os.O_RDWR | os.O_CREAT)
+        self.locks = {}  # A mode for each (holder, byte). The holder None is this process.
+
+    def in_the_way(self, holder, span, mode):
+        return {
+            other
+            for (other, byte), held in self.locks.items()
+            if other != holder and byte in span and "exclusive" in (held, mode)
+        }
+
+    def set(self, holder, span, mode):
+        for byte in span:
+            self.locks.pop((holder, byte), None)
+            if mode:
+                self.locks[holder, byte] = mode
+
+    def drivers_locks(self):
+        return {byte: mode for (holder, byte), mode in self.locks.items() if holder}
+
+    def kernels_lock(self, byte):
+        """F_GETLK leaves out this process's own locks."""
+        wanted = FLOCK.pack(fcntl.F_WRLCK, os.SEEK_SET, byte, 1, 0)
+        return MODES[FLOCK.unpack(fcntl.fcntl(self.fd, fcntl.F_GETLK, wanted))[0]]
+
+
+class Descriptor:
+    def __init__(self, file, can_write):
+        self.file, self.can_write, self.has_failed_sync = file, can_write, False
+
+
+class Walk:
+    def __init__(self, seed, driver, folder):
+        self.rng, self.driver, self.folder = random.Random(seed), driver, folder
+        self.files, self.names, self.descriptors = [], {}, {}
+        self.history = [f"seed {seed}"]
+        for name in ["inbox", "other"]:
+            self.replace(name)
+        self.link("inbox", "alias")
+
+    def expect(self, line, wanted):
+        print(line, file=self.driver.stdin, flush=True)
+        answer = self.driver.stdout.readline().rstrip("\n")
+        self.history.append(f"{line} => {answer}")
+        assert answer == wanted if wanted == "ok" else wanted in answer, "\n".join(self.history)
+        answers_seen[line.split()[0], wanted] += 1
+
+    def remove(self, name):
+        self.history.append(f"$ rm -f {name}")
+        if self.names.pop(name, None):
+            os.remove(f"{self.folder}/{name}")
+
+    def replace(self, name):
+        self.remove(name)
+        self.history.append(f"$ touch {name}")
+        self.names[name] = File(f"{self.folder}/{name}")
+        self.files.append(self.names[name])
+
+    def link(self, existing, name):
+        if existing in self.names and existing != name:
+            self.remove(name)
+            self.history.append(f"$ ln {existing} {name}")
+            os.link(f"{self.folder}/{existing}", f"{self.folder}/{name}")
+            self.names[name] = self.names[existing]
+
+    def lock_elsewhere(self, file, span, mode):
+        self.history.append(f"the other process asks for {span} {mode}")
+        how = {None: fcntl.LOCK_UN, "shared": fcntl.LOCK_SH, "exclusive": fcntl.LOCK_EX}[mode]
+        is_free = not mode or not file.in_the_way(None, span, mode)
+        try:
+            fcntl.lockf(file.fd, how | fcntl.LOCK_NB if mode else how, len(span), span.start)
+        except (BlockingIOError, PermissionError):
+            assert not is_free, "\n".join(self.history)
+        else:
+            assert is_free, "\n".join(self.history)
+            file.set(None, span, mode)
+
+    def open(self, label, name, access):
+        file = self.names.get(name)
+        self.expect(f"open {name} {access} as {label}", "ok" if file else "system: missing")
+        if file:
+            self.descriptors[label] = Descriptor(file, access == "write")
+
+    def lock(self, label, span, mode):
+        descriptor = self.descriptors[label]
+        others = descriptor.file.in_the_way(label, span, mode)
+        if mode == "exclusive" and not descriptor.can_write:
+            wanted = "only open for reading"
+        elif others:
+            wanted = "locked by this program" if any(others) else "locked by another process"
+        else:
+            wanted = "ok"
+            descriptor.file.set(label, span, mode)
+        self.expect(f"lock {label} {span.start} {span.stop} {mode}", wanted)
+
+    def unlock(self, label, span):
+        self.descriptors[label].file.set(label, span, None)
+        self.expect(f"unlock {label} {span.start} {span.stop}", "ok")
+
+    def close(self, label, call):
+        descriptor = self.descriptors[label]
+        file = descriptor.file
+        if call == "close" and file.drivers_locks():
+            return self.expect(f"close {label}", "closing it would drop locks")
+        self.expect(f"{call} {label}", "system: missing" if descriptor.has_failed_sync else "ok")
+        file.locks = {key: mode for key, mode in file.locks.items() if key[0] is None}
+        del self.descriptors[label]
+
+    def change(self, label, call):
+        descriptor = self.descriptors[label]
+        if call == "sync" and descriptor.can_write and descriptor.file not in self.names.values():
+            descriptor.has_failed_sync = True
+        if call != "sync" and not descriptor.can_write:
+            wanted = "only open for reading"
+        else:
+            wanted = "system: missing" if descriptor.has_failed_sync else "ok"
+        arguments = {"write": "1 text", "resize": "2", "sync": ""}[call]
+        self.expect(f"{call} {label} {arguments}", wanted)
+
+    def step(self):
+        choice = self.rng.choice
+        label, name, start = choice("abcd"), choice(NAMES), self.rng.randrange(SIZE)
+        span = range(start, choice([start + 1, self.rng.randint(start + 1, SIZE)]))
+        if label not in self.descriptors:
+            return self.open(label, name, choice(["read", "write"]))
+        file = self.descriptors[label].file
+        steps = [
+            (6, lambda: self.lock(label, span, "shared")),
+            (6, lambda: self.lock(label, span, "exclusive")),
+            (5, lambda: self.unlock(label, choice([span, range(SIZE)]))),
+            (4, lambda: self.close(label, choice(["close", "force"]))),
+            (3, lambda: self.change(label, choice(["write", "resize", "sync"]))),
+            (1, lambda: self.lock_elsewhere(file, span, choice(["shared", "exclusive"]))),
+            (1, lambda: self.lock_elsewhere(file, range(SIZE), None)),
+            (1, lambda: self.link(choice(NAMES), name)),
+            (1, lambda: choice([self.remove, self.replace])(name)),
+        ]
+        weights, actions = zip(*steps)
+        self.rng.choices(actions, weights)[0]()
+
+    def compare(self):
+        for file in self.files:
+            found = {byte: mode for byte in range(SIZE) if (mode := file.kernels_lock(byte))}
+            assert found == file.drivers_locks(), "\n".join([*self.history, f"locked: {found}"])
+
+
+answers_seen = collections.Counter()
+with tempfile.TemporaryDirectory() as top:
+    program = f"{top}/driver"
+    subprocess.run(["stet", "build", "testdata/driver.stet", "-o", program], check=True)
+    for seed in range(100):
+        os.makedirs(f"{top}/{seed}/data")
+        pipes = {"stdin": subprocess.PIPE, "stdout": subprocess.PIPE}
+        with subprocess.Popen([program], cwd=f"{top}/{seed}", text=True, **pipes) as driver:
+            walk = Walk(seed, driver, f"{top}/{seed}/data")
+            for _ in range(200):
+                walk.step()
+                walk.compare()
+        assert driver.returncode == 0
+        for file in walk.files:
+            os.close(file.fd)
+
+# The walks have to reach the rarer answers too.
+for answer in [
+    ("lock", "locked by another process"),
+    ("lock", "locked by this program"),
+    ("close", "closing it would drop locks"),
+    ("close", "system: missing"),
+    ("write", "system: missing"),
+]:
+    assert answers_seen[answer], f"no walk reached {answer}"
