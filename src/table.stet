@@ -242,6 +242,8 @@ pub LockTable is Locks {
     edit file = @files[descriptor.file]
     for at in 0..file.record.spans.size {
       invariant identical(file, (old self).files[descriptor.file])
+
+      // The system has released what it had to of the earlier spans.
       invariant every span in file.record.spans[..at] {
         if span.freed_by(descriptor.number, range) is some(freed) {
           Files.unlock(descriptor, freed) returned :done
