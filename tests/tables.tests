@@ -60,6 +60,56 @@ test "a second table on the same folder can't take or drop the first one's locks
   }
 }
 
+test "a table that has outlived its DiskFiles doesn't say that it holds the locks" {
+  var table = LockTable.new()
+  inbox = with Files = DiskFiles.new(grants.writable(".")), Locks = edit table {
+    inbox = Locks.open("inbox", :create)
+    Locks.lock(inbox, whole_file, :exclusive)
+    inbox
+  }
+
+  expect mode_on_disk(0) is none
+  with Files = DiskFiles.new(grants.writable(".")), Locks = edit table {
+    expect Locks.held(inbox) fails _
+    expect Locks.write(inbox, 0, "x") fails _
+  }
+}
+
+// Ann's descriptor and Bob's are both number 1.
+fn leaves_bob_alone(edit anns_table: LockTable, ann: Descriptor) {
+  bob = Locks.open("bob", :create)
+  Locks.lock(bob, whole_file, :exclusive)
+  with Locks = edit anns_table {
+    match each(0..3) {
+      0 => expect Locks.write(ann, 0, "for ann") fails _
+      1 => expect Locks.open("bob", :read) fails _
+      else => expect Locks.close(ann) fails _
+    }
+  }
+
+  expect Locks.read(bob, whole_file).is_empty()
+}
+
+test "a table on another one's DiskFiles can't write to its files or drop its locks" {
+  var table = LockTable.new(), files = DiskFiles.new(grants.writable("."))
+  ann = with Files = edit files, Locks = edit table { Locks.open("ann", :create) }
+  with Files = DiskFiles.new(grants.writable(".")), Locks = LockTable.new() {
+    leaves_bob_alone(edit table, ann)
+    expect mode_on_disk(0, "bob") == :exclusive
+  }
+
+  with Files = edit files, Locks = edit table { expect Locks.close(ann) succeeds }
+}
+
+test "nor can a table on another one's fake" {
+  var table = LockTable.new()
+  ann = with Files = FakeFiles.new(), Locks = edit table { Locks.open("ann", :create) }
+  with Files = FakeFiles.new(), Locks = LockTable.new() {
+    leaves_bob_alone(edit table, ann)
+    expect Files.mode_at("bob", 0) == :exclusive
+  }
+}
+
 test "a descriptor can be a key" with recordlocks {
   inbox = Locks.open("inbox", :create)
   expect Set.of([inbox, Locks.open("inbox", :create), inbox]).size == 2
