@@ -176,6 +176,10 @@ fn fake_unlock(edit own: List<FakeLock>, range: Range) {
 }
 
 pub FakeFiles is Files {
+  fn first_origin(self) -> Origin? {
+    if @last_number > 0 { @origin } else { none }
+  }
+
   fn open(edit self, number: Int, name: Str, access: Access) -> Files.open {
     if number <= @last_number { return :number_taken }
     if @next_fault() is some(error) { return :failed(error) }

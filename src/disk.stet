@@ -10,6 +10,7 @@ pub shared type DiskFiles {
   handles: Map<Int, io.File> = Map(),
   carriers: Map<FileKey, Carrier> = Map(),
   last_number: Int = 0,
+  first: Origin? = none,
 }
 
 // A descriptor that only reads can't take an exclusive lock. So while it's the carrier, `to_move`
@@ -104,6 +105,8 @@ table open_mode(access: Access) -> system.OpenMode {
 }
 
 pub DiskFiles is Files {
+  fn first_origin(self) -> Origin? { @first }
+
   fn open(edit self, number: Int, name: Str, access: Access) -> Files.open uses files {
     claim never uses files except [grants.Writable.open, io.File.stat]
     claim if result is :ok(key, _) {
@@ -116,6 +119,7 @@ pub DiskFiles is Files {
     origin = Origin.disk(file.handle.id())
     @handles[number] = file
     @last_number = number
+    if @first is none { @first = origin }
     :ok(FileKey { device: stat.device, inode: stat.inode }, origin)
   }
 

@@ -6,6 +6,9 @@ part of recordlocks
 // It has the rules of POSIX record locks. A lock belongs to the process, so it makes no difference
 // which of a file's descriptors is passed, and only another process's lock can be in the way.
 pub port Files {
+  // The origin of the first file that was opened here, which tells one `Files` from another.
+  internal first_origin() readonly -> Origin?
+
   // A table numbers its descriptors from 1. So a number that has been seen before comes from a
   // second table, and is refused.
   //

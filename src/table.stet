@@ -5,6 +5,8 @@ part of recordlocks
 pub shared type LockTable {
   files: Map<FileKey, SharedFile> = Map(),
   last_number: Size = 0,
+  // The first open ties the table to its `Files`.
+  first_origin: Origin? = none,
   no_copies: NoCopies = NoCopies {},
 }
   claim every key, file in @files {
@@ -14,6 +16,12 @@ pub shared type LockTable {
   }
   // Only these three change who holds what. That covers a method that's added later too.
   claim every pub method except [lock, unlock, force_close] { hold_the_same(self, old self) }
+  // On a `Files` other than its own, a call fails and changes nothing. The methods that don't edit
+  // the table claim this for themselves.
+  claim every pub method {
+    (old self).is_on_its_own_files()
+      or (fails and identical(self, old self) and has_left_the_system_alone())
+  }
 
 // A copy of a table would have its descriptors, and could close one without knowing of later locks.
 unique type NoCopies {}
@@ -48,6 +56,17 @@ spec fn LockTable.holds(self, descriptor: Descriptor, byte: Int, mode: Mode) -> 
 
 spec fn LockTable.has_locks_on(self, key: FileKey) -> Bool {
   @files.get(key) is some(file) and not file.record.spans.is_empty()
+}
+
+spec fn LockTable.is_on_its_own_files(self) -> Bool {
+  last Files.first_origin returned origin and origin == @first_origin
+}
+
+spec fn has_left_the_system_alone() -> Bool {
+  Files.open never called
+    and Files.lock never called
+    and Files.unlock never called
+    and Files.close never called
 }
 
 spec fn hold_the_same(a: LockTable, b: LockTable) -> Bool {
@@ -141,6 +160,7 @@ pub LockTable is Locks {
 
     descriptor = Descriptor { number, name, access, file: key, origin: Frozen.of(origin) }
     @last_number += 1
+    if @first_origin is none { @first_origin = origin }
     @files.get_or_insert(key, SharedFile {}).descriptors[number] = descriptor
     descriptor
   }
@@ -327,6 +347,7 @@ pub LockTable is Locks {
 
   fn descriptors(self, descriptor: Descriptor) -> List<Descriptor> fails Error {
     claim succeeds == @is_open(descriptor)
+    claim if succeeds { @is_on_its_own_files() }
     claim if succeeds {
       every who: Descriptor {
         result.has(who) == (who.file == descriptor.file and @is_open(who))
@@ -339,6 +360,7 @@ pub LockTable is Locks {
 
   fn held(self, descriptor: Descriptor) -> List<HeldRange> fails Error {
     claim succeeds == @is_open(descriptor)
+    claim if succeeds { @is_on_its_own_files() }
     claim if succeeds { @is_listed_in(descriptor.file, result) }
 
     @check_open(descriptor)
@@ -348,6 +370,7 @@ pub LockTable is Locks {
   // Each call on the contents makes its own system call and no other, so it can't touch a lock.
   fn size(self, descriptor: Descriptor) -> Int fails Error uses Files {
     claim never uses Files except [Files.size]
+    claim before Files.size(_) { @is_on_its_own_files() }
 
     @check_open(descriptor)
     match Files.size(descriptor) {
@@ -358,6 +381,7 @@ pub LockTable is Locks {
 
   fn read(self, descriptor: Descriptor, range: Range) -> List<u8> fails Error uses Files {
     claim never uses Files except [Files.read]
+    claim before Files.read(_) { @is_on_its_own_files() }
 
     @check_open(descriptor)
     match Files.read(descriptor, range) {
@@ -368,6 +392,7 @@ pub LockTable is Locks {
 
   fn write(self, descriptor: Descriptor, at: Offset, data: [u8]) fails Error uses Files {
     claim never uses Files except [Files.write]
+    claim before Files.write(_) { @is_on_its_own_files() }
 
     @check_writable(descriptor)
     if Files.write(descriptor, at, data) is :failed(error) { fail descriptor.error(:system(error)) }
@@ -375,6 +400,7 @@ pub LockTable is Locks {
 
   fn resize(self, descriptor: Descriptor, size: Offset) fails Error uses Files {
     claim never uses Files except [Files.resize]
+    claim before Files.resize(_) { @is_on_its_own_files() }
 
     @check_writable(descriptor)
     if Files.resize(descriptor, size) is :failed(error) { fail descriptor.error(:system(error)) }
@@ -382,6 +408,7 @@ pub LockTable is Locks {
 
   fn sync(self, descriptor: Descriptor) fails Error uses Files {
     claim never uses Files except [Files.sync]
+    claim before Files.sync(_) { @is_on_its_own_files() }
 
     @check_open(descriptor)
     if Files.sync(descriptor) is :failed(error) { fail descriptor.error(:system(error)) }
