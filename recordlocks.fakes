@@ -15,7 +15,7 @@ pub shared type FakeFiles {
   // As on a disk, a descriptor whose sync has failed repeats that error for each later write,
   // resize and sync, and for its close.
   sync_errors: Map<Int, FsError> = Map(),
-  last_number: Int = 0,
+  has_opened: Bool = false,
   origin: Origin,
   fault: Fault? = none,
 }
@@ -177,17 +177,16 @@ fn fake_unlock(edit own: List<FakeLock>, range: Range) {
 
 pub FakeFiles is Files {
   fn first_origin(self) -> Origin? {
-    if @last_number > 0 { @origin } else { none }
+    if @has_opened { @origin } else { none }
   }
 
   fn open(edit self, number: Int, name: Str, access: Access) -> Files.open {
-    if number <= @last_number { return :number_taken }
     if @next_fault() is some(error) { return :failed(error) }
     if @refusal_of(name, access) is some(error) { return :failed(error) }
     if not @names.has(name) { @add_file(name) }
     key = @key_of(name)
     @opened[number] = key
-    @last_number = number
+    @has_opened = true
     :ok(key, @origin)
   }
 

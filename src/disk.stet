@@ -9,7 +9,6 @@ pub shared type DiskFiles {
   folder: grants.Writable,
   handles: Map<Int, io.File> = Map(),
   carriers: Map<FileKey, Carrier> = Map(),
-  last_number: Int = 0,
   first: Origin? = none,
 }
 
@@ -113,12 +112,10 @@ pub DiskFiles is Files {
       last io.File.stat returned stat and key.device == stat.device and key.inode == stat.inode
     }
 
-    if number <= @last_number { return :number_taken }
     file = @folder.open(name, open_mode(access), none) catch error { return :failed(error.reason) }
     stat = file.stat() catch error { return :failed(error.reason) }
     origin = Origin.disk(file.handle.id())
     @handles[number] = file
-    @last_number = number
     if @first is none { @first = origin }
     :ok(FileKey { device: stat.device, inode: stat.inode }, origin)
   }

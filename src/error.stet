@@ -16,6 +16,8 @@ pub type Reason =
   | closed
   // Another `LockTable` is using the same `Files`, and wouldn't know of this one's locks.
   | second_table
+  // The table opened its files on another `Files`. If that one has been dropped, so have the locks.
+  | wrong_files
   | system(FsError)
 
 Error is Shown {
@@ -30,6 +32,7 @@ fn Reason.explanation(self) -> Text {
     :read_only => "it's only open for reading"
     :closed => "the descriptor is closed"
     :second_table => "another lock table is already in use"
+    :wrong_files => "the lock table belongs to another Files"
     :system(error) => "{error}"
   }
 }

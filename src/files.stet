@@ -9,12 +9,9 @@ pub port Files {
   // The origin of the first file that was opened here, which tells one `Files` from another.
   internal first_origin() readonly -> Origin?
 
-  // A table numbers its descriptors from 1. So a number that has been seen before comes from a
-  // second table, and is refused.
-  //
   // The key has to come from the open file. A lookup of the name could find a newer one.
   internal open(number: Int, name: Str, access: Access) keeps
-    -> ok(FileKey, Origin) | number_taken | failed(FsError)
+    -> ok(FileKey, Origin) | failed(FsError)
 
   // Replaces whatever lock the process has on these bytes. Unless it's `done`, nothing changes.
   internal lock(descriptor: Descriptor, range: Range, mode: Mode) -> done | busy | failed(FsError)

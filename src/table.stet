@@ -40,11 +40,22 @@ fn LockTable.is_open(self, descriptor: Descriptor) -> Bool {
     and file.descriptors.get(descriptor.number) == descriptor
 }
 
+fn LockTable.check_files(self, name: Str) fails Error {
+  if Files.first_origin() != @first_origin {
+    fail Error { name, reason: if @first_origin is none { :second_table } else { :wrong_files } }
+  }
+}
+
 fn LockTable.check_open(self, descriptor: Descriptor) fails Error {
+  claim if succeeds { @is_open(descriptor) }
+
   if not @is_open(descriptor) { fail descriptor.error(:closed) }
+  @check_files(descriptor.name)
 }
 
 fn LockTable.check_writable(self, descriptor: Descriptor) fails Error {
+  claim if succeeds { @is_open(descriptor) }
+
   @check_open(descriptor)
   if descriptor.access is :read { fail descriptor.error(:read_only) }
 }
@@ -60,6 +71,11 @@ spec fn LockTable.has_locks_on(self, key: FileKey) -> Bool {
 
 spec fn LockTable.is_on_its_own_files(self) -> Bool {
   last Files.first_origin returned origin and origin == @first_origin
+}
+
+// This says more than `not is_on_its_own_files()`, which a call that never asked would meet.
+spec fn LockTable.is_on_other_files(self) -> Bool {
+  last Files.first_origin returned origin and origin != @first_origin
 }
 
 spec fn has_left_the_system_alone() -> Bool {
@@ -149,12 +165,12 @@ pub LockTable is Locks {
 
     claim hold_the_same(self, old self)
     claim if fails { identical(self, old self) }
-    claim never uses Files except [Files.open]
+    claim never uses Files except [Files.first_origin, Files.open]
 
+    @check_files(name)
     number = @last_number + 1
     (key, origin) = match Files.open(number, name, access) {
       :ok(key, origin) => (key, origin)
-      :number_taken => fail Error { name, reason: :second_table }
       :failed(error) => fail Error { name, reason: :system(error) }
     }
 
@@ -166,7 +182,7 @@ pub LockTable is Locks {
   }
 
   fn lock(edit self, descriptor: Descriptor, range: Range, mode: Mode) fails Error uses Files {
-    claim never uses Files except [Files.lock]
+    claim never uses Files except [Files.first_origin, Files.lock]
 
     // A lock is recorded exactly when the system has granted it.
     claim succeeds == (Files.lock(descriptor, range, mode) returned :done)
@@ -196,6 +212,7 @@ pub LockTable is Locks {
 
     // A valid request reaches the system, unless another descriptor's lock is in the way.
     claim if (old self).is_open(descriptor)
+        and not (old self).is_on_other_files()
         and (mode is :shared or descriptor.access is not :read)
         and Files.lock never called {
       any span in (old self).files[descriptor.file].record.spans {
@@ -220,8 +237,11 @@ pub LockTable is Locks {
   }
 
   fn unlock(edit self, descriptor: Descriptor, range: Range) fails Error uses Files {
-    claim never uses Files except [Files.unlock]
-    claim fails == (not (old self).is_open(descriptor) or Files.unlock returned :failed(_))
+    claim never uses Files except [Files.first_origin, Files.unlock]
+    claim fails
+      == (not (old self).is_open(descriptor)
+        or (old self).is_on_other_files()
+        or Files.unlock returned :failed(_))
     claim every who: Descriptor, byte: Int, how: Mode {
       if who == descriptor and range.has(byte) {
         if @holds(who, byte, how) { fails and (old self).holds(who, byte, how) }
@@ -291,8 +311,8 @@ pub LockTable is Locks {
   }
 
   fn close(edit self, descriptor: Descriptor) fails Error uses Files {
-    claim never uses Files except [Files.close]
-    claim if (old self).has_locks_on(descriptor.file) {
+    claim never uses Files except [Files.first_origin, Files.close]
+    claim if (old self).has_locks_on(descriptor.file) or (old self).is_on_other_files() {
       fails and identical(self, old self) and Files.close never called
     } else {
       not @is_open(descriptor)
@@ -300,7 +320,9 @@ pub LockTable is Locks {
     }
 
     // The refusal names the locked ranges and the descriptors that hold them.
-    claim if (old self).is_open(descriptor) and (old self).has_locks_on(descriptor.file) {
+    claim if (old self).is_open(descriptor)
+        and (old self).has_locks_on(descriptor.file)
+        and not (old self).is_on_other_files() {
       fails Error { name, reason: :would_drop_locks(held) }
         and name == descriptor.name
         and (old self).is_listed_in(descriptor.file, held)
@@ -325,7 +347,7 @@ pub LockTable is Locks {
   }
 
   fn force_close(edit self, descriptor: Descriptor) -> List<HeldRange> fails Error uses Files {
-    claim not @is_open(descriptor)
+    claim (old self).is_on_other_files() or not @is_open(descriptor)
     claim every other: Descriptor {
       other == descriptor or @is_open(other) == (old self).is_open(other)
     }
@@ -334,7 +356,9 @@ pub LockTable is Locks {
     claim every who: Descriptor, byte: Int, how: Mode {
       @holds(who, byte, how)
         == ((old self).holds(who, byte, how)
-          and not ((old self).is_open(descriptor) and who.file == descriptor.file))
+          and not ((old self).is_open(descriptor)
+            and (old self).is_on_its_own_files()
+            and who.file == descriptor.file))
     }
 
     claim if succeeds { (old self).is_listed_in(descriptor.file, result) }
@@ -345,8 +369,8 @@ pub LockTable is Locks {
     lost
   }
 
-  fn descriptors(self, descriptor: Descriptor) -> List<Descriptor> fails Error {
-    claim succeeds == @is_open(descriptor)
+  fn descriptors(self, descriptor: Descriptor) -> List<Descriptor> fails Error uses Files {
+    claim succeeds == (@is_open(descriptor) and not @is_on_other_files())
     claim if succeeds { @is_on_its_own_files() }
     claim if succeeds {
       every who: Descriptor {
@@ -358,8 +382,8 @@ pub LockTable is Locks {
     @files[descriptor.file].descriptors.values().sorted_by(other => other.number)
   }
 
-  fn held(self, descriptor: Descriptor) -> List<HeldRange> fails Error {
-    claim succeeds == @is_open(descriptor)
+  fn held(self, descriptor: Descriptor) -> List<HeldRange> fails Error uses Files {
+    claim succeeds == (@is_open(descriptor) and not @is_on_other_files())
     claim if succeeds { @is_on_its_own_files() }
     claim if succeeds { @is_listed_in(descriptor.file, result) }
 
@@ -369,7 +393,7 @@ pub LockTable is Locks {
 
   // Each call on the contents makes its own system call and no other, so it can't touch a lock.
   fn size(self, descriptor: Descriptor) -> Int fails Error uses Files {
-    claim never uses Files except [Files.size]
+    claim never uses Files except [Files.first_origin, Files.size]
     claim before Files.size(_) { @is_on_its_own_files() }
 
     @check_open(descriptor)
@@ -380,7 +404,7 @@ pub LockTable is Locks {
   }
 
   fn read(self, descriptor: Descriptor, range: Range) -> List<u8> fails Error uses Files {
-    claim never uses Files except [Files.read]
+    claim never uses Files except [Files.first_origin, Files.read]
     claim before Files.read(_) { @is_on_its_own_files() }
 
     @check_open(descriptor)
@@ -391,7 +415,7 @@ pub LockTable is Locks {
   }
 
   fn write(self, descriptor: Descriptor, at: Offset, data: [u8]) fails Error uses Files {
-    claim never uses Files except [Files.write]
+    claim never uses Files except [Files.first_origin, Files.write]
     claim before Files.write(_) { @is_on_its_own_files() }
 
     @check_writable(descriptor)
@@ -399,7 +423,7 @@ pub LockTable is Locks {
   }
 
   fn resize(self, descriptor: Descriptor, size: Offset) fails Error uses Files {
-    claim never uses Files except [Files.resize]
+    claim never uses Files except [Files.first_origin, Files.resize]
     claim before Files.resize(_) { @is_on_its_own_files() }
 
     @check_writable(descriptor)
@@ -407,7 +431,7 @@ pub LockTable is Locks {
   }
 
   fn sync(self, descriptor: Descriptor) fails Error uses Files {
-    claim never uses Files except [Files.sync]
+    claim never uses Files except [Files.first_origin, Files.sync]
     claim before Files.sync(_) { @is_on_its_own_files() }
 
     @check_open(descriptor)

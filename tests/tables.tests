@@ -70,8 +70,8 @@ test "a table that has outlived its DiskFiles doesn't say that it holds the lock
 
   expect mode_on_disk(0) is none
   with Files = DiskFiles.new(grants.writable(".")), Locks = edit table {
-    expect Locks.held(inbox) fails _
-    expect Locks.write(inbox, 0, "x") fails _
+    expect Locks.held(inbox) fails Error { reason: :wrong_files, .. }
+    expect Locks.write(inbox, 0, "x") fails Error { reason: :wrong_files, .. }
   }
 }
 
@@ -81,9 +81,9 @@ fn leaves_bob_alone(edit anns_table: LockTable, ann: Descriptor) {
   Locks.lock(bob, whole_file, :exclusive)
   with Locks = edit anns_table {
     match each(0..3) {
-      0 => expect Locks.write(ann, 0, "for ann") fails _
-      1 => expect Locks.open("bob", :read) fails _
-      else => expect Locks.close(ann) fails _
+      0 => expect Locks.write(ann, 0, "for ann") fails Error { reason: :wrong_files, .. }
+      1 => expect Locks.open("bob", :read) fails Error { reason: :wrong_files, .. }
+      else => expect Locks.close(ann) fails Error { reason: :wrong_files, .. }
     }
   }
 
