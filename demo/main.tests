@@ -56,3 +56,25 @@ test "giving up on an alias doesn't drop the lock on the mailbox itself" {
   expect deliver("postmaster", "one\n") fails Error { reason: :held_here(_), .. }
   expect Files.mode_at("ann", 0) == :exclusive
 }
+
+test "a message isn't left in the backup that a mail reader made while it waited" {
+  Files.add_file("ann", "old\n")
+  expect Files.lock_elsewhere("ann", whole_file, :exclusive)
+  _ = tasks.all(
+    () => deliver("ann", "one\n"),
+    () => {
+      _ = tasks.sleep(2s)
+      Files.add_hard_link("ann", "ann.bak")
+      Files.add_file("ann", "kept\n")
+      Files.unlock_elsewhere("ann.bak", whole_file)
+    },
+  )
+
+  expect Files.contents("ann") == "kept\none\n".bytes and Files.contents("ann.bak") == "old\n".bytes
+}
+
+test "a message that's stored isn't reported as undelivered because a close fails" {
+  Files.close.answer_next(:failed(:other))
+  expect deliver("ann", "one\n") succeeds
+  expect Files.contents("ann") == "one\n".bytes
+}
