@@ -78,3 +78,47 @@ test "a message that's stored isn't reported as undelivered because a close fail
   expect deliver("ann", "one\n") succeeds
   expect Files.contents("ann") == "one\n".bytes
 }
+
+// What a mail reader does with the mailbox while it has it locked.
+type Rewrite = leave | replace | remove
+
+// Returns what the mailbox has in it afterward.
+fn rewrite_mailbox(rewrite: Rewrite, keeps_backup: Bool) -> Text {
+  if keeps_backup { Files.add_hard_link("ann", "ann.bak") }
+  Files.unlock_elsewhere("ann", whole_file)
+  match rewrite {
+    :leave => "old\n"
+    :replace => {
+      Files.add_file("ann", "kept\n")
+      "kept\n"
+    }
+    :remove => {
+      Files.remove("ann")
+      ""
+    }
+  }
+}
+
+test "a message is in the mailbox exactly when it's reported as delivered" {
+  (rewrite, keeps_backup, calls_before) = (each(Rewrite.all), each(true, false), each(0..20))
+  Files.add_file("ann", "old\n")
+  expect Files.lock_elsewhere("ann", whole_file, :exclusive)
+  (is_delivered, earlier_mail) = tasks.all(
+    () => {
+      deliver("ann", "one\n") catch _ { return false }
+      true
+    },
+    () => {
+      _ = tasks.sleep(2s)
+      Files.fail_next(:other, calls_before)
+      rewrite_mailbox(rewrite, keeps_backup)
+    },
+  )
+
+  has_met_failure = not Files.cancel_failure()
+  expect has_met_failure or (is_delivered and Files.open_count() == 0)
+  expect calls_before < 19 or not has_met_failure  // So every call of a delivery has had its turn.
+  mailbox = Locks.read(Locks.open("ann", :create), whole_file).utf8_lossy()
+  expect mailbox == if is_delivered { "{earlier_mail}one\n" } else { earlier_mail }
+  if keeps_backup and rewrite is not :leave { expect Files.contents("ann.bak") == "old\n".bytes }
+}
