@@ -24,16 +24,30 @@ fn main() -> u8 {
 }
 
 fn deliver(name: Str, message: [u8]) {
-  mailbox = Locks.open(name, :create)
-  {
-    wait_for_lock(mailbox)
-    append(mailbox, message)
-  } catch error {
-    finish(mailbox)
-    fail error
-  }
+  loop {
+    var opened = List<Descriptor>()
+    is_delivered = try_to_deliver(name, message, edit opened) catch error {
+      finish(opened)
+      fail error
+    }
 
-  finish(mailbox)
+    finish(opened)
+    if is_delivered { return }
+  }
+}
+
+// A lock is on a file and not on its name. So this returns false, with nothing written, if a mail
+// reader has replaced or removed the mailbox by the time that it's locked.
+fn try_to_deliver(name: Str, message: [u8], edit opened: List<Descriptor>) -> Bool {
+  mailbox = Locks.open(name, :create)
+  opened.push(mailbox)
+  wait_for_lock(mailbox)
+
+  spare = Locks.open(name, :create)
+  opened.push(spare)
+  if spare.file != mailbox.file { return false }
+  append(mailbox, spare, message)
+  true
 }
 
 // A lock call never waits, so the caller chooses how long to keep trying.
@@ -47,42 +61,34 @@ fn wait_for_lock(mailbox: Descriptor) {
   }
 }
 
-// If the message can't be stored, any part that was written is cut off again.
-fn append(mailbox: Descriptor, message: [u8]) {
+// If the message can't be stored, any part that was written is cut off again. That takes a spare
+// descriptor of the same file, since one whose sync has failed can't change it.
+fn append(mailbox: Descriptor, spare: Descriptor, message: [u8]) {
   end = Offset(Locks.size(mailbox))
   {
     Locks.write(mailbox, end, message)
     Locks.sync(mailbox)
   } catch error {
-    Locks.resize(mailbox, end) catch _ { cut_off_and_unlock(mailbox, end) }
+    cut_off(spare, end) catch cause { Log.line("the message may still be there: {cause}") }
     fail error
   }
 }
 
-// A descriptor whose sync has failed can't change its file, so this takes another. That one can't
-// be closed until the lock is released.
-fn cut_off_and_unlock(mailbox: Descriptor, end: Offset) {
-  spare = Locks.open(mailbox.name, :write)
-  {
-    // The name may lead to another file by now, and that one isn't locked.
-    if spare.file == mailbox.file {
-      Locks.resize(spare, end)
-      Locks.sync(spare)
-    }
-  } catch error {
-    Log.line("the message may still be there: {error}")
-  }
-
-  Locks.unlock(mailbox, whole_file)
-  finish(spare)
+fn cut_off(mailbox: Descriptor, end: Offset) {
+  Locks.resize(mailbox, end)
+  Locks.sync(mailbox)
 }
 
-// Another part of the program may have this file locked, perhaps under another name. The close is
-// then refused, and the descriptor stays open until the program ends.
-fn finish(mailbox: Descriptor) {
-  Locks.unlock(mailbox, whole_file)
-  Locks.close(mailbox) catch error {
-    if error.reason is not :would_drop_locks(_) { fail error }
-    Log.line("left open: {error}")
+// Another part of the program may have the file locked, perhaps under another name. A close is then
+// refused, and the descriptor stays open until the program ends. No failure here is passed on,
+// since a message that has been stored would be sent again.
+fn finish(opened: [Descriptor]) {
+  for descriptor in opened {
+    {
+      Locks.unlock(descriptor, whole_file)
+      Locks.close(descriptor)
+    } catch error {
+      Log.line("couldn't close cleanly: {error}")
+    }
   }
 }

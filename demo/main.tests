@@ -28,7 +28,7 @@ test "a delivery waits for a mail reader in another process" {
 
 test "a message that can't be synced is taken out again" {
   Files.add_file("ann", "one\n")
-  Files.fail_next(:full, calls_before: 4)  // Open, lock, size and write come first.
+  Files.fail_next(:full, calls_before: 5)  // Open, lock, open, size and write come first.
   expect deliver("ann", "two\n") fails Error { reason: :system(:full), .. }
   expect Files.contents("ann") == "one\n".bytes and Files.open_count() == 0
 }
@@ -43,9 +43,9 @@ test "it's taken out again on a disk too" with Fs, Disk, FileInfo, FileControl =
 }
 
 test "taking a message out doesn't cut a file that has replaced the mailbox" {
-  mailbox = Locks.open("ann", :create)
+  (mailbox, spare) = (Locks.open("ann", :create), Locks.open("ann", :write))
   Files.add_file("ann", "new\n")
-  expect append(mailbox, "one\n") fails Error { reason: :system(:missing), .. }
+  expect append(mailbox, spare, "one\n") fails Error { reason: :system(:missing), .. }
   expect Files.contents("ann") == "new\n".bytes
 }
 
