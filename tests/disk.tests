@@ -8,6 +8,7 @@ import recordlocks {
 }
 import system { Disk, FakeDisk, Fs }
 import unix { FileControl, FileInfo }
+import ./worlds { Countdown, Faults, FlakyDisk }
 
 with Fs, Disk, FileInfo, FileControl = FakeDisk.new()
 with Files = DiskFiles.new(grants.writable(".")), Locks = LockTable.new()
@@ -78,6 +79,24 @@ test "a writer gives its copies back if the reader can't let go" {
   expect Locks.lock(writer, Range(3, 4), :exclusive) fails Error { reason: :system(:other), .. }
   expect Disk.lock.calls.map(call => call.args.mode) == [:shared, :shared, :unlock, :unlock]
   expect [0, 3].map(byte => mode_on_disk(byte)) == [:shared, none]
+}
+
+test "an outage while a writer takes over leaves nothing locked after an unlock" {
+  with Faults = Countdown {},
+      Disk = FlakyDisk {},
+      Files = DiskFiles.new(grants.writable(".")),
+      Locks = LockTable.new() {
+    writer = Locks.open("inbox", :create)
+    reader = Locks.open("inbox", :read)
+    Locks.lock(reader, Range(0, 1), :shared)
+    Faults.calls_before = 1
+    Faults.is_outage = true
+    expect Locks.lock(writer, Range(3, 4), :exclusive) fails Error { reason: :system(:other), .. }
+    Faults.is_outage = false
+
+    Locks.unlock(reader, whole_file)
+    expect Locks.held(reader).is_empty() and mode_on_disk(0) is none
+  }
 }
 
 test "the override releases the locks, whichever descriptor it closes" {

@@ -86,11 +86,15 @@ pub port Faults {
   is_due() -> Bool
 }
 
-pub shared type Countdown { pub calls_before: Size? = none }
+// In an outage, as of a file server, the calls after the one that fails do too.
+pub shared type Countdown {
+  pub calls_before: Size? = none,
+  pub is_outage: Bool = false,
+}
 
 pub Countdown is Faults {
   fn is_due(edit self) -> Bool {
-    left = @calls_before else return false
+    left = @calls_before else return @is_outage
     @calls_before = Size.of(left - 1)
     left == 0
   }
