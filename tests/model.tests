@@ -19,6 +19,10 @@ type Slot = Int where 0 <= it < 4
 type Byte = Int where 0 <= it < file_size
 type CallCount = Int where 0 <= it < 5
 
+// During the package's next call, the system lets some calls through and fails one. In an outage it
+// fails the rest too.
+data Fault { calls_before: CallCount, is_outage: Bool }
+
 type Step =
   | lock(Slot, Byte, Byte, Mode)
   | unlock(Slot, Byte, Byte)
@@ -29,8 +33,7 @@ type Step =
   | resize(Slot, Byte)
   | sync(Slot)
   | read(Slot)
-  // During the package's next call, the system lets this many calls through and fails one.
-  | fail_next(CallCount)
+  | fail_next(Fault)
   // The rest are another process's.
   | lock_elsewhere(Name, Byte, Byte, Mode)
   | unlock_elsewhere(Name, Byte, Byte)
@@ -56,7 +59,7 @@ data Model<W: World> {
   contents: List<List<u8>> = [],
   slots: List<ModelDescriptor> = [],
   locked: List<LockedByte> = [],
-  fault: CallCount? = none,
+  fault: Fault? = none,
   // After a failed override, the system may keep these files' locks until their next close.
   lingering: Set<Int> = Set(),
 }
@@ -116,7 +119,7 @@ fn Model.add_file(edit self, name: Name) {
 // system was made to fail. A refusal mustn't reach the system at all.
 fn Model.call(edit self, name: Str, reason: Reason?, call: fn() fails Error) -> Reason? {
   fault = @fault.take()
-  if fault is some(calls_before) { @world.fail_next(calls_before) }
+  if fault is some(next) { @world.fail_next(next.calls_before, next.is_outage) }
   var found: Reason? = none
   call() catch error {
     expect error.name == name
@@ -282,7 +285,7 @@ fn Model.take_step(edit self, step: Step) {
     :resize(slot, size) => @resize(slot, size)
     :sync(slot) => @sync(slot)
     :read(slot) => @read(slot)
-    :fail_next(calls_before) => @fault = calls_before
+    :fail_next(fault) => @fault = fault
     :lock_elsewhere(name, a, b, mode) => {
       file = @names.get(name) else return
       if @lingering.has(file) { return }
@@ -369,7 +372,7 @@ fn long_walk(seed: Int) -> List<Step> {
     (slot, name, access) = (rng.below(4), Name.all[rng.below(3)], Access.all[rng.below(3)])
     a = rng.below(file_size)
     b = if rng.below(2) == 0 { a } else { rng.below(file_size) }
-    if rng.below(4) == 0 { steps.push(:fail_next(rng.below(5))) }
+    if rng.below(4) == 0 { steps.push(:fail_next(random_fault(edit rng, 5))) }
     steps.append(match rng.below(26) {
       0..=3 => [:lock(slot, a, b, :shared)]
       4..=7 => [:lock(slot, a, b, :exclusive)]
@@ -384,15 +387,23 @@ fn long_walk(seed: Int) -> List<Step> {
       20 => [:unlock_elsewhere(name, 0, file_size - 1)]
       21 => [:remove(name)]
       22 => [:replace(:inbox), :link(:inbox, :alias)]
-      else => writer_after_reader(a, unlock_fault: rng.below(2), lock_fault: rng.below(5))
+      else => writer_after_reader(
+        a,
+        unlock_fault: random_fault(edit rng, 2),
+        lock_fault: random_fault(edit rng, 5),
+      )
     })
   }
 
   steps
 }
 
+fn random_fault(edit rng: random.Rng, call_count: Int) -> Fault {
+  Fault { calls_before: rng.below(call_count), is_outage: rng.below(2) == 0 }
+}
+
 // Closes everything, so that the reader is the first to lock the file.
-fn writer_after_reader(byte: Byte, unlock_fault: CallCount, lock_fault: CallCount) -> List<Step> {
+fn writer_after_reader(byte: Byte, unlock_fault: Fault, lock_fault: Fault) -> List<Step> {
   [0, 1, 2, 3].map(slot => Step.force_close(slot)) + [
     :reopen(0, :inbox, :create),
     :reopen(1, :inbox, :write),

@@ -19,8 +19,8 @@ pub trait World {
   // The lock that the system has on a byte for this process.
   mode_at(edit self, name: Str, byte: Int) -> Mode? fails io.Error
 
-  // These are like the fake's methods. The error is `:other`.
-  fail_next(self, calls_before: Size)
+  // These are like the fake's methods. The error is `:other`, and an outage lasts until it's canceled.
+  fail_next(self, calls_before: Size, is_outage: Bool)
   cancel_failure(self) -> Bool
 }
 
@@ -37,7 +37,9 @@ pub FakeWorld is World {
 
   fn unlock_elsewhere(edit self, name: Str, range: Range) { Files.unlock_elsewhere(name, range) }
   fn mode_at(edit self, name: Str, byte: Int) -> Mode? { Files.mode_at(name, byte) }
-  fn fail_next(self, calls_before: Size) { Files.fail_next(:other, calls_before) }
+
+  // The table stops at its first failure, so here an outage would make no difference.
+  fn fail_next(self, calls_before: Size, _is_outage: Bool) { Files.fail_next(:other, calls_before) }
   fn cancel_failure(self) -> Bool { Files.cancel_failure() }
 }
 
@@ -77,8 +79,15 @@ pub DiskWorld is World {
     }
   }
 
-  fn fail_next(self, calls_before: Size) { Faults.calls_before = calls_before }
-  fn cancel_failure(self) -> Bool { Faults.calls_before.take() is not none }
+  fn fail_next(self, calls_before: Size, is_outage: Bool) {
+    Faults.calls_before = calls_before
+    Faults.is_outage = is_outage
+  }
+
+  fn cancel_failure(self) -> Bool {
+    Faults.is_outage = false
+    Faults.calls_before.take() is not none
+  }
 }
 
 // This is apart from FlakyDisk, which can't be shared since some of the disk's calls wait.
