@@ -14,7 +14,14 @@ pub shared type DiskFiles {
 
 // A descriptor that only reads can't take an exclusive lock. So while it's the carrier, `to_move`
 // lists its locks, for a writer to take over.
-type Carrier { number: Int, can_write: Bool, to_move: Record = Record() }
+type Carrier {
+  number: Int,
+  can_write: Bool,
+  to_move: Record = Record(),
+  // A writer that has begun to take over. If that failed, it may have copies of some of the locks,
+  // so each unlock goes to it too, and it's the one that takes over later.
+  heir: Int? = none,
+}
   claim every holder: Int, byte: Int { not record.holds(@to_move.spans, holder, byte, :exclusive) }
 
 pub fn DiskFiles.new(take folder: grants.Writable) -> DiskFiles { DiskFiles { folder } }
@@ -62,24 +69,21 @@ fn move_shared_locks(spans: [Span], from: io.File, to: io.File) fails FsError {
     }
   }
 
-  {
-    for span in spans { set_lock(to, span.range, :shared) }
-    set_lock(from, whole_file, :unlock)
-  } catch error {
-    set_lock(to, whole_file, :unlock)
-    fail error
-  }
+  for span in spans { set_lock(to, span.range, :shared) }
+  set_lock(from, whole_file, :unlock)
 }
 
 fn DiskFiles.take_lock(edit self, descriptor: Descriptor, range: Range, mode: Mode) fails FsError {
   edit carrier = @carriers.get_or_insert(descriptor.file, Carrier.of(descriptor))
   if mode is :exclusive and not carrier.can_write {
+    heir = carrier.heir else descriptor.number
+    carrier.heir = heir
     move_shared_locks(
       carrier.to_move.spans,
       handle_of(@handles, carrier.number),
-      handle_of(@handles, descriptor.number),
+      handle_of(@handles, heir),
     )
-    carrier = Carrier.of(descriptor)
+    carrier = Carrier { number: heir, can_write: true }
   }
 
   set_lock(
@@ -93,8 +97,21 @@ fn DiskFiles.take_lock(edit self, descriptor: Descriptor, range: Range, mode: Mo
 
 fn DiskFiles.release(edit self, key: FileKey, range: Range) fails FsError {
   edit carrier = @carriers.get(key) else return
+  if carrier.heir is some(heir) { set_lock(handle_of(@handles, heir), range, :unlock) }
   set_lock(handle_of(@handles, carrier.number), range, :unlock)
   carrier.to_move.release(carrier.number, range)
+}
+
+// Stops relying on a descriptor that's about to be closed, which releases whatever its handle has.
+fn DiskFiles.retire(edit self, descriptor: Descriptor) {
+  edit carrier = @carriers.get(descriptor.file) else return
+  if carrier.heir == descriptor.number { carrier.heir = none }
+  if carrier.number != descriptor.number { return }
+  if carrier.heir is some(heir) {
+    carrier = Carrier { number: heir, can_write: true }
+  } else {
+    _ = @carriers.swap_remove(descriptor.file)
+  }
 }
 
 table open_mode(access: Access) -> system.OpenMode {
@@ -145,11 +162,8 @@ pub DiskFiles is Files {
 
   fn close(edit self, descriptor: Descriptor) -> Files.close uses files {
     var outcome = Files.close.done
-    if @carriers.get(descriptor.file)?.number == descriptor.number {
-      _ = @carriers.swap_remove(descriptor.file)
-    } else {
-      @release(descriptor.file, whole_file) catch error { outcome = :failed(error) }
-    }
+    @retire(descriptor)
+    @release(descriptor.file, whole_file) catch error { outcome = :failed(error) }
 
     file =
       @handles.swap_remove(descriptor.number) else panic("a table closes a descriptor only once")

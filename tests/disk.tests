@@ -70,15 +70,17 @@ test "a failure while a writer takes over leaves the reader's locks as they were
   expect [0, 1, 2, 3].map(byte => mode_on_disk(byte)) == [none, none, none, none]
 }
 
-test "a writer gives its copies back if the reader can't let go" {
+test "if the reader can't let go, it keeps its locks until they're released" {
   writer = Locks.open("inbox", :create)
   reader = Locks.open("inbox", :read)
   Locks.lock(reader, Range(0, 1), :shared)
   Disk.lock.answer_next(:done)
   Disk.lock.answer_next(:failed(:other))
   expect Locks.lock(writer, Range(3, 4), :exclusive) fails Error { reason: :system(:other), .. }
-  expect Disk.lock.calls.map(call => call.args.mode) == [:shared, :shared, :unlock, :unlock]
+  expect Disk.lock.calls.map(call => call.args.mode) == [:shared, :shared, :unlock]
   expect [0, 3].map(byte => mode_on_disk(byte)) == [:shared, none]
+  Locks.unlock(reader, whole_file)
+  expect mode_on_disk(0) is none
 }
 
 test "an outage while a writer takes over leaves nothing locked after an unlock" {
@@ -97,6 +99,23 @@ test "an outage while a writer takes over leaves nothing locked after an unlock"
     Locks.unlock(reader, whole_file)
     expect Locks.held(reader).is_empty() and mode_on_disk(0) is none
   }
+}
+
+test "the copies that a failed takeover leaves are in nobody's way" {
+  (first, second) = (Locks.open("inbox", :create), Locks.open("inbox", :write))
+  reader = Locks.open("inbox", :read)
+  Locks.lock(reader, Range(2, 3), :shared)
+  Locks.lock(second, Range(0, 1), :shared)
+  Fs.failing_calls = [1]
+  expect Locks.lock(first, Range(3, 4), :exclusive) fails Error { reason: :system(_), .. }
+
+  if each(none, some(first), some(reader)) is some(closed) {
+    _ = recordlocks.close_dropping_locks(closed)
+    expect mode_on_disk(0) is none
+  }
+
+  Locks.lock(second, Range(0, 1), :exclusive)
+  expect mode_on_disk(0) == :exclusive
 }
 
 test "the override releases the locks, whichever descriptor it closes" {

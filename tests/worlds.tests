@@ -19,7 +19,8 @@ pub trait World {
   // The lock that the system has on a byte for this process.
   mode_at(edit self, name: Str, byte: Int) -> Mode? fails io.Error
 
-  // These are like the fake's methods. The error is `:other`, and an outage lasts until it's canceled.
+  // These are like the fake's methods. The error is `:other`, and an outage lasts until it's
+  // canceled.
   fail_next(self, calls_before: Size, is_outage: Bool)
   cancel_failure(self) -> Bool
 }
@@ -96,10 +97,7 @@ pub port Faults {
 }
 
 // In an outage, as of a file server, the calls after the one that fails do too.
-pub shared type Countdown {
-  pub calls_before: Size? = none,
-  pub is_outage: Bool = false,
-}
+pub shared type Countdown { pub calls_before: Size? = none, pub is_outage: Bool = false }
 
 pub Countdown is Faults {
   fn is_due(edit self) -> Bool {
