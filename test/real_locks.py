@@ -6,7 +6,7 @@ import subprocess
 import tempfile
 
 MAX_OFFSET = 1 << 61
-MANY = 5_000
+MANY = 10_000
 
 
 def call(line):
@@ -85,12 +85,25 @@ def check_contents():
     expect("unlock inbox 0 10")
 
 
-def check_many_ranges():
+def cpu_seconds():
+    """The driver's own time, which a busy machine doesn't add to."""
+    with open(f"/proc/{driver.pid}/stat") as stat:
+        user, system = stat.read().rpartition(")")[2].split()[11:13]
+    return (int(user) + int(system)) / os.sysconf("SC_CLK_TCK")
+
+
+def check_many_ranges(access, mode, picture):
+    expect(f"open inbox {access}")
     for row in range(MANY):
-        expect(f"lock inbox {2 * row} {2 * row + 1} exclusive")
+        expect(f"lock inbox {2 * row} {2 * row + 1} {mode}")
     expect("count inbox", str(MANY))
-    expect_locks("x.x..", range(2 * MANY - 4, 2 * MANY + 1))
+    expect_locks(picture, range(2 * MANY - 4, 2 * MANY + 1))
+
+    # It takes about 0.01 s, or 0.5 s if it goes through the ranges once for each of them.
+    before = cpu_seconds()
     expect(f"unlock inbox 0 {MAX_OFFSET}")
+    seconds = cpu_seconds() - before
+    assert seconds < 0.2, f"one unlock with {access} access took {seconds:.2f} s"
     expect_locks("..", [0, 2 * MANY - 2])
     expect("close inbox")
 
@@ -106,5 +119,7 @@ with tempfile.TemporaryDirectory() as folder:
         check_closing()
         check_other_process()
         check_contents()
-        check_many_ranges()
+        expect("close inbox")
+        check_many_ranges("write", "exclusive", "x.x..")
+        check_many_ranges("read", "shared", "s.s..")
     assert driver.returncode == 0
