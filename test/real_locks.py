@@ -86,26 +86,40 @@ def check_contents():
 
 
 def cpu_seconds():
-    """The driver's own time, which a busy machine doesn't add to."""
+    """The driver's own time, which leaves out the kernel's and which a busy machine doesn't add to."""
     with open(f"/proc/{driver.pid}/stat") as stat:
-        user, system = stat.read().rpartition(")")[2].split()[11:13]
-    return (int(user) + int(system)) / os.sysconf("SC_CLK_TCK")
+        return int(stat.read().rpartition(")")[2].split()[11]) / os.sysconf("SC_CLK_TCK")
+
+
+def expect_quickly(line, wanted="ok"):
+    """A call takes about 0.01 s, or 0.5 s if it goes through the ranges once for each of them."""
+    before = cpu_seconds()
+    answer = call(line)
+    seconds = cpu_seconds() - before
+    assert answer.startswith(wanted), f"{line}: {answer[:200]}"
+    assert seconds < 0.2, f"{line} took {seconds:.2f} s"
 
 
 def check_many_ranges(access, mode, picture):
     expect(f"open inbox {access}")
+    expect("open alias write")
     for row in range(MANY):
         expect(f"lock inbox {2 * row} {2 * row + 1} {mode}")
     expect("count inbox", str(MANY))
     expect_locks(picture, range(2 * MANY - 4, 2 * MANY + 1))
 
-    # It takes about 0.01 s, or 0.5 s if it goes through the ranges once for each of them.
-    before = cpu_seconds()
-    expect(f"unlock inbox 0 {MAX_OFFSET}")
-    seconds = cpu_seconds() - before
-    assert seconds < 0.2, f"one unlock with {access} access took {seconds:.2f} s"
-    expect_locks("..", [0, 2 * MANY - 2])
+    expect_quickly("count alias", str(MANY))
+    expect_quickly("close alias", "alias: closing it would drop locks")
+    expect_quickly(f"lock alias 0 {MAX_OFFSET} exclusive", "alias: locked by this program")
+    expect_quickly(f"unlock alias 0 {MAX_OFFSET}")
+    expect_quickly(f"unlock inbox {MANY // 2} {MAX_OFFSET}")
+    expect_quickly("lock alias 1 2 exclusive")
+    expect_locks(picture[0] + "x" + picture[0], range(3))
+    expect_quickly(f"unlock inbox 0 {MAX_OFFSET}")
+    expect_quickly("unlock alias 1 2")
+    expect_locks("...", [0, 1, 2 * MANY - 2])
     expect("close inbox")
+    expect("close alias")
 
 
 with tempfile.TemporaryDirectory() as folder:
