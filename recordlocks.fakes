@@ -190,7 +190,13 @@ pub FakeFiles is Files {
     :ok(key, @origin)
   }
 
-  fn lock(edit self, descriptor: Descriptor, range: Range, mode: Mode) -> Files.lock {
+  fn lock(
+    edit self,
+    descriptor: Descriptor,
+    range: Range,
+    mode: Mode,
+    _held: [Span],
+  ) -> Files.lock {
     if @next_fault() is some(error) { return :failed(error) }
     edit inode = @inodes[descriptor.file]
     if fake_lock(edit inode.ours, inode.theirs, FakeLock { range, mode }) { :done } else { :busy }

@@ -12,17 +12,15 @@ pub shared type DiskFiles {
   first: Origin? = none,
 }
 
-// A descriptor that only reads can't take an exclusive lock. So while it's the carrier, `to_move`
-// lists its locks, for a writer to take over.
+// A descriptor that only reads can't take an exclusive lock. So while it's the carrier, all the
+// locks are shared, and a writer has to take them over first.
 type Carrier {
   number: Int,
   can_write: Bool,
-  to_move: Record = Record(),
   // A writer that has begun to take over. If that failed, it may have copies of some of the locks,
   // so each unlock goes to it too, and it's the one that takes over later.
   heir: Int? = none,
 }
-  claim every holder: Int, byte: Int { not record.holds(@to_move.spans, holder, byte, :exclusive) }
 
 pub fn DiskFiles.new(take folder: grants.Writable) -> DiskFiles { DiskFiles { folder } }
 
@@ -73,16 +71,13 @@ fn move_shared_locks(spans: [Span], from: io.File, to: io.File) fails FsError {
   set_lock(from, whole_file, :unlock)
 }
 
-fn DiskFiles.take_lock(edit self, descriptor: Descriptor, range: Range, mode: Mode) fails FsError {
+fn DiskFiles.take_lock(edit self, descriptor: Descriptor, range: Range, mode: Mode, held: [Span])
+    fails FsError {
   edit carrier = @carriers.get_or_insert(descriptor.file, Carrier.of(descriptor))
   if mode is :exclusive and not carrier.can_write {
     heir = carrier.heir else descriptor.number
     carrier.heir = heir
-    move_shared_locks(
-      carrier.to_move.spans,
-      handle_of(@handles, carrier.number),
-      handle_of(@handles, heir),
-    )
+    move_shared_locks(held, handle_of(@handles, carrier.number), handle_of(@handles, heir))
     carrier = Carrier { number: heir, can_write: true }
   }
 
@@ -91,15 +86,12 @@ fn DiskFiles.take_lock(edit self, descriptor: Descriptor, range: Range, mode: Mo
     range,
     if mode is :shared { :shared } else { :exclusive },
   )
-  proof record.every_span_is_held(carrier.to_move)
-  if not carrier.can_write { carrier.to_move.acquire(carrier.number, range, :shared) }
 }
 
-fn DiskFiles.release(edit self, key: FileKey, range: Range) fails FsError {
-  edit carrier = @carriers.get(key) else return
+fn DiskFiles.release(self, key: FileKey, range: Range) fails FsError {
+  carrier = @carriers.get(key) else return
   if carrier.heir is some(heir) { set_lock(handle_of(@handles, heir), range, :unlock) }
   set_lock(handle_of(@handles, carrier.number), range, :unlock)
-  carrier.to_move.release(carrier.number, range)
 }
 
 // Stops relying on a descriptor that's about to be closed, which releases whatever its handle has.
@@ -137,7 +129,8 @@ pub DiskFiles is Files {
     :ok(FileKey { device: stat.device, inode: stat.inode }, origin)
   }
 
-  fn lock(edit self, descriptor: Descriptor, range: Range, mode: Mode) -> Files.lock uses files {
+  fn lock(edit self, descriptor: Descriptor, range: Range, mode: Mode, held: [Span]) -> Files.lock
+      uses files {
     claim never uses files except [set_lock]
     claim if result is :done {
       last set_lock(_, asked, lock) returned _
@@ -145,14 +138,14 @@ pub DiskFiles is Files {
         and lock == if mode is :shared { system.Lock.shared } else { :exclusive }
     }
 
-    @take_lock(descriptor, range, mode) catch error {
+    @take_lock(descriptor, range, mode, held) catch error {
       return if error is :busy { :busy } else { :failed(error) }
     }
 
     :done
   }
 
-  fn unlock(edit self, descriptor: Descriptor, range: Range) -> Files.unlock uses files {
+  fn unlock(self, descriptor: Descriptor, range: Range) -> Files.unlock uses files {
     claim never uses files except [set_lock]
     claim before set_lock(_, asked, lock) { asked == range and lock is :unlock }
 

@@ -14,7 +14,13 @@ pub port Files {
     -> ok(FileKey, Origin) | failed(FsError)
 
   // Replaces whatever lock the process has on these bytes. Unless it's `done`, nothing changes.
-  internal lock(descriptor: Descriptor, range: Range, mode: Mode) -> done | busy | failed(FsError)
+  // `held` is what the process has on the file so far.
+  internal lock(
+    descriptor: Descriptor,
+    range: Range,
+    mode: Mode,
+    held: [Span],
+  ) -> done | busy | failed(FsError)
 
   // Releases these bytes for the whole process. Unless it's `done`, nothing changes.
   internal unlock(descriptor: Descriptor, range: Range) -> done | failed(FsError)

@@ -44,13 +44,6 @@ pub spec fn Span.gives(self, holder: Holder, byte: Int, mode: Mode) -> Bool {
   @range.has(byte) and @mode == mode and @holders.has(holder)
 }
 
-// Turns a fact about `holds` into one about spans.
-pub proof fn every_span_is_held(record: Record) {
-  claim every span in record.spans {
-    holds(record.spans, span.holders.key_at(0), span.range.start, span.mode)
-  }
-}
-
 fn Span.continues_as(self, next: Span) -> Bool {
   @range.end == next.range.start and @mode == next.mode and @holders == next.holders
 }

@@ -198,6 +198,13 @@ pub LockTable is Locks {
       }
     }
 
+    // The system is asked for just this lock, and is told of all that the file has.
+    claim before Files.lock(through, asked, asked_mode, held) {
+      (through, asked, asked_mode) == (descriptor, range, mode)
+        and (old self).is_open(descriptor)
+        and identical(held, (old self).files[descriptor.file].record.spans[..])
+    }
+
     // The system is never asked to change a lock that another descriptor relies on.
     claim before Files.lock(through, asked, asked_mode) {
       every who: Descriptor, byte: Int, how: Mode {
@@ -229,7 +236,7 @@ pub LockTable is Locks {
       fail descriptor.error(:held_here(in_the_way.map(span => file.describe(span))))
     }
 
-    match Files.lock(descriptor, range, mode) {
+    match Files.lock(descriptor, range, mode, file.record.spans) {
       :done => file.record.acquire(descriptor.number, range, mode)
       :busy => fail descriptor.error(:held_elsewhere)
       :failed(error) => fail descriptor.error(:system(error))
