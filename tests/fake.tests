@@ -1,9 +1,46 @@
 // The fake has to cope with as many files as an importer's test may want.
-import recordlocks { Files, Locks }
+import recordlocks { FileKey, Files, Locks, whole_file }
 
 with recordlocks
 
 test "the fake makes 5,000 mailboxes quickly" {
   for user in 0..5_000 { _ = Locks.open("box{user}", :create) }
   expect Files.open_count() == 5_000
+}
+
+// This wouldn't end within a test's time limit if any of these calls looked at every file.
+test "nothing that the fake does with a file depends on how many others there are" {
+  count = 50_000
+  var keys = Set<FileKey>()
+  for user in 0..count {
+    Files.add_file("{user}/inbox", "old")
+    Files.add_hard_link("{user}/inbox", "{user}/alias")
+    inbox = Locks.open("{user}/inbox", :write)
+    keys.add(inbox.file)
+    Locks.lock(inbox, whole_file, :exclusive)
+    Locks.write(inbox, 3, "new")
+    Files.remove("{user}/inbox")
+    Locks.sync(inbox)
+    expect not Files.lock_elsewhere("{user}/alias", whole_file, :shared)
+
+    draft = Locks.open("{user}/draft", :create)
+    Files.add_file("{user}/draft")
+    Locks.close(draft)
+  }
+
+  expect keys.size == count and Files.open_count() == count
+}
+
+test "an inode's number is used again once it has no name and no descriptor, and not before" {
+  inbox = Locks.open("inbox", :create)
+  Files.add_hard_link("inbox", "alias")
+  Files.add_hard_link("inbox", "alias")
+  Files.remove("inbox")
+  is_closed_first = each(true, false)
+  if is_closed_first { Locks.close(inbox) } else { Files.remove("alias") }
+  expect Locks.open("second", :create).file != inbox.file
+
+  if is_closed_first { Files.add_hard_link("second", "alias") } else { Locks.close(inbox) }
+  expect Locks.open("third", :create).file == inbox.file
+  expect Locks.open("fourth", :create).file != inbox.file
 }
