@@ -10,7 +10,9 @@ pub shared type FakeFiles {
   // Every byte takes memory here, so making a file larger than this fails with `:too_large`.
   pub max_file_size: Size = 1 << 30,
   names: Map<Text, FileKey> = Map.of_pairs([(".", top_folder)]),
-  inodes: Map<FileKey, FakeInode> = Map.of_pairs([(top_folder, FakeInode { is_folder: true })]),
+  inodes: Map<FileKey, FakeInode> =
+    Map.of_pairs([(top_folder, FakeInode { is_folder: true, name_count: 1 })]),
+  devices: Map<Int, FakeDevice> = Map(),
   opened: Map<Int, FileKey> = Map(),
   // As on a disk, a descriptor whose sync has failed repeats that error for each later write,
   // resize and sync, and for its close.
@@ -29,8 +31,20 @@ const max_part_size = 255
 type FakeInode {
   contents: List<u8> = [],
   is_folder: Bool = false,
+  name_count: Int = 0,
+  descriptor_count: Int = 0,
   ours: List<FakeLock> = [],
   theirs: List<FakeLock> = [],
+}
+
+// Each device numbers its own inodes, and reuses the number of a file that has no name or
+// descriptor left, as real ones do.
+type FakeDevice { last_inode: Int = 0, free_inodes: Heap<Int> = Heap() }
+
+fn FakeDevice.next_inode(edit self) -> Int {
+  if @free_inodes.pop((a, b) => a < b) is some(inode) { return inode }
+  @last_inode += 1
+  @last_inode
 }
 
 data FakeLock { range: Range, mode: Mode }
@@ -51,13 +65,15 @@ pub fn FakeFiles.add_folder(edit self, name: Str) { @add_folders_above("{name}/"
 // Gives the file `existing` another name.
 pub fn FakeFiles.add_hard_link(edit self, existing: Str, name: Str) {
   @add_folders_above(name)
-  @names[name] = @key_of(existing)
+  @set_name(name, @key_of(existing))
 }
 
 // Removes one name. The file's other names and its descriptors go on working, but once it has no
 // name, a writer's sync fails with `:missing`.
 pub fn FakeFiles.remove(edit self, name: Str) {
-  _ = @names.swap_remove(name) else panic("the fake has no file of that name")
+  key = @names.swap_remove(name) else panic("the fake has no file of that name")
+  @inodes[key].name_count -= 1
+  @free_if_unused(key)
 }
 
 pub fn FakeFiles.contents(self, name: Str) -> List<u8> { @inodes[@key_of(name)].contents }
@@ -92,13 +108,24 @@ fn FakeFiles.key_of(self, name: Str) -> FileKey {
   @names.get(name) else panic("the fake has no file of that name")
 }
 
-// Each device numbers its own inodes, and reuses the number of a file that has no name or
-// descriptor left, as real ones do.
 fn FakeFiles.add_inode(edit self, name: Str, take inode: FakeInode, device: Int) {
-  var key = FileKey { device, inode: 1 }
-  while @names.values().has(key) or @opened.values().has(key) { key.inode += 1 }
+  key = FileKey { device, inode: @devices.get_or_insert(device, FakeDevice {}).next_inode() }
   @inodes[key] = inode
+  @set_name(name, key)
+}
+
+// The count goes up first, since the name may already be this file's only one.
+fn FakeFiles.set_name(edit self, name: Str, key: FileKey) {
+  @inodes[key].name_count += 1
+  if @names.has(name) { @remove(name) }
   @names[name] = key
+}
+
+fn FakeFiles.free_if_unused(edit self, key: FileKey) {
+  if @inodes[key].name_count == 0 and @inodes[key].descriptor_count == 0 {
+    _ = @inodes.swap_remove(key)
+    @devices.get_or_insert(key.device, FakeDevice {}).free_inodes.push(key.inode, (a, b) => a < b)
+  }
 }
 
 fn FakeFiles.add_folders_above(edit self, name: Str) {
@@ -186,6 +213,7 @@ pub FakeFiles is Files {
     if not @names.has(name) { @add_file(name) }
     key = @key_of(name)
     @opened[number] = key
+    @inodes[key].descriptor_count += 1
     @has_opened = true
     :ok(key, @origin)
   }
@@ -211,6 +239,8 @@ pub FakeFiles is Files {
   fn close(edit self, descriptor: Descriptor) -> Files.close {
     key = @opened.swap_remove(descriptor.number) else return :failed(:closed)
     @inodes[key].ours.clear()
+    @inodes[key].descriptor_count -= 1
+    @free_if_unused(key)
     if @change_error(descriptor) is some(error) { :failed(error) } else { :done }
   }
 
@@ -246,7 +276,7 @@ pub FakeFiles is Files {
   }
 
   fn sync(edit self, descriptor: Descriptor) -> Files.sync {
-    is_lost = descriptor.access is not :read and not @names.values().has(descriptor.file)
+    is_lost = descriptor.access is not :read and @inodes[descriptor.file].name_count == 0
     error = @change_error(descriptor) else if is_lost { FsError.missing } else { return :done }
     @sync_errors[descriptor.number] = error
     :failed(error)
