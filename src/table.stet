@@ -16,6 +16,10 @@ pub shared type LockTable {
   }
   // Only these three change who holds what. That covers a method that's added later too.
   claim every pub method except [lock, unlock, force_close] { hold_the_same(self, old self) }
+  // Only these three change which descriptors are open.
+  claim every pub method except [open, close, force_close] {
+    every who: Descriptor { @is_open(who) == (old self).is_open(who) }
+  }
   // On a `Files` other than its own, a call fails and changes nothing. The methods that don't edit
   // the table claim this for themselves.
   claim every pub method {
@@ -198,6 +202,8 @@ pub LockTable is Locks {
       }
     }
 
+    claim if succeeds { mode is :shared or descriptor.access is not :read }
+
     // The system is asked for just this lock, and is told of all that the file has.
     claim before Files.lock(through, asked, asked_mode, held) {
       (through, asked, asked_mode) == (descriptor, range, mode)
@@ -326,6 +332,14 @@ pub LockTable is Locks {
         and if (old self).is_open(descriptor) { Files.close(descriptor) called }
     }
 
+    // It fails for no other reason, and closes nothing else.
+    claim fails
+      == (not (old self).is_open(descriptor)
+        or (old self).is_on_other_files()
+        or (old self).has_locks_on(descriptor.file)
+        or Files.close returned :failed(_))
+    claim before Files.close(closed) { closed == descriptor }
+
     // The refusal names the locked ranges and the descriptors that hold them.
     claim if (old self).is_open(descriptor)
         and (old self).has_locks_on(descriptor.file)
@@ -354,6 +368,15 @@ pub LockTable is Locks {
   }
 
   fn force_close(edit self, descriptor: Descriptor) -> List<HeldRange> fails Error uses Files {
+    claim never uses Files except [Files.first_origin, Files.close]
+
+    // The system closes this descriptor and no other, so no other file loses a lock.
+    claim before Files.close(closed) { closed == descriptor and (old self).is_open(descriptor) }
+    claim succeeds == (Files.close(descriptor) returned :done)
+    claim if (old self).is_open(descriptor) and not (old self).is_on_other_files() {
+      Files.close(descriptor) called
+    }
+
     claim (old self).is_on_other_files() or not @is_open(descriptor)
     claim every other: Descriptor {
       other == descriptor or @is_open(other) == (old self).is_open(other)
