@@ -8,6 +8,12 @@
 - **May a descriptor be closed when the only locks on the file are its own?** The spec refuses a close
   that would release "locks still in use", and doesn't say whose. Every held lock counts as in use,
   so the close is refused until they're released.
+- **Should a refused close be finished later for you?** It isn't, since the spec has it leave
+  everything as it was. So a program that always has some lock on a file, and opens it for each job,
+  runs out of descriptors. It has to reuse them, or close those that `descriptors` lists once it can.
+- **Should the package try again if the system fails the override?** It reports the error and forgets
+  the locks, and the system may keep other processes out of those bytes until the file's next close.
+  The alternative is to keep listing them, so that they can be unlocked.
 - **What if two descriptors of one process ask for the same bytes?** The system would let the second
   replace the first one's lock without a word. Here they exclude each other as two processes would:
   they can share a shared lock, and anything else is refused.
@@ -23,17 +29,18 @@
 7. If I ban the override, a program that uses it doesn't build.
 
 ## Other rules
-- Dropping a `Descriptor` doesn't close it, and a refused close isn't retried for you. So a program
-  that always has some lock on a file should reuse its descriptors, since none can be closed.
+- Dropping a `Descriptor` doesn't close it.
+- A table and its `Files` belong to each other from the first successful open, even once every
+  descriptor is closed. Neither can be used with a new partner.
 - Locking bytes that the descriptor already holds replaces their mode. Locks aren't counted, so one
   unlock releases them, and unlocking bytes that it doesn't hold does nothing.
 - An exclusive lock needs a descriptor that can write. Reading and writing need no lock.
 - If the system fails an unlock partway, the earlier bytes are released and the later ones still held.
 - If the system reports an error on a close, the descriptor is closed all the same.
-- After the override, the file's other descriptors stay open and hold nothing. If the system fails
-  the override, it may keep other processes out of those bytes until the file's next close.
+- After the override, the file's other descriptors stay open and hold nothing.
 - A name has to stay inside the granted folder, and have no part that's empty, `.` or `..`. A new file
   is private to its owner, unless the grant says otherwise. `:create` makes no folders.
+- A grant that's limited to certain names, or to a file size, opens nothing: it fails with `:denied`.
 - A folder can be opened with `:read`, and so can `.`, but reading one fails.
 - `open`, `lock`, `unlock` and `close` declare the files that they touch, so only the program and its
   trusted packages can call them. An untrusted one can read and write through a descriptor that
