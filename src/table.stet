@@ -20,6 +20,10 @@ pub shared type LockTable {
   claim every pub method except [open, close, force_close] {
     every who: Descriptor { @is_open(who) == (old self).is_open(who) }
   }
+  // Once it's tied to a `Files`, it stays tied to that one.
+  claim every pub method {
+    old @first_origin is none or @first_origin == old @first_origin
+  }
   // On a `Files` other than its own, a call fails and changes nothing. The methods that don't edit
   // the table claim this for themselves.
   claim every pub method {
@@ -160,6 +164,7 @@ pub LockTable is Locks {
       last Files.open returned answer and answer == :ok(result.file, result.origin.value)
     }
 
+    claim if succeeds and old @first_origin is none { @first_origin == result.origin.value }
     claim if succeeds { @is_open(result) and not (old self).is_open(result) }
     claim if succeeds {
       every other: Descriptor {
