@@ -164,3 +164,15 @@ test "locks that an override fails to release go with the next close" {
   Locks.close(inbox)
   expect mode_on_disk(0) is none
 }
+
+test "an unlock doesn't clear them, but closing a new descriptor does" {
+  inbox = Locks.open("inbox", :create)
+  second = Locks.open("inbox", :read)
+  Locks.lock(inbox, whole_file, :exclusive)
+  Disk.lock.answer_next(:failed(:other))
+  expect recordlocks.close_dropping_locks(second) fails Error { reason: :system(:other), .. }
+  Locks.unlock(inbox, whole_file)
+  expect mode_on_disk(0) == :exclusive
+  Locks.close(Locks.open("inbox", :read))
+  expect mode_on_disk(0) is none
+}
