@@ -2,7 +2,8 @@
 // test that says `with recordlocks` gets an empty one, and reaches its methods through `Files`.
 //
 // Its locks are as treacherous as POSIX's: they belong to the process, and any close of a file
-// releases them all. One other process can be made to hold locks too.
+// releases them all. So a descriptor that's handed back stays open while its file has locks. One
+// other process can be made to hold locks too.
 
 with Files = replaceable(FakeFiles.new()), Locks = replaceable(LockTable.new())
 
@@ -14,6 +15,8 @@ pub shared type FakeFiles {
     Map.of_pairs([(top_folder, FakeInode { is_folder: true, name_count: 1 })]),
   devices: Map<Int, FakeDevice> = Map(),
   opened: Map<Int, FileKey> = Map(),
+  // The numbers in `opened` whose close has been put off.
+  handed_back: Map<FileKey, List<Int>> = Map(),
   // As on a disk, a descriptor whose sync has failed repeats that error for each later write,
   // resize and sync, and for its close.
   sync_errors: Map<Int, FsError> = Map(),
@@ -93,7 +96,7 @@ pub fn FakeFiles.mode_at(self, name: Str, byte: Int) -> Mode? {
   @inodes[@key_of(name)].ours.first_where(lock => lock.range.has(byte))?.mode
 }
 
-// How many descriptors are open, on all files.
+// How many descriptors are open, on all files. That includes any whose close has been put off.
 pub fn FakeFiles.open_count(self) -> Int { @opened.size }
 
 // Lets `calls_before` more system calls through, and fails the next one.
@@ -126,6 +129,13 @@ fn FakeFiles.free_if_unused(edit self, key: FileKey) {
     _ = @inodes.swap_remove(key)
     @devices.get_or_insert(key.device, FakeDevice {}).free_inodes.push(key.inode, (a, b) => a < b)
   }
+}
+
+fn FakeFiles.close_opened(edit self, number: Int) {
+  key = @opened.swap_remove(number) else panic("a descriptor is closed only once")
+  @inodes[key].ours.clear()
+  @inodes[key].descriptor_count -= 1
+  @free_if_unused(key)
 }
 
 fn FakeFiles.add_folders_above(edit self, name: Str) {
@@ -237,11 +247,22 @@ pub FakeFiles is Files {
   }
 
   fn close(edit self, descriptor: Descriptor) -> Files.close {
-    key = @opened.swap_remove(descriptor.number) else return :failed(:closed)
-    @inodes[key].ours.clear()
-    @inodes[key].descriptor_count -= 1
-    @free_if_unused(key)
+    if not @opened.has(descriptor.number) { return :failed(:closed) }
+    @close_opened(descriptor.number)
     if @change_error(descriptor) is some(error) { :failed(error) } else { :done }
+  }
+
+  fn hand_back(edit self, descriptor: Descriptor) -> Files.hand_back {
+    @handed_back.get_or_insert(descriptor.file, []).push(descriptor.number)
+    :done
+  }
+
+  fn close_handed_back(edit self, file: FileKey) {
+    numbers = @handed_back.swap_remove(file) else return
+    for number in numbers {
+      @close_opened(number)
+      _ = @next_fault()
+    }
   }
 
   fn size(edit self, descriptor: Descriptor) -> Files.size {

@@ -71,6 +71,12 @@ pub port Locks {
   // reports an error, the descriptor is closed all the same.
   close(descriptor: Descriptor) writes descriptor fails Error
 
+  // Gives up a descriptor without dropping any lock. It's refused, as a close is, if this
+  // descriptor holds one. Otherwise it counts as closed, even if an error is reported. The system's
+  // close may be put off until the file has no locks, and nobody is told if that fails, so sync
+  // first.
+  hand_back(descriptor: Descriptor) writes descriptor fails Error
+
   // Only `close_dropping_locks` calls this.
   internal force_close(descriptor: Descriptor) -> List<HeldRange> fails Error
 

@@ -9,6 +9,9 @@ pub shared type DiskFiles {
   folder: grants.Writable,
   handles: Map<Int, io.File> = Map(),
   carriers: Map<FileKey, Carrier> = Map(),
+  // Carriers that were handed back, whose handles stay open while the file has locks. There are at
+  // most two for a file: a reader, and the writer that took over from it.
+  handed_back: Map<FileKey, List<Descriptor>> = Map(),
   first: Origin? = none,
 }
 
@@ -106,6 +109,11 @@ fn DiskFiles.retire(edit self, descriptor: Descriptor) {
   }
 }
 
+fn DiskFiles.close_handle(edit self, number: Int) fails FsError {
+  file = @handles.swap_remove(number) else panic("a table closes a descriptor only once")
+  file.close() catch error { fail error.reason }
+}
+
 table open_mode(access: Access) -> system.OpenMode {
   :read   => :read
   :write  => :write
@@ -157,11 +165,28 @@ pub DiskFiles is Files {
     var outcome = Files.close.done
     @retire(descriptor)
     @release(descriptor.file, whole_file) catch error { outcome = :failed(error) }
-
-    file =
-      @handles.swap_remove(descriptor.number) else panic("a table closes a descriptor only once")
-    file.close() catch error { return :failed(error.reason) }
+    @close_handle(descriptor.number) catch error { return :failed(error) }
     outcome
+  }
+
+  // Only the carrier has to stay open. Any other handle has no locks, or just copies.
+  fn hand_back(edit self, descriptor: Descriptor) -> Files.hand_back uses files {
+    if @carriers.get(descriptor.file)?.number == descriptor.number {
+      @handed_back.get_or_insert(descriptor.file, []).push(descriptor)
+      return :done
+    }
+
+    @retire(descriptor)
+    @close_handle(descriptor.number) catch error { return :failed(error) }
+    :done
+  }
+
+  fn close_handed_back(edit self, file: FileKey) uses files {
+    descriptors = @handed_back.swap_remove(file) else return
+    for descriptor in descriptors {
+      @retire(descriptor)
+      @close_handle(descriptor.number) catch _ {}
+    }
   }
 
   // The calls on the contents can't lock, unlock, close or reopen a handle.

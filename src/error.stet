@@ -4,7 +4,7 @@ part of recordlocks
 pub data Error { name: Text, reason: Reason }
 
 pub type Reason =
-  // The close was refused, since it would have released these.
+  // The close or the hand-back was refused, since closing would have released these.
   | would_drop_locks(List<HeldRange>)
   // Other descriptors of this program hold these ranges, which are in the way.
   | held_here(List<HeldRange>)

@@ -29,6 +29,14 @@ pub port Files {
   // fails.
   internal close(descriptor: Descriptor) -> done | failed(FsError)
 
+  // Gives up a descriptor and releases no lock, even if this fails. If the system can't close it
+  // without releasing one, it stays open until `close_handed_back`.
+  internal hand_back(descriptor: Descriptor) -> done | failed(FsError)
+
+  // Closes whatever `hand_back` has left open for a file, which may release any lock on it. There's
+  // nobody to tell of a failure.
+  internal close_handed_back(file: FileKey)
+
   internal size(descriptor: Descriptor) readonly -> ok(Int) | failed(FsError)
   internal read(descriptor: Descriptor, range: Range) readonly -> ok(List<u8>) | failed(FsError)
   internal write(descriptor: Descriptor, at: Offset, data: [u8]) keeps -> done | failed(FsError)

@@ -16,8 +16,8 @@ pub shared type LockTable {
   }
   // Only these three change who holds what. That covers a method that's added later too.
   claim every pub method except [lock, unlock, force_close] { hold_the_same(self, old self) }
-  // Only these three change which descriptors are open.
-  claim every pub method except [open, close, force_close] {
+  // Only these four change which descriptors are open.
+  claim every pub method except [open, close, hand_back, force_close] {
     every who: Descriptor { @is_open(who) == (old self).is_open(who) }
   }
   // Once it's tied to a `Files`, it stays tied to that one.
@@ -91,6 +91,8 @@ spec fn has_left_the_system_alone() -> Bool {
     and Files.lock never called
     and Files.unlock never called
     and Files.close never called
+    and Files.hand_back never called
+    and Files.close_handed_back never called
 }
 
 spec fn hold_the_same(a: LockTable, b: LockTable) -> Bool {
@@ -148,14 +150,14 @@ fn SharedFile.held(self) -> List<HeldRange> {
   @record.spans.map(span => @describe(span))
 }
 
-fn LockTable.close_and_forget_locks(edit self, descriptor: Descriptor) fails Error {
+// Forgets the descriptor and all of its file's locks.
+fn LockTable.forget(edit self, descriptor: Descriptor) {
   require @is_open(descriptor)
 
   edit file = @files[descriptor.file]
   file.record = Record()
   _ = file.descriptors.swap_remove(descriptor.number)
   if file.descriptors.is_empty() { _ = @files.swap_remove(descriptor.file) }
-  if Files.close(descriptor) is :failed(error) { fail descriptor.error(:system(error)) }
 }
 
 pub LockTable is Locks {
@@ -255,7 +257,7 @@ pub LockTable is Locks {
   }
 
   fn unlock(edit self, descriptor: Descriptor, range: Range) fails Error uses Files {
-    claim never uses Files except [Files.first_origin, Files.unlock]
+    claim never uses Files except [Files.first_origin, Files.unlock, Files.close_handed_back]
     claim fails
       == (not (old self).is_open(descriptor)
         or (old self).is_on_other_files()
@@ -326,6 +328,7 @@ pub LockTable is Locks {
     }
 
     file.record.release(descriptor.number, range)
+    if file.record.spans.is_empty() { Files.close_handed_back(descriptor.file) }
   }
 
   fn close(edit self, descriptor: Descriptor) fails Error uses Files {
@@ -369,13 +372,32 @@ pub LockTable is Locks {
     @check_open(descriptor)
     file = @files[descriptor.file]
     if not file.record.spans.is_empty() { fail descriptor.error(:would_drop_locks(file.held())) }
-    @close_and_forget_locks(descriptor)
+    @forget(descriptor)
+    if Files.close(descriptor) is :failed(error) { fail descriptor.error(:system(error)) }
+  }
+
+  fn hand_back(edit self, descriptor: Descriptor) fails Error uses Files {
+    claim never uses Files except [Files.first_origin, Files.close, Files.hand_back]
+
+    @check_open(descriptor)
+    edit file = @files[descriptor.file]
+    if file.record.spans.any(span => span.holders.has(descriptor.number)) {
+      fail descriptor.error(:would_drop_locks(file.held()))
+    }
+
+    if file.record.spans.is_empty() {
+      @forget(descriptor)
+      if Files.close(descriptor) is :failed(error) { fail descriptor.error(:system(error)) }
+    } else {
+      _ = file.descriptors.swap_remove(descriptor.number)
+      if Files.hand_back(descriptor) is :failed(error) { fail descriptor.error(:system(error)) }
+    }
   }
 
   fn force_close(edit self, descriptor: Descriptor) -> List<HeldRange> fails Error uses Files {
-    claim never uses Files except [Files.first_origin, Files.close]
+    claim never uses Files except [Files.first_origin, Files.close, Files.close_handed_back]
 
-    // The system closes this descriptor and no other, so no other file loses a lock.
+    // The system closes this descriptor and no other open one, so no other file loses a lock.
     claim before Files.close(closed) { closed == descriptor and (old self).is_open(descriptor) }
     claim succeeds == (Files.close(descriptor) returned :done)
     claim if (old self).is_open(descriptor) and not (old self).is_on_other_files() {
@@ -400,7 +422,10 @@ pub LockTable is Locks {
 
     @check_open(descriptor)
     lost = @files[descriptor.file].held()
-    @close_and_forget_locks(descriptor)
+    @forget(descriptor)
+    outcome = Files.close(descriptor)
+    Files.close_handed_back(descriptor.file)
+    if outcome is :failed(error) { fail descriptor.error(:system(error)) }
     lost
   }
 

@@ -16,6 +16,7 @@ fn refuses_a_lookalike(foreign: Descriptor) {
   expect own.number == foreign.number and own.file == foreign.file and own != foreign
   closed = Error { name: "inbox", reason: :closed }
   expect Locks.close(foreign) fails closed
+  expect Locks.hand_back(foreign) fails closed
   expect recordlocks.close_dropping_locks(foreign) fails closed
   expect Locks.lock(foreign, whole_file, :shared) fails closed
   expect Locks.unlock(foreign, whole_file) fails closed
@@ -80,9 +81,10 @@ fn leaves_bob_alone(edit anns_table: LockTable, ann: Descriptor) {
   bob = Locks.open("bob", :create)
   Locks.lock(bob, whole_file, :exclusive)
   with Locks = edit anns_table {
-    match each(0..3) {
+    match each(0..4) {
       0 => expect Locks.write(ann, 0, "for ann") fails Error { reason: :wrong_files, .. }
       1 => expect Locks.open("bob", :read) fails Error { reason: :wrong_files, .. }
+      2 => expect Locks.hand_back(ann) fails Error { reason: :wrong_files, .. }
       else => expect Locks.close(ann) fails Error { reason: :wrong_files, .. }
     }
   }

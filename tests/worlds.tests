@@ -19,6 +19,9 @@ pub trait World {
   // The lock that the system has on a byte for this process.
   mode_at(edit self, name: Str, byte: Int) -> Mode? fails io.Error
 
+  // How many descriptors the system has open for this process.
+  open_count(self) -> Int
+
   // These are like the fake's methods. The error is `:other`, and an outage lasts until it's
   // canceled.
   fail_next(self, calls_before: Size, is_outage: Bool)
@@ -38,8 +41,10 @@ pub FakeWorld is World {
 
   fn unlock_elsewhere(edit self, name: Str, range: Range) { Files.unlock_elsewhere(name, range) }
   fn mode_at(edit self, name: Str, byte: Int) -> Mode? { Files.mode_at(name, byte) }
+  fn open_count(self) -> Int { Files.open_count() }
 
-  // The table stops at its first failure, so here an outage would make no difference.
+  // The table stops at the first failure that it hears of, so here an outage would make no
+  // difference.
   fn fail_next(self, calls_before: Size, _is_outage: Bool) { Files.fail_next(:other, calls_before) }
   fn cancel_failure(self) -> Bool { Files.cancel_failure() }
 }
@@ -79,6 +84,8 @@ pub DiskWorld is World {
       none
     }
   }
+
+  fn open_count(self) -> Int { Fs.open_count() - @outsiders.size }
 
   fn fail_next(self, calls_before: Size, is_outage: Bool) {
     Faults.calls_before = calls_before

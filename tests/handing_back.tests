@@ -1,0 +1,126 @@
+// Each test runs on the package's fake, which has to put off every close of a locked file, and on
+// DiskFiles, which only puts off the carrier's.
+import grants
+import recordlocks { DiskFiles, Error, Files, HeldRange, LockTable, Locks, Range, whole_file }
+import system { Disk, FakeDisk, Fs }
+import unix { FileControl, FileInfo }
+import ./worlds { Countdown, DiskWorld, FakeWorld, Faults, FlakyDisk, World }
+
+with recordlocks
+with Fs, Disk, FileInfo, FileControl = FakeDisk.new(), Faults = Countdown {}
+
+fn keeps_the_lock<W: World>(take world: W) {
+  a = Locks.open("inbox", :create)
+  Locks.lock(a, Range(0, 100), :exclusive)
+  world.add_hard_link("inbox", "alias")
+  b = Locks.open("alias", :read)
+  held = [HeldRange { range: Range(0, 100), mode: :exclusive, holders: [a] }]
+  expect Locks.close(b) fails Error { name: "alias", reason: :would_drop_locks(held) }
+
+  Locks.hand_back(b)
+  expect Locks.descriptors(a) == [a] and Locks.held(a) == held
+  expect not world.lock_elsewhere("inbox", Range(0, 1), :shared)
+  closed = Error { name: "alias", reason: :closed }
+  expect Locks.read(b, whole_file) fails closed
+  expect Locks.hand_back(b) fails closed
+
+  Locks.unlock(a, Range(0, 100))
+  expect world.open_count() == 1
+}
+
+test "handing back a hard link keeps another descriptor's lock" {
+  keeps_the_lock(FakeWorld {})
+  with Files = DiskFiles.new(grants.writable(".")), Locks = LockTable.new() {
+    keeps_the_lock(DiskWorld {})
+  }
+}
+
+test "a descriptor that holds a lock can't be handed back" {
+  (a, b) = (Locks.open("inbox", :create), Locks.open("inbox", :write))
+  for descriptor in [a, b] { Locks.lock(descriptor, Range(0, 10), :shared) }
+  Locks.lock(a, Range(20, 30), :exclusive)
+  held = [
+    HeldRange { range: Range(0, 10), mode: :shared, holders: [a, b] },
+    HeldRange { range: Range(20, 30), mode: :exclusive, holders: [a] },
+  ]
+
+  expect Locks.hand_back(b) fails Error { name: "inbox", reason: :would_drop_locks(held) }
+  expect Locks.descriptors(a) == [a, b] and Locks.held(b) == held and Files.open_count() == 2
+}
+
+test "on a file with no locks it's a plain close" {
+  inbox = Locks.open("inbox", :create)
+  if each(true, false) {
+    Locks.hand_back(inbox)
+  } else {
+    Files.fail_next(:other)
+    expect Locks.hand_back(inbox) fails Error { reason: :system(:other), .. }
+  }
+
+  expect Locks.size(inbox) fails Error { reason: :closed, .. }
+  expect Files.open_count() == 0
+}
+
+test "a refused close isn't finished when the last lock goes" {
+  (a, b) = (Locks.open("inbox", :create), Locks.open("inbox", :read))
+  Locks.lock(a, whole_file, :shared)
+  expect Locks.close(b) fails Error { reason: :would_drop_locks(_), .. }
+  Locks.unlock(a, whole_file)
+  expect Locks.descriptors(b) == [a, b] and Files.open_count() == 2
+}
+
+fn closes_all_by_the_override<W: World>(take world: W) {
+  a = Locks.open("inbox", :create)
+  Locks.lock(a, Range(0, 10), :exclusive)
+  for other in [Locks.open("inbox", :read), Locks.open("inbox", :write)] { Locks.hand_back(other) }
+  lost = recordlocks.close_dropping_locks(a)
+  expect lost == [HeldRange { range: Range(0, 10), mode: :exclusive, holders: [a] }]
+  expect world.open_count() == 0 and world.lock_elsewhere("inbox", whole_file, :exclusive)
+}
+
+test "the override closes what was handed back" {
+  closes_all_by_the_override(FakeWorld {})
+  with Files = DiskFiles.new(grants.writable(".")), Locks = LockTable.new() {
+    closes_all_by_the_override(DiskWorld {})
+  }
+}
+
+// The first lock is taken through the descriptor that's handed back, so a disk puts its close off
+// too. Either way of releasing the last lock makes its own system calls first.
+fn hides_a_failed_close<W: World>(take world: W, is_forced: Bool, own_calls: Size) {
+  (first, last) = (Locks.open("inbox", :create), Locks.open("inbox", :write))
+  for descriptor in [first, last] { Locks.lock(descriptor, Range(0, 2), :shared) }
+  Locks.unlock(first, whole_file)
+  Locks.hand_back(first)
+  Locks.unlock(last, Range(0, 1))
+  expect world.open_count() == 2 and world.mode_at("inbox", 1) == :shared
+
+  world.fail_next(own_calls, false)
+  if is_forced {
+    lost = recordlocks.close_dropping_locks(last)
+    expect lost == [HeldRange { range: Range(1, 2), mode: :shared, holders: [last] }]
+  } else {
+    Locks.unlock(last, whole_file)
+  }
+
+  expect not world.cancel_failure()
+  expect world.open_count() == if is_forced { 0 } else { 1 }
+  expect world.mode_at("inbox", 1) is none
+}
+
+test "nobody is told if a close that was put off fails" {
+  is_forced = each(true, false)
+  hides_a_failed_close(FakeWorld {}, is_forced, own_calls: 1)
+  with Disk = FlakyDisk {}, Files = DiskFiles.new(grants.writable(".")), Locks = LockTable.new() {
+    hides_a_failed_close(DiskWorld {}, is_forced, own_calls: if is_forced { 2 } else { 1 })
+  }
+}
+
+test "an override that the system fails still closes what was handed back" {
+  a = Locks.open("inbox", :create)
+  Locks.lock(a, whole_file, :exclusive)
+  Locks.hand_back(Locks.open("inbox", :read))
+  Files.fail_next(:other)
+  expect recordlocks.close_dropping_locks(a) fails Error { reason: :system(:other), .. }
+  expect Files.open_count() == 0
+}
