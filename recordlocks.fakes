@@ -254,7 +254,7 @@ pub FakeFiles is Files {
 
   fn hand_back(edit self, descriptor: Descriptor) -> Files.hand_back {
     @handed_back.get_or_insert(descriptor.file, []).push(descriptor.number)
-    :done
+    if @sync_errors.get(descriptor.number) is some(error) { :failed(error) } else { :done }
   }
 
   fn close_handed_back(edit self, file: FileKey) {

@@ -12,6 +12,8 @@ pub shared type DiskFiles {
   // Carriers that were handed back, whose handles stay open while the file has locks. There are at
   // most two for a file: a reader, and the writer that took over from it.
   handed_back: Map<FileKey, List<Descriptor>> = Map(),
+  // A handle reports its failed sync when it's closed, which is too late if that's been put off.
+  sync_errors: Map<Int, FsError> = Map(),
   first: Origin? = none,
 }
 
@@ -111,6 +113,7 @@ fn DiskFiles.retire(edit self, descriptor: Descriptor) {
 
 fn DiskFiles.close_handle(edit self, number: Int) fails FsError {
   file = @handles.swap_remove(number) else panic("a table closes a descriptor only once")
+  _ = @sync_errors.swap_remove(number)
   file.close() catch error { fail error.reason }
 }
 
@@ -173,7 +176,7 @@ pub DiskFiles is Files {
   fn hand_back(edit self, descriptor: Descriptor) -> Files.hand_back uses files {
     if @carriers.get(descriptor.file)?.number == descriptor.number {
       @handed_back.get_or_insert(descriptor.file, []).push(descriptor)
-      return :done
+      return if @sync_errors.get(descriptor.number) is some(error) { :failed(error) } else { :done }
     }
 
     @retire(descriptor)
@@ -229,12 +232,13 @@ pub DiskFiles is Files {
   }
 
   // `io.File.sync` waits, which a shared type's method can't do.
-  fn sync(self, descriptor: Descriptor) -> Files.sync uses files {
+  fn sync(edit self, descriptor: Descriptor) -> Files.sync uses files {
     claim never uses files except [Disk.sync]
+    claim identical(self, DiskFiles { ..old self, sync_errors: @sync_errors })
 
-    match Disk.sync(handle_of(@handles, descriptor.number).handle, true) {
-      :done => :done
-      :failed(error) => :failed(error)
-    }
+    :failed(error) =
+      Disk.sync(handle_of(@handles, descriptor.number).handle, true) else return :done
+    @sync_errors[descriptor.number] = error
+    :failed(error)
   }
 }

@@ -30,7 +30,8 @@ pub port Files {
   internal close(descriptor: Descriptor) -> done | failed(FsError)
 
   // Gives up a descriptor and releases no lock, even if this fails. If the system can't close it
-  // without releasing one, it stays open until `close_handed_back`.
+  // without releasing one, it stays open until `close_handed_back`. A failed sync is reported
+  // either way.
   internal hand_back(descriptor: Descriptor) -> done | failed(FsError)
 
   // Closes whatever `hand_back` has left open for a file, which may release any lock on it. There's

@@ -124,3 +124,32 @@ test "an override that the system fails still closes what was handed back" {
   expect recordlocks.close_dropping_locks(a) fails Error { reason: :system(:other), .. }
   expect Files.open_count() == 0
 }
+
+fn reports_a_failed_sync<W: World>(take world: W, is_first_to_lock: Bool) {
+  (a, b) = (Locks.open("inbox", :create), Locks.open("inbox", :write))
+  if is_first_to_lock { Locks.lock(b, Range(0, 1), :shared) }
+  Locks.lock(a, Range(0, 1), :shared)
+  Locks.unlock(b, whole_file)
+  Locks.write(b, 0, "lost")
+  world.fail_next(0, false)
+  failure = Error { name: "inbox", reason: :system(:other) }
+  expect Locks.sync(b) fails failure
+  expect Locks.hand_back(b) fails failure
+  expect Locks.hand_back(b) fails Error { reason: :closed, .. }
+
+  c = Locks.open("inbox", :write)
+  Locks.write(c, 0, "kept")
+  Locks.sync(c)
+  Locks.hand_back(c)
+  expect world.mode_at("inbox", 0) == :shared
+  Locks.unlock(a, whole_file)
+  expect world.open_count() == 1
+}
+
+test "a failed sync is reported, and isn't passed on to a later descriptor" {
+  is_first_to_lock = each(true, false)
+  reports_a_failed_sync(FakeWorld {}, is_first_to_lock)
+  with Disk = FlakyDisk {}, Files = DiskFiles.new(grants.writable(".")), Locks = LockTable.new() {
+    reports_a_failed_sync(DiskWorld {}, is_first_to_lock)
+  }
+}
