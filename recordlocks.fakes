@@ -2,8 +2,8 @@
 // test that says `with recordlocks` gets an empty one, and reaches its methods through `Files`.
 //
 // Its locks are as treacherous as POSIX's: they belong to the process, and any close of a file
-// releases them all. So a descriptor that's handed back stays open while its file has locks. One
-// other process can be made to hold locks too.
+// releases them all. So a descriptor that's handed back stays open while its file has locks, and a
+// later open takes it over. One other process can be made to hold locks too.
 
 with Files = replaceable(FakeFiles.new()), Locks = replaceable(LockTable.new())
 
@@ -15,8 +15,7 @@ pub shared type FakeFiles {
     Map.of_pairs([(top_folder, FakeInode { is_folder: true, name_count: 1 })]),
   devices: Map<Int, FakeDevice> = Map(),
   opened: Map<Int, FileKey> = Map(),
-  // The numbers in `opened` whose close has been put off.
-  handed_back: Map<FileKey, List<Int>> = Map(),
+  handed_back: Map<FileKey, HandedBack> = Map(),
   // As on a disk, a descriptor whose sync has failed repeats that error for each later write,
   // resize and sync, and for its close.
   sync_errors: Map<Int, FsError> = Map(),
@@ -48,6 +47,14 @@ fn FakeDevice.next_inode(edit self) -> Int {
   if @free_inodes.pop((a, b) => a < b) is some(inode) { return inode }
   @last_inode += 1
   @last_inode
+}
+
+// The numbers of a file's descriptors whose close has been put off.
+type HandedBack { readers: List<Int> = [], writers: List<Int> = [], failed_syncs: List<Int> = [] }
+
+// Those that are as good as a new descriptor with this access.
+fn HandedBack.spares(self, access: Access) -> edit List<Int> {
+  if access is :read { @readers } else { @writers }
 }
 
 data FakeLock { range: Range, mode: Mode }
@@ -222,8 +229,14 @@ pub FakeFiles is Files {
     if @refusal_of(name, access) is some(error) { return :failed(error) }
     if not @names.has(name) { @add_file(name) }
     key = @key_of(name)
+    if edit @handed_back.get(key) is some(handed_back)
+        and handed_back.spares(access).pop() is some(spare) {
+      _ = @opened.swap_remove(spare)
+    } else {
+      @inodes[key].descriptor_count += 1
+    }
+
     @opened[number] = key
-    @inodes[key].descriptor_count += 1
     @has_opened = true
     :ok(key, @origin)
   }
@@ -253,13 +266,19 @@ pub FakeFiles is Files {
   }
 
   fn hand_back(edit self, descriptor: Descriptor) -> Files.hand_back {
-    @handed_back.get_or_insert(descriptor.file, []).push(descriptor.number)
-    if @sync_errors.get(descriptor.number) is some(error) { :failed(error) } else { :done }
+    edit handed_back = @handed_back.get_or_insert(descriptor.file, HandedBack {})
+    if @sync_errors.get(descriptor.number) is some(error) {
+      handed_back.failed_syncs.push(descriptor.number)
+      return :failed(error)
+    }
+
+    handed_back.spares(descriptor.access).push(descriptor.number)
+    :done
   }
 
   fn close_handed_back(edit self, file: FileKey) {
-    numbers = @handed_back.swap_remove(file) else return
-    for number in numbers {
+    HandedBack { readers, writers, failed_syncs } = @handed_back.swap_remove(file) else return
+    for number in readers + writers + failed_syncs {
       @close_opened(number)
       _ = @next_fault()
     }

@@ -153,3 +153,65 @@ test "a failed sync is reported, and isn't passed on to a later descriptor" {
     reports_a_failed_sync(DiskWorld {}, is_first_to_lock)
   }
 }
+
+test "100,000 jobs leave no more open than one does" {
+  a = Locks.open("db", :create)
+  Locks.lock(a, Range(0, 1), :shared)
+  for job in 0..100_000 {
+    writer = Locks.open("db", :write)
+    expect writer.number == job + 2
+    Locks.lock(writer, Range(10, 20), :exclusive)
+    Locks.unlock(writer, Range(10, 20))
+    Locks.hand_back(writer)
+    expect Files.open_count() <= 2
+  }
+
+  expect not Files.lock_elsewhere("db", Range(0, 1), :exclusive)
+  Locks.unlock(a, whole_file)
+  Locks.close(a)
+  expect Files.open_count() == 0
+}
+
+fn opens_what_has_the_name_now<W: World>(take world: W, is_replaced: Bool) {
+  a = Locks.open("inbox", :create)
+  Locks.write(a, 0, "old")
+  Locks.lock(a, whole_file, :exclusive)
+  Locks.hand_back(Locks.open("inbox", :write))
+  world.add_hard_link("inbox", "backup")
+  world.remove("inbox")
+  if is_replaced {
+    world.add_file("inbox", "new")
+    later = Locks.open("inbox", :write)
+    expect later.file != a.file and Locks.read(later, whole_file) == "new".bytes
+  } else {
+    expect Locks.open("inbox", :write) fails Error { reason: :system(:missing), .. }
+  }
+
+  expect Locks.held(a).size == 1 and world.mode_at("backup", 0) == :exclusive
+}
+
+test "a later open reaches the file that the name leads to now" {
+  is_replaced = each(true, false)
+  opens_what_has_the_name_now(FakeWorld {}, is_replaced)
+  with Files = DiskFiles.new(grants.writable(".")), Locks = LockTable.new() {
+    opens_what_has_the_name_now(DiskWorld {}, is_replaced)
+  }
+}
+
+fn gives_the_access_asked_for() {
+  Locks.lock(Locks.open("inbox", :create), Range(0, 1), :shared)
+  Locks.hand_back(Locks.open("inbox", :write))
+  c = Locks.open("inbox", :read)
+  expect Locks.write(c, 0, "x") fails Error { reason: :read_only, .. }
+  Locks.hand_back(c)
+  d = Locks.open("inbox", :write)
+  expect Locks.write(d, 0, "x") succeeds
+  expect Locks.lock(d, Range(5, 6), :exclusive) succeeds
+}
+
+test "a later open has just the access that was asked for" {
+  gives_the_access_asked_for()
+  with Files = DiskFiles.new(grants.writable(".")), Locks = LockTable.new() {
+    gives_the_access_asked_for()
+  }
+}

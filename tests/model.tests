@@ -151,7 +151,7 @@ fn Model.open(edit self, name: Name, access: Access) -> ModelDescriptor? {
   failure = @call(name.name, reason, () => { real = Locks.open(name.name, access) })
   if access == :create and not @names.has(name) {
     // A failed open may or may not have made the file.
-    if failure is not none { @world.add_file(name.name) }
+    if failure is not none { @world.add_file(name.name, "") }
     @add_file(name)
   }
 
@@ -301,7 +301,7 @@ fn Model.take_step(edit self, step: Step) {
     :remove(name) => @remove(name)
     :replace(name) => {
       @remove(name)
-      @world.add_file(name.name)
+      @world.add_file(name.name, "")
       @add_file(name)
     }
     :link(existing, name) => if existing != name {

@@ -10,7 +10,7 @@ with recordlocks
 with Fs, Disk, FileInfo, FileControl = FakeDisk.new(), Faults = Countdown {}
 
 pub trait World {
-  add_file(self, name: Str) fails io.Error
+  add_file(self, name: Str, contents: [u8]) fails io.Error
   add_hard_link(self, existing: Str, name: Str) fails io.Error
   remove(self, name: Str) fails io.Error
   lock_elsewhere(edit self, name: Str, range: Range, mode: Mode) -> Bool fails io.Error
@@ -31,7 +31,7 @@ pub trait World {
 pub data FakeWorld {}
 
 pub FakeWorld is World {
-  fn add_file(self, name: Str) { Files.add_file(name) }
+  fn add_file(self, name: Str, contents: [u8]) { Files.add_file(name, contents) }
   fn add_hard_link(self, existing: Str, name: Str) { Files.add_hard_link(existing, name) }
   fn remove(self, name: Str) { Files.remove(name) }
 
@@ -59,7 +59,7 @@ fn DiskWorld.outsider(edit self, name: Str) -> system.FileId {
 }
 
 pub DiskWorld is World {
-  fn add_file(self, name: Str) { Fs.write_file(name, []) }
+  fn add_file(self, name: Str, contents: [u8]) { Fs.write_file(name, contents) }
 
   fn add_hard_link(self, existing: Str, name: Str) {
     file_details.make_hard_link("./{existing}", "./{name}")
