@@ -1,5 +1,6 @@
 // Runs generated calls on the package and on a list of single locked bytes. After each call it
-// compares the answer, the lock records, the contents, and the locks that the system really has.
+// compares the answer, the lock records, the contents, and the locks and descriptors that the
+// system really has.
 import grants
 import random
 import recordlocks {
@@ -27,6 +28,7 @@ type Step =
   | lock(Slot, Byte, Byte, Mode)
   | unlock(Slot, Byte, Byte)
   | close(Slot)
+  | hand_back(Slot)
   | force_close(Slot)
   | reopen(Slot, Name, Access)
   | write(Slot, Byte, u8)
@@ -52,6 +54,9 @@ data ModelDescriptor {
 // A slot of none is the other process.
 data LockedByte { slot: Slot?, file: Int, byte: Int, mode: Mode }
 
+// The most readers and writers that a file has had open at once.
+data Peak { readers: Int = 0, writers: Int = 0 }
+
 // A file is a position in `contents`.
 data Model<W: World> {
   world: W,
@@ -62,6 +67,9 @@ data Model<W: World> {
   fault: Fault? = none,
   // After a failed override, the system may keep these files' locks until their next close.
   lingering: Set<Int> = Set(),
+  // Those that were handed back while their file had locks, which it has had ever since.
+  handed_back: List<ModelDescriptor> = [],
+  peaks: Map<Int, Peak> = Map(),
 }
 
 fn between(a: Byte, b: Byte) -> Range { Range(min(a, b), max(a, b) + 1) }
@@ -116,8 +124,15 @@ fn Model.add_file(edit self, name: Name) {
 }
 
 // Makes a call, and returns why it failed. That has to be the reason that's given, unless the
-// system was made to fail. A refusal mustn't reach the system at all.
-fn Model.call(edit self, name: Str, reason: Reason?, call: fn() fails Error) -> Reason? {
+// system was made to fail. A refusal mustn't reach the system at all. If the call sets off a close
+// that was put off, the failure may be that one's, and then nobody is told.
+fn Model.call(
+  edit self,
+  name: Str,
+  reason: Reason?,
+  call: fn() fails Error,
+  sets_off_close: Bool = false,
+) -> Reason? {
   fault = @fault.take()
   if fault is some(next) { @world.fail_next(next.calls_before, next.is_outage) }
   var found: Reason? = none
@@ -126,7 +141,8 @@ fn Model.call(edit self, name: Str, reason: Reason?, call: fn() fails Error) -> 
     found = error.reason
   }
 
-  if fault is not none and not @world.cancel_failure() {
+  has_met_failure = fault is not none and not @world.cancel_failure()
+  if has_met_failure and not (sets_off_close and found is none) {
     expect found == :system(:other) and reason is none | some(:held_elsewhere | :system(_))
   } else {
     expect found == reason
@@ -137,13 +153,21 @@ fn Model.call(edit self, name: Str, reason: Reason?, call: fn() fails Error) -> 
 
 // A descriptor whose sync has failed gives that error whatever the system would have said, so a
 // fault is saved for a later call.
-fn Model.change(edit self, slot: Slot, reason: Reason?, call: fn() fails Error) -> Reason? {
+fn Model.change(
+  edit self,
+  slot: Slot,
+  reason: Reason?,
+  call: fn() fails Error,
+  sets_off_close: Bool = false,
+) -> Reason? {
   ModelDescriptor { real, sync_error, .. } = copy @slots[slot]
   saved = if sync_error is none { none } else { @fault.take() }
-  found = @call(real.name, reason, call)
+  found = @call(real.name, reason, call, sets_off_close)
   @fault = saved
   found
 }
+
+fn Model.has_handed_back(self, file: Int) -> Bool { @handed_back.any(slot => slot.file == file) }
 
 fn Model.open(edit self, name: Name, access: Access) -> ModelDescriptor? {
   var real: Descriptor? = none
@@ -186,7 +210,10 @@ fn Model.lock(edit self, slot: Slot, range: Range, mode: Mode) {
 fn Model.unlock(edit self, slot: Slot, range: Range) {
   ModelDescriptor { real, file, is_open, .. } = copy @slots[slot]
   reason: Reason? = if is_open { none } else { :closed }
-  match @call(real.name, reason, () => Locks.unlock(real, range)) {
+  frees_the_file =
+    @held(file).all(held => held.holders == [real] and range.intersection(held.range) == held.range)
+  sets_off_close = frees_the_file and @has_handed_back(file)
+  match @call(real.name, reason, () => Locks.unlock(real, range), sets_off_close) {
     none => @forget(slot, file, range)
     some(:system(_)) => {
       // It stopped at some byte. Those before it are released, and the rest are still held.
@@ -211,14 +238,19 @@ fn Model.close(edit self, slot: Slot, is_forced: Bool) {
     sync_error.map(error => Reason.system(error))
   }
 
-  failure = @change(slot, reason, () => {
-    if is_forced {
-      lost = recordlocks.close_dropping_locks(real)
-      expect lost == held
-    } else {
-      Locks.close(real)
-    }
-  })
+  failure = @change(
+    slot,
+    reason,
+    () => {
+      if is_forced {
+        lost = recordlocks.close_dropping_locks(real)
+        expect lost == held
+      } else {
+        Locks.close(real)
+      }
+    },
+    sets_off_close: is_open and is_forced and @has_handed_back(file),
+  )
 
   if is_open and not is_refused {
     @locked.retain(lock => lock.slot is none or lock.file != file)
@@ -228,6 +260,28 @@ fn Model.close(edit self, slot: Slot, is_forced: Bool) {
     } else if not held.is_empty() {
       @lingering.add(file)
     }
+  }
+}
+
+fn Model.hand_back(edit self, slot: Slot) {
+  ModelDescriptor { real, file, is_open, sync_error, .. } = copy @slots[slot]
+  held = @held(file)
+  is_refused = @locked.any(lock => lock.slot == slot)
+  reason: Reason? = if not is_open {
+    :closed
+  } else if is_refused {
+    :would_drop_locks(held)
+  } else {
+    sync_error.map(error => Reason.system(error))
+  }
+
+  failure = @change(slot, reason, () => Locks.hand_back(real))
+  if not is_open or is_refused { return }
+  @slots[slot].is_open = false
+  if not held.is_empty() {
+    @handed_back.push(@slots[slot])
+  } else if failure is none or sync_error is not none {
+    _ = @lingering.swap_remove(file)
   }
 }
 
@@ -277,6 +331,7 @@ fn Model.take_step(edit self, step: Step) {
     :lock(slot, a, b, mode) => @lock(slot, between(a, b), mode)
     :unlock(slot, a, b) => @unlock(slot, between(a, b))
     :close(slot) => @close(slot, is_forced: false)
+    :hand_back(slot) => @hand_back(slot)
     :force_close(slot) => @close(slot, is_forced: true)
     :reopen(slot, name, access) => if not @slots[slot].is_open {
       @slots[slot] = @open(name, access) else return
@@ -313,7 +368,27 @@ fn Model.take_step(edit self, step: Step) {
   }
 }
 
+// Nothing that was handed back outlasts its file's locks, and meanwhile nothing piles up.
+fn Model.compare_open_count(edit self) {
+  still_open = @slots.filter(slot => slot.is_open)
+  for file, slots in still_open.group_by(slot => slot.file) {
+    edit peak = @peaks.get_or_insert(file, Peak {})
+    peak.readers = max(peak.readers, slots.count(slot => not slot.can_write))
+    peak.writers = max(peak.writers, slots.count(slot => slot.can_write))
+  }
+
+  @handed_back = @handed_back.filter(slot => not @held(slot.file).is_empty())
+  var most_left_over = 0
+  for file, slots in @handed_back.group_by(slot => slot.file) {
+    failed_syncs = slots.count(slot => slot.sync_error is not none)
+    most_left_over += min(slots.size, @peaks[file].readers + @peaks[file].writers + failed_syncs)
+  }
+
+  expect 0 <= @world.open_count() - still_open.size <= most_left_over
+}
+
 fn Model.compare(edit self) {
+  @compare_open_count()
   still_open = @slots.filter(slot => slot.is_open).sorted_by(slot => slot.real.number)
   for slot in still_open {
     expect Locks.held(slot.real) == @held(slot.file)
@@ -347,6 +422,7 @@ fn follow<W: World>(take world: W, steps: [Step]) {
     model.slots.push(model.open(name, access) else panic("the file was just made"))
   }
 
+  model.compare()
   for step in steps {
     model.take_step(step)
     model.compare()
@@ -373,7 +449,7 @@ fn long_walk(seed: Int) -> List<Step> {
     a = rng.below(file_size)
     b = if rng.below(2) == 0 { a } else { rng.below(file_size) }
     if rng.below(4) == 0 { steps.push(:fail_next(random_fault(edit rng, 5))) }
-    steps.append(match rng.below(26) {
+    steps.append(match rng.below(32) {
       0..=3 => [:lock(slot, a, b, :shared)]
       4..=7 => [:lock(slot, a, b, :exclusive)]
       8..=10 => [:unlock(slot, a, b)]
@@ -387,11 +463,13 @@ fn long_walk(seed: Int) -> List<Step> {
       20 => [:unlock_elsewhere(name, 0, file_size - 1)]
       21 => [:remove(name)]
       22 => [:replace(:inbox), :link(:inbox, :alias)]
+      23..=26 => [:hand_back(slot), :reopen(slot, name, access)]
+      27..=28 => [:unlock(slot, 0, file_size - 1), :hand_back(slot), :reopen(slot, name, access)]
       else => writer_after_reader(
         a,
         unlock_fault: random_fault(edit rng, 2),
         lock_fault: random_fault(edit rng, 5),
-      )
+      ) + if rng.below(2) == 0 { leave_in_turn(edit rng) } else { [] }
     })
   }
 
@@ -415,6 +493,21 @@ fn writer_after_reader(byte: Byte, unlock_fault: Fault, lock_fault: Fault) -> Li
     :fail_next(lock_fault),
     :lock(0, byte, byte, :exclusive),
   ]
+}
+
+// Has three descriptors unlock and be handed back in any order, so that each part of a takeover
+// gets to be the one that's left.
+fn leave_in_turn(edit rng: random.Rng) -> List<Step> {
+  var slots: List<Slot> = [0, 1, 2], steps = List<Step>()
+  rng.shuffle(edit slots)
+  for slot in slots {
+    for step in [Step.lock(slot, 4, 4, :exclusive), :unlock(slot, 0, 4), :hand_back(slot)] {
+      if rng.below(4) == 0 { steps.push(:fail_next(random_fault(edit rng, 3))) }
+      steps.push(step)
+    }
+  }
+
+  steps
 }
 
 test "the package agrees with the model on its fake, over a long walk" (seed: Int)
