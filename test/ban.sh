@@ -46,8 +46,12 @@ program 'var locks = LockTable.new(); _ = locks.force_close(inbox)'
 is_refused_with 'not-public.*force_close'
 program 'locks = LockTable.new(); with Locks = copy locks { Locks.close(inbox) }'
 is_refused_with "LockTable.*can't be copied"
+program '_ = Files.hand_back(inbox)'
+is_refused_with 'hand_back.*internal'
+program 'Files.close_handed_back(inbox.file)'
+is_refused_with 'close_handed_back.*internal'
 
-program 'Locks.close(inbox)'
+program 'Locks.hand_back(Locks.open("inbox", :read)); Locks.close(inbox)'
 builds
 mkdir mail
 ./app

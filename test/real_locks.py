@@ -2,11 +2,13 @@
 """Checks the package on a real disk, against this process's own POSIX record locks."""
 import fcntl
 import os
+import resource
 import subprocess
 import tempfile
 
 MAX_OFFSET = 1 << 61
 MANY = 10_000
+JOBS = 100_000
 
 
 def call(line):
@@ -85,6 +87,46 @@ def check_contents():
     expect("unlock inbox 0 10")
 
 
+def open_count():
+    """How many descriptors the driver has for the file."""
+    file = os.fstat(inbox.fileno())
+    return sum(os.path.samestat(fd.stat(), file) for fd in os.scandir(f"/proc/{driver.pid}/fd"))
+
+
+def check_handing_back_the_first_to_lock():
+    expect("open alias read")
+    expect("open inbox write")
+    expect("lock alias 0 10 shared")
+    expect("lock inbox 5 20 shared")
+    expect(f"unlock alias 0 {MAX_OFFSET}")
+    expect("hand_back alias")
+    expect_locks("." * 5 + "s" * 15 + ".", range(21))
+    expect("lock inbox 5 20 exclusive")
+    expect_locks("." * 5 + "x" * 15 + ".", range(21))
+    expect("unlock inbox 5 20")
+    assert open_count() == 1
+    expect("hand_back inbox")
+
+
+def check_many_jobs(access):
+    resource.prlimit(driver.pid, resource.RLIMIT_NOFILE, (1024, 1024))
+    expect(f"open alias {access}")
+    expect("lock alias 0 1 shared")
+    job = ["open inbox write", "lock inbox 10 20 exclusive", "unlock inbox 10 20", "hand_back inbox"]
+    batch = job * 100
+    for _ in range(JOBS // 100):
+        print(*batch, sep="\n", file=driver.stdin, flush=True)
+        for line in batch:
+            answer = driver.stdout.readline()
+            assert answer == "ok\n", f"{line}: {answer}"
+        assert open_count() <= 2
+
+    expect_locks("s.", [0, 10])
+    expect("unlock alias 0 1")
+    expect("close alias")
+    assert open_count() == 0
+
+
 def cpu_seconds():
     """The driver's own time, which leaves out the kernel's and which a busy machine doesn't add to."""
     with open(f"/proc/{driver.pid}/stat") as stat:
@@ -110,6 +152,9 @@ def check_many_ranges(access, mode, picture):
 
     expect_quickly("count alias", str(MANY))
     expect_quickly("close alias", "alias: closing it would drop locks")
+    expect("open alias read as passer")
+    expect_quickly("hand_back passer")
+    expect_quickly("hand_back inbox", "inbox: closing it would drop locks")
     expect_quickly(f"lock alias 0 {MAX_OFFSET} exclusive", "alias: locked by this program")
     expect_quickly(f"unlock alias 0 {MAX_OFFSET}")
     expect_quickly(f"unlock inbox {MANY // 2} {MAX_OFFSET}")
@@ -134,6 +179,9 @@ with tempfile.TemporaryDirectory() as folder:
         check_other_process()
         check_contents()
         expect("close inbox")
+        check_handing_back_the_first_to_lock()
+        check_many_jobs("read")
+        check_many_jobs("write")
         check_many_ranges("write", "exclusive", "x.x..")
         check_many_ranges("read", "shared", "s.s..")
     assert driver.returncode == 0

@@ -20,6 +20,7 @@ MODES = {fcntl.F_UNLCK: None, fcntl.F_RDLCK: "shared", fcntl.F_WRLCK: "exclusive
 class File:
     def __init__(self, path):
         self.fd = os.open(path, os.O_RDWR | os.O_CREAT)
+        self.inode = os.fstat(self.fd).st_ino
         self.locks = {}  # A mode for each (holder, byte). The holder None is this process.
 
     def in_the_way(self, holder, span, mode):
@@ -54,6 +55,8 @@ class Walk:
         self.rng, self.driver, self.folder = random.Random(seed), driver, folder
         self.files, self.names, self.descriptors = [], {}, {}
         self.history = [f"seed {seed}"]
+        # Handing back cuts a descriptor's life short, so the first walks go without it.
+        self.hand_back_weight = 0 if seed < 100 else 3
         for name in ["inbox", "other"]:
             self.replace(name)
         self.link("inbox", "alias")
@@ -120,11 +123,17 @@ class Walk:
     def close(self, label, call):
         descriptor = self.descriptors[label]
         file = descriptor.file
-        if call == "close" and file.drivers_locks():
-            return self.expect(f"close {label}", "closing it would drop locks")
+        holds_a_lock = any(holder == label for holder, _ in file.locks)
+        if call == "close" and file.drivers_locks() or call == "hand_back" and holds_a_lock:
+            return self.expect(f"{call} {label}", "closing it would drop locks")
         self.expect(f"{call} {label}", "system: missing" if descriptor.has_failed_sync else "ok")
-        file.locks = {key: mode for key, mode in file.locks.items() if key[0] is None}
+        if call == "force":
+            file.locks = {key: mode for key, mode in file.locks.items() if key[0] is None}
         del self.descriptors[label]
+
+    def finish(self, label):
+        self.unlock(label, range(SIZE))
+        self.close(label, "hand_back")
 
     def change(self, label, call):
         descriptor = self.descriptors[label]
@@ -149,6 +158,8 @@ class Walk:
             (6, lambda: self.lock(label, span, "exclusive")),
             (5, lambda: self.unlock(label, choice([span, range(SIZE)]))),
             (4, lambda: self.close(label, choice(["close", "force"]))),
+            (self.hand_back_weight, lambda: self.close(label, "hand_back")),
+            (self.hand_back_weight, lambda: self.finish(label)),
             (3, lambda: self.change(label, choice(["write", "resize", "sync"]))),
             (1, lambda: self.lock_elsewhere(file, span, choice(["shared", "exclusive"]))),
             (1, lambda: self.lock_elsewhere(file, range(SIZE), None)),
@@ -159,16 +170,27 @@ class Walk:
         self.rng.choices(actions, weights)[0]()
 
     def compare(self):
+        fds = os.scandir(f"/proc/{self.driver.pid}/fd")
+        stats = [fd.stat() for fd in fds]
+        device = os.stat(self.folder).st_dev
+        open_counts = collections.Counter(stat.st_ino for stat in stats if stat.st_dev == device)
         for file in self.files:
             found = {byte: mode for byte in range(SIZE) if (mode := file.kernels_lock(byte))}
             assert found == file.drivers_locks(), "\n".join([*self.history, f"locked: {found}"])
 
+            # A locked file may have a reader and a writer whose closes have been put off.
+            in_use = sum(descriptor.file is file for descriptor in self.descriptors.values())
+            left_over = open_counts[file.inode] - in_use
+            assert 0 <= left_over <= (2 if found else 0), "\n".join(self.history)
+            left_overs_seen.add(left_over)
+
 
 answers_seen = collections.Counter()
+left_overs_seen = set()
 with tempfile.TemporaryDirectory() as top:
     program = f"{top}/driver"
     subprocess.run(["stet", "build", "testdata/driver.stet", "-o", program], check=True)
-    for seed in range(100):
+    for seed in range(300):
         os.makedirs(f"{top}/{seed}/data")
         pipes = {"stdin": subprocess.PIPE, "stdout": subprocess.PIPE}
         with subprocess.Popen([program], cwd=f"{top}/{seed}", text=True, **pipes) as driver:
@@ -186,6 +208,9 @@ for answer in [
     ("lock", "locked by this program"),
     ("close", "closing it would drop locks"),
     ("close", "system: missing"),
+    ("hand_back", "closing it would drop locks"),
+    ("hand_back", "system: missing"),
     ("write", "system: missing"),
 ]:
     assert answers_seen[answer], f"no walk reached {answer}"
+assert left_overs_seen == {0, 1, 2}, f"the walks only left {left_overs_seen} open"

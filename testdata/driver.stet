@@ -35,6 +35,7 @@ fn run(words: [Text], edit descriptors: Map<Text, Descriptor>) -> Text {
     )
     ["unlock", name, start, end] => Locks.unlock(descriptors[name], range(start, end))
     ["close", name] => Locks.close(descriptors[name])
+    ["hand_back", name] => Locks.hand_back(descriptors[name])
     ["close_in_second_table", name] => close_in_second_table(descriptors[name])
     ["force", name] => _ = recordlocks.close_dropping_locks(descriptors[name])
     ["write", name, at, text] => Locks.write(descriptors[name], offset(at), text)
