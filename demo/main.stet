@@ -79,14 +79,14 @@ fn cut_off(mailbox: Descriptor, end: Offset) {
   Locks.sync(mailbox)
 }
 
-// Another part of the program may have the file locked, perhaps under another name. A close is then
-// refused, and the descriptor stays open until the program ends. No failure here is passed on,
-// since a message that has been stored would be sent again.
+// Another part of the program may have the file locked, perhaps under another name. A close would
+// then be refused, so each descriptor is handed back. No failure here is passed on, since a message
+// that has been stored would be sent again.
 fn finish(opened: [Descriptor]) {
   for descriptor in opened {
     {
       Locks.unlock(descriptor, whole_file)
-      Locks.close(descriptor)
+      Locks.hand_back(descriptor)
     } catch error {
       Log.line("couldn't close cleanly: {error}")
     }

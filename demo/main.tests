@@ -57,6 +57,28 @@ test "giving up on an alias doesn't drop the lock on the mailbox itself" {
   expect Files.mode_at("ann", 0) == :exclusive
 }
 
+test "giving up on a mailbox that the program has locked leaves nothing open" {
+  ann = Locks.open("ann", :create)
+  Locks.lock(ann, Range(0, 10), :shared)
+  for _ in 0..3 {
+    expect deliver("ann", "one\n") fails Error { reason: :held_here(_), .. }
+  }
+
+  expect Locks.descriptors(ann) == [ann] and Files.open_count() == 2
+  Locks.unlock(ann, whole_file)
+  expect Files.open_count() == 1
+}
+
+test "a disk doesn't have to wait for the unlock"
+    with Fs, Disk, FileInfo, FileControl = FakeDisk.new() {
+  with Files = DiskFiles.new(grants.writable(".")), Locks = LockTable.new() {
+    ann = Locks.open("ann", :create)
+    Locks.lock(ann, Range(0, 10), :shared)
+    expect deliver("ann", "one\n") fails Error { reason: :held_here(_), .. }
+    expect Locks.descriptors(ann) == [ann] and Fs.open_count() == 1
+  }
+}
+
 test "a message isn't left in the backup that a mail reader made while it waited" {
   Files.add_file("ann", "old\n")
   expect Files.lock_elsewhere("ann", whole_file, :exclusive)
