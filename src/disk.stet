@@ -174,6 +174,21 @@ pub DiskFiles is Files {
 
   // Only the carrier has to stay open. Any other handle has no locks, or just copies.
   fn hand_back(edit self, descriptor: Descriptor) -> Files.hand_back uses files {
+    claim never uses files except [io.File.close]
+
+    // Every file keeps its carrier, and that handle stays open.
+    claim every key, carrier in old @carriers { @carriers.get(key)?.number == carrier.number }
+
+    claim if (old @carriers).get(descriptor.file)?.number == descriptor.number {
+      identical(@handles, old @handles) and @handed_back[descriptor.file].has(descriptor)
+    } else {
+      not @handles.has(descriptor.number) and identical(@handed_back, old @handed_back)
+    }
+
+    claim every other: Int {
+      other == descriptor.number or @handles.has(other) == (old @handles).has(other)
+    }
+
     if @carriers.get(descriptor.file)?.number == descriptor.number {
       @handed_back.get_or_insert(descriptor.file, []).push(descriptor)
       return if @sync_errors.get(descriptor.number) is some(error) { :failed(error) } else { :done }
@@ -185,8 +200,25 @@ pub DiskFiles is Files {
   }
 
   fn close_handed_back(edit self, file: FileKey) uses files {
+    claim never uses files except [io.File.close]
+
+    // It closes the handles that were handed back for this file, and no others.
+    spec put_off = (old @handed_back).get(file) else []
+    claim not @handed_back.has(file)
+    claim every number: Int {
+      @handles.has(number)
+        == ((old @handles).has(number) and not any closed in put_off { closed.number == number })
+    }
+
     descriptors = @handed_back.swap_remove(file) else return
-    for descriptor in descriptors {
+    for at, descriptor in descriptors {
+      invariant not @handed_back.has(file)
+      invariant every number: Int {
+        @handles.has(number)
+          == ((old @handles).has(number)
+            and not any closed in put_off[..at] { closed.number == number })
+      }
+
       @retire(descriptor)
       @close_handle(descriptor.number) catch _ {}
     }

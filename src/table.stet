@@ -20,6 +20,8 @@ pub shared type LockTable {
   claim every pub method except [open, close, hand_back, force_close] {
     every who: Descriptor { @is_open(who) == (old self).is_open(who) }
   }
+  // A number is never used again, since `open` gives one that's higher than this.
+  claim every pub method { @last_number >= old @last_number }
   // Once it's tied to a `Files`, it stays tied to that one.
   claim every pub method {
     old @first_origin is none or @first_origin == old @first_origin
@@ -71,6 +73,11 @@ fn LockTable.check_writable(self, descriptor: Descriptor) fails Error {
 spec fn LockTable.holds(self, descriptor: Descriptor, byte: Int, mode: Mode) -> Bool {
   @is_open(descriptor)
     and record.holds(@files[descriptor.file].record.spans, descriptor.number, byte, mode)
+}
+
+spec fn LockTable.holds_any(self, descriptor: Descriptor) -> Bool {
+  @is_open(descriptor)
+    and any span in @files[descriptor.file].record.spans { span.holders.has(descriptor.number) }
 }
 
 spec fn LockTable.has_locks_on(self, key: FileKey) -> Bool {
@@ -168,6 +175,7 @@ pub LockTable is Locks {
 
     claim if succeeds and old @first_origin is none { @first_origin == result.origin.value }
     claim if succeeds { @is_open(result) and not (old self).is_open(result) }
+    claim if succeeds { result.number > old @last_number }
     claim if succeeds {
       every other: Descriptor {
         other == result or @is_open(other) == (old self).is_open(other)
@@ -298,6 +306,14 @@ pub LockTable is Locks {
       }
     }
 
+    // What was handed back is closed when the file's last lock goes, and never while one is left.
+    claim before Files.close_handed_back(key) { key == descriptor.file }
+    claim if @has_locks_on(descriptor.file) {
+      Files.close_handed_back never called
+    } else if (old self).has_locks_on(descriptor.file) {
+      Files.close_handed_back(descriptor.file) called
+    }
+
     @check_open(descriptor)
     edit file = @files[descriptor.file]
     for at in 0..file.record.spans.size {
@@ -319,10 +335,14 @@ pub LockTable is Locks {
 
       freed = file.record.spans[at].freed_by(descriptor.number, range) else continue
       if Files.unlock(descriptor, freed) is :failed(error) {
+        spec mode = file.record.spans[at].mode
+        prove file.record.spans[at].gives(descriptor.number, freed.start, mode)
         if Range.checked(range.start, freed.start) is some(done) {
           file.record.release(descriptor.number, done)
         }
 
+        // The bytes that the system failed to release are still held, so the file has a lock left.
+        prove record.holds(file.record.spans, descriptor.number, freed.start, mode)
         fail descriptor.error(:system(error))
       }
     }
@@ -378,6 +398,49 @@ pub LockTable is Locks {
 
   fn hand_back(edit self, descriptor: Descriptor) fails Error uses Files {
     claim never uses Files except [Files.first_origin, Files.close, Files.hand_back]
+    claim if (old self).holds_any(descriptor) or (old self).is_on_other_files() {
+      fails and identical(self, old self) and has_left_the_system_alone()
+    } else {
+      not @is_open(descriptor)
+        and if (old self).is_open(descriptor) {
+          if (old self).has_locks_on(descriptor.file) {
+            Files.hand_back(descriptor) called
+          } else {
+            Files.close(descriptor) called
+          }
+        }
+    }
+
+    // It fails for no other reason, and gives up nothing else.
+    claim fails
+      == (not (old self).is_open(descriptor)
+        or (old self).is_on_other_files()
+        or (old self).holds_any(descriptor)
+        or Files.close returned :failed(_)
+        or Files.hand_back returned :failed(_))
+    claim before Files.close(closed) { closed == descriptor and (old self).is_open(descriptor) }
+    claim before Files.hand_back(given) { given == descriptor and (old self).is_open(descriptor) }
+    claim every other: Descriptor {
+      other == descriptor or @is_open(other) == (old self).is_open(other)
+    }
+
+    // The refusal has the list that a close's would.
+    claim if (old self).holds_any(descriptor) and not (old self).is_on_other_files() {
+      fails Error { name, reason: :would_drop_locks(held) }
+        and name == descriptor.name
+        and (old self).is_listed_in(descriptor.file, held)
+    }
+
+    // Nobody loses a lock, either in the table or to a close in the system.
+    claim hold_the_same(self, old self)
+    claim before Files.close(closed) {
+      every who: Descriptor, byte: Int, how: Mode {
+        if (old self).holds(who, byte, how) { who.file != closed.file }
+      }
+    }
+
+    // Nothing is left open for a file that has no locks.
+    claim if not @has_locks_on(descriptor.file) { Files.hand_back never called }
 
     @check_open(descriptor)
     edit file = @files[descriptor.file]
@@ -401,7 +464,11 @@ pub LockTable is Locks {
     claim before Files.close(closed) { closed == descriptor and (old self).is_open(descriptor) }
     claim succeeds == (Files.close(descriptor) returned :done)
     claim if (old self).is_open(descriptor) and not (old self).is_on_other_files() {
-      Files.close(descriptor) called
+      Files.close(descriptor) called and Files.close_handed_back(descriptor.file) called
+    }
+
+    claim before Files.close_handed_back(key) {
+      key == descriptor.file and Files.close(descriptor) called
     }
 
     claim (old self).is_on_other_files() or not @is_open(descriptor)
