@@ -212,7 +212,7 @@ pub DiskFiles is Files {
 
     descriptors = @handed_back.swap_remove(file) else return
     for at, descriptor in descriptors {
-      invariant not @handed_back.has(file)
+      // Just the handles before `at` have been closed.
       invariant every number: Int {
         @handles.has(number)
           == ((old @handles).has(number)
