@@ -16,6 +16,11 @@ None.
 8. Handing back a descriptor never costs anyone a lock, whichever name it was opened by.
 9. If I hand back each descriptor that I open, then, failed syncs aside, the number of jobs never runs
    me out of descriptors, and nothing that I handed back is still open once its file has no locks.
+10. While I wait, no later request of this program that conflicts with mine is granted, unless I'm
+    waiting for its descriptor.
+11. A wait that fails changes nobody's locks, in the record or in the system, and holds nobody up
+    afterward.
+12. A file's descriptors never wait for each other in a circle.
 
 ## Other rules
 - A second table with its own `DiskFiles` keeps its own record. The two exclude each other as two
@@ -48,6 +53,16 @@ None.
   is private to its owner, unless the grant says otherwise. `:create` makes no folders.
 - A grant that's limited to certain names, or to a file size, opens nothing: it fails with `:denied`.
 - A folder can be opened with `:read`, and so can `.`, but reading one fails.
-- `open`, `lock`, `unlock`, `close` and `hand_back` declare the files that they touch, so only the
-  program and its trusted packages can call them. An untrusted one can read and write through a
-  descriptor that it's given.
+- `open`, `lock`, `wait_for_lock`, `unlock`, `close` and `hand_back` declare the files that they
+  touch, so only the program and its trusted packages can call them. An untrusted one can read and
+  write through a descriptor that it's given.
+- A wait gets all of its bytes or none, and only waits for the locks and the earlier requests that are
+  in its way. It leaves the line however it ends.
+- A request goes ahead of one that's waiting for its descriptor. If either of two requests could give
+  way to keep the line out of a circle, it's the newer one that goes ahead.
+- A wait in a task that's already canceled or past its deadline fails with `:canceled`, even if the
+  bytes are free.
+- A wait tries once more at its limit. A negative limit is like zero.
+- `:already_waiting` takes precedence over `:read_only` too.
+- A request never causes a close or a hand-back to be refused. Giving up its descriptor ends the wait
+  with `:closed`, and the other requests keep their places.
