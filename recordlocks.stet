@@ -5,11 +5,13 @@ pub module
 // A panic in a shared value ends the whole process, and its locks with it.
 must only panic explicitly
 
-part src/disk, src/error, src/files, src/table
+part src/disk, src/error, src/files, src/table, src/waiting
 
 import grants
 import io
 import system { Disk, FsError }
+import tasks { Notify }
+import ./src/line { Line, Request }
 import ./src/range as ranges
 import ./src/record { Record, Span }
 
@@ -55,6 +57,13 @@ HeldRange is Shown {
   }
 }
 
+// A lock that a descriptor is waiting for.
+pub data LockRequest { descriptor: Descriptor, range: Range, mode: Mode }
+
+LockRequest is Shown {
+  fn text(self) -> Text { "bytes {@range} {@mode}, wanted by {@descriptor}" }
+}
+
 // What a program calls. A `LockTable` provides it.
 pub port Locks {
   open(name: Str, access: Access) reads name, writes name, keeps -> Descriptor fails Error
@@ -80,11 +89,21 @@ pub port Locks {
   // Only `close_dropping_locks` calls this.
   internal force_close(descriptor: Descriptor) -> List<HeldRange> fails Error
 
+  // The steps of `wait_for_lock`, which can't be an operation, since a shared table can't wait.
+  // They have no verbs, since this package could then only call them if it were trusted. `key` is
+  // woken when the request should try again.
+  internal join_line(descriptor: Descriptor, range: Range, mode: Mode, key: Notify) fails Error
+  internal take_turn(descriptor: Descriptor) -> Turn fails Error
+  internal leave_line(file: FileKey, number: Int, key: Notify)
+
   // The open descriptors of the same file, oldest first. That includes this one.
   descriptors(descriptor: Descriptor) readonly -> List<Descriptor> fails Error
 
   // The file's lock record: what all of its descriptors hold, in order.
   held(descriptor: Descriptor) readonly -> List<HeldRange> fails Error
+
+  // The file's line: the requests that are waiting for a lock on it, oldest first.
+  line(descriptor: Descriptor) readonly -> List<LockRequest> fails Error
 
   // The rest work on a file's contents, so that there's no need to open it another way. Locks are
   // advisory, so none of these needs one.

@@ -10,6 +10,12 @@ pub type Reason =
   | held_here(List<HeldRange>)
   // Another process holds a lock that's in the way. It may be worth trying again.
   | held_elsewhere
+  // A task is waiting for a lock through this descriptor, so it can't ask for another.
+  | already_waiting
+  // A wait reached its limit.
+  | timed_out
+  // A wait's task was canceled, or passed its own deadline.
+  | canceled
   // The descriptor was opened with `:read`, and this needs more.
   | read_only
   // The descriptor has been closed, or was opened by another table.
@@ -29,6 +35,9 @@ fn Reason.explanation(self) -> Text {
     :would_drop_locks(held) => "closing it would drop locks: {listed(held)}"
     :held_here(held) => "locked by this program: {listed(held)}"
     :held_elsewhere => "locked by another process"
+    :already_waiting => "the descriptor is already waiting for a lock"
+    :timed_out => "timed out waiting for a lock"
+    :canceled => "the wait for a lock was canceled"
     :read_only => "it's only open for reading"
     :closed => "the descriptor is closed"
     :second_table => "another lock table is already in use"

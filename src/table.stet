@@ -14,8 +14,10 @@ pub shared type LockTable {
       descriptor.file == key and number <= @last_number
     }
   }
-  // Only these three change who holds what. That covers a method that's added later too.
-  claim every pub method except [lock, unlock, force_close] { hold_the_same(self, old self) }
+  // Only these four change who holds what. That covers a method that's added later too.
+  claim every pub method except [lock, take_turn, unlock, force_close] {
+    hold_the_same(self, old self)
+  }
   // Only these four change which descriptors are open.
   claim every pub method except [open, close, hand_back, force_close] {
     every who: Descriptor { @is_open(who) == (old self).is_open(who) }
@@ -27,8 +29,8 @@ pub shared type LockTable {
     old @first_origin is none or @first_origin == old @first_origin
   }
   // On a `Files` other than its own, a call fails and changes nothing. The methods that don't edit
-  // the table claim this for themselves.
-  claim every pub method {
+  // the table claim this for themselves. `leave_line` is a cleanup, which can't fail.
+  claim every pub method except [leave_line] {
     (old self).is_on_its_own_files()
       or (fails and identical(self, old self) and has_left_the_system_alone())
   }
@@ -37,7 +39,11 @@ pub shared type LockTable {
 unique type NoCopies {}
 
 // What all the descriptors of one file share. They're keyed by number.
-type SharedFile { descriptors: Map<Int, Descriptor> = Map(), record: Record = Record() }
+type SharedFile {
+  descriptors: Map<Int, Descriptor> = Map(),
+  record: Record = Record(),
+  line: Line = Line(),
+}
   claim every number, descriptor in @descriptors { descriptor.number == number }
   claim every holder: Int, byte: Int, mode: Mode {
     if record.holds(@record.spans, holder, byte, mode) { @descriptors.has(holder) }
@@ -70,6 +76,18 @@ fn LockTable.check_writable(self, descriptor: Descriptor) fails Error {
   if descriptor.access is :read { fail descriptor.error(:read_only) }
 }
 
+// Makes the checks that a lock has to pass whether or not it waits.
+fn LockTable.check_request(self, descriptor: Descriptor, mode: Mode) fails Error {
+  claim if succeeds { @is_open(descriptor) }
+
+  @check_open(descriptor)
+  if @files[descriptor.file].line.position_of(descriptor.number) is not none {
+    fail descriptor.error(:already_waiting)
+  }
+
+  if mode is :exclusive and descriptor.access is :read { fail descriptor.error(:read_only) }
+}
+
 spec fn LockTable.holds(self, descriptor: Descriptor, byte: Int, mode: Mode) -> Bool {
   @is_open(descriptor)
     and record.holds(@files[descriptor.file].record.spans, descriptor.number, byte, mode)
@@ -78,6 +96,11 @@ spec fn LockTable.holds(self, descriptor: Descriptor, byte: Int, mode: Mode) -> 
 spec fn LockTable.holds_any(self, descriptor: Descriptor) -> Bool {
   @is_open(descriptor)
     and any span in @files[descriptor.file].record.spans { span.holders.has(descriptor.number) }
+}
+
+spec fn LockTable.is_waiting(self, descriptor: Descriptor) -> Bool {
+  @is_open(descriptor)
+    and any request in @files[descriptor.file].line.requests { request.holder == descriptor.number }
 }
 
 spec fn LockTable.has_locks_on(self, key: FileKey) -> Bool {
@@ -157,12 +180,24 @@ fn SharedFile.held(self) -> List<HeldRange> {
   @record.spans.map(span => @describe(span))
 }
 
-// Forgets the descriptor and all of its file's locks.
+fn SharedFile.describe_request(self, request: Request) -> LockRequest {
+  descriptor = @descriptors.get(request.holder) else panic("a waiter is an open descriptor")
+  LockRequest { descriptor, range: request.range, mode: request.mode }
+}
+
+// Takes a descriptor's request out of the line, if it has one.
+fn SharedFile.withdraw(edit self, number: Int) {
+  @line.remove(number)
+  @line.wake_those_due(@record)
+}
+
+// Forgets the descriptor, its request and all of its file's locks.
 fn LockTable.forget(edit self, descriptor: Descriptor) {
   require @is_open(descriptor)
 
   edit file = @files[descriptor.file]
   file.record = Record()
+  file.withdraw(descriptor.number)
   _ = file.descriptors.swap_remove(descriptor.number)
   if file.descriptors.is_empty() { _ = @files.swap_remove(descriptor.file) }
 }
@@ -200,7 +235,8 @@ pub LockTable is Locks {
     descriptor
   }
 
-  fn lock(edit self, descriptor: Descriptor, range: Range, mode: Mode) fails Error uses Files {
+  fn lock(edit self, descriptor: Descriptor, range: Range, mode: Mode) fails Error
+      uses Files, tasks {
     claim never uses Files except [Files.first_origin, Files.lock]
 
     // A lock is recorded exactly when the system has granted it.
@@ -240,6 +276,7 @@ pub LockTable is Locks {
 
     // A valid request reaches the system, unless another descriptor's lock is in the way.
     claim if (old self).is_open(descriptor)
+        and not (old self).is_waiting(descriptor)
         and not (old self).is_on_other_files()
         and (mode is :shared or descriptor.access is not :read)
         and Files.lock never called {
@@ -250,7 +287,7 @@ pub LockTable is Locks {
       }
     }
 
-    if mode is :exclusive { @check_writable(descriptor) } else { @check_open(descriptor) }
+    @check_request(descriptor, mode)
     edit file = @files[descriptor.file]
     in_the_way = file.record.spans.filter(span => span.blocks(descriptor.number, range, mode))
     if not in_the_way.is_empty() {
@@ -262,9 +299,45 @@ pub LockTable is Locks {
       :busy => fail descriptor.error(:held_elsewhere)
       :failed(error) => fail descriptor.error(:system(error))
     }
+
+    file.line.wake_those_due(file.record)  // The bytes may have been exclusive, and now be shared.
   }
 
-  fn unlock(edit self, descriptor: Descriptor, range: Range) fails Error uses Files {
+  fn join_line(edit self, descriptor: Descriptor, range: Range, mode: Mode, key: Notify) fails Error
+      uses Files {
+    @check_request(descriptor, mode)
+    edit file = @files[descriptor.file]
+    file.line.join(Request { holder: descriptor.number, range, mode }, key)
+  }
+
+  fn take_turn(edit self, descriptor: Descriptor) -> Turn fails Error uses Files, tasks {
+    @check_open(descriptor)
+    edit file = @files[descriptor.file]
+    at = file.line.position_of(descriptor.number) else panic("only a close ends another's wait")
+    if not file.line.is_due(at, file.record) {
+      file.line.put_to_sleep(at)
+      return :not_due
+    }
+
+    Request { range, mode, .. } = file.line.requests[at]
+    match Files.lock(descriptor, range, mode, file.record.spans) {
+      :done => file.record.acquire(descriptor.number, range, mode)
+      :busy => return :held_elsewhere
+      :failed(error) => fail descriptor.error(:system(error))
+    }
+
+    file.withdraw(descriptor.number)
+    :served
+  }
+
+  // By now the descriptor may be closed, or be in the line for another wait.
+  fn leave_line(edit self, file: FileKey, number: Int, key: Notify) uses tasks {
+    if edit @files.get(file) is some(found) and found.line.has_key(number, key) {
+      found.withdraw(number)
+    }
+  }
+
+  fn unlock(edit self, descriptor: Descriptor, range: Range) fails Error uses Files, tasks {
     claim never uses Files except [Files.first_origin, Files.unlock, Files.close_handed_back]
     claim fails
       == (not (old self).is_open(descriptor)
@@ -341,6 +414,8 @@ pub LockTable is Locks {
           file.record.release(descriptor.number, done)
         }
 
+        file.line.wake_those_due(file.record)
+
         // The bytes that the system failed to release are still held, so the file has a lock left.
         prove record.holds(file.record.spans, descriptor.number, freed.start, mode)
         fail descriptor.error(:system(error))
@@ -348,10 +423,11 @@ pub LockTable is Locks {
     }
 
     file.record.release(descriptor.number, range)
+    file.line.wake_those_due(file.record)
     if file.record.spans.is_empty() { Files.close_handed_back(descriptor.file) }
   }
 
-  fn close(edit self, descriptor: Descriptor) fails Error uses Files {
+  fn close(edit self, descriptor: Descriptor) fails Error uses Files, tasks {
     claim never uses Files except [Files.first_origin, Files.close]
     claim if (old self).has_locks_on(descriptor.file) or (old self).is_on_other_files() {
       fails and identical(self, old self) and Files.close never called
@@ -396,7 +472,7 @@ pub LockTable is Locks {
     if Files.close(descriptor) is :failed(error) { fail descriptor.error(:system(error)) }
   }
 
-  fn hand_back(edit self, descriptor: Descriptor) fails Error uses Files {
+  fn hand_back(edit self, descriptor: Descriptor) fails Error uses Files, tasks {
     claim never uses Files except [Files.first_origin, Files.close, Files.hand_back]
     claim if (old self).holds_any(descriptor) or (old self).is_on_other_files() {
       fails and identical(self, old self) and has_left_the_system_alone()
@@ -452,12 +528,14 @@ pub LockTable is Locks {
       @forget(descriptor)
       if Files.close(descriptor) is :failed(error) { fail descriptor.error(:system(error)) }
     } else {
+      file.withdraw(descriptor.number)
       _ = file.descriptors.swap_remove(descriptor.number)
       if Files.hand_back(descriptor) is :failed(error) { fail descriptor.error(:system(error)) }
     }
   }
 
-  fn force_close(edit self, descriptor: Descriptor) -> List<HeldRange> fails Error uses Files {
+  fn force_close(edit self, descriptor: Descriptor) -> List<HeldRange> fails Error
+      uses Files, tasks {
     claim never uses Files except [Files.first_origin, Files.close, Files.close_handed_back]
 
     // The system closes this descriptor and no other open one, so no other file loses a lock.
@@ -516,6 +594,12 @@ pub LockTable is Locks {
 
     @check_open(descriptor)
     @files[descriptor.file].held()
+  }
+
+  fn line(self, descriptor: Descriptor) -> List<LockRequest> fails Error uses Files {
+    @check_open(descriptor)
+    file = @files[descriptor.file]
+    file.line.requests.map(request => file.describe_request(request))
   }
 
   // Each call on the contents makes its own system call and no other, so it can't touch a lock.

@@ -32,7 +32,7 @@ is_refused_with() {
 }
 
 stet add "$package" acme/recordlocks > /dev/null
-printf '  may use files\n\nlimits\n  may edit mail\n' >> package.stet
+printf '  may use files, tasks\n\nlimits\n  may edit mail\n' >> package.stet
 program '_ = recordlocks.close_dropping_locks(inbox)'
 builds
 

@@ -1,0 +1,73 @@
+// The line of one file: the requests that are waiting for a lock on it, and whose turn has come.
+//
+// Nothing here grants a lock. A request whose turn has come is woken, and keeps its place until its
+// own task takes the lock. So a task that's canceled or stopped meanwhile has nothing to undo.
+
+import tasks { Notify }
+import ./range { Mode, Range }
+import ./record { Holder, Record }
+
+pub data Request { holder: Holder, range: Range, mode: Mode }
+
+// The requests are oldest first, and a holder has at most one.
+pub type Line { pub readonly requests: List<Request> = [], alarms: Map<Holder, Alarm> = Map() }
+  claim every request in @requests { @alarms.has(request.holder) }
+
+// How to wake a request's task. Unless it's asleep, the task will try again by itself.
+data Alarm { key: Notify, is_asleep: Bool }
+
+pub fn Line.new() -> Line { Line {} }
+
+fn Request.conflicts_with(self, other: Request) -> Bool {
+  @range.overlaps(other.range) and (@mode is :exclusive or other.mode is :exclusive)
+}
+
+fn Request.is_blocked_by(self, record: Record) -> Bool {
+  record.spans.any(span => span.blocks(@holder, @range, @mode))
+}
+
+pub fn Line.position_of(self, holder: Holder) -> Int? {
+  @requests.find_where(request => request.holder == holder)
+}
+
+// Whether the holder's request is the one that joined with this key.
+pub fn Line.has_key(self, holder: Holder, key: Notify) -> Bool { @alarms.get(holder)?.key == key }
+
+// Whether no lock or request of this program is in the way of the request at `at`.
+pub fn Line.is_due(self, at: Int, record: Record) -> Bool {
+  require 0 <= at < @requests.size
+
+  request = @requests[at]
+  not request.is_blocked_by(record)
+    and not @requests[..at].any(earlier => earlier.conflicts_with(request))
+}
+
+pub fn Line.join(edit self, request: Request, key: Notify) {
+  @requests.push(request)
+  @alarms[request.holder] = Alarm { key, is_asleep: false }
+}
+
+// Takes the holder's request out, if it has one, and wakes its task to find that out.
+pub fn Line.remove(edit self, holder: Holder) {
+  alarm = @alarms.swap_remove(holder) else return
+  @requests.retain(request => request.holder != holder)
+  alarm.key.wake_all()
+}
+
+// The task of the request at `at` won't try again until it's woken.
+pub fn Line.put_to_sleep(edit self, at: Int) {
+  require 0 <= at < @requests.size
+
+  @alarms[@requests[at].holder].is_asleep = true
+}
+
+// This has to follow each change to the line or to the record.
+pub fn Line.wake_those_due(edit self, record: Record) {
+  for at in 0..@requests.size {
+    holder = @requests[at].holder
+    if @alarms[holder].is_asleep and @is_due(at, record) {
+      @alarms[holder].is_asleep = false
+      @alarms[holder].key.wake_all()
+    }
+  }
+}

@@ -1,0 +1,163 @@
+import recordlocks {
+  Descriptor, Error, Files, HeldRange, LockRequest, Locks, Mode, Range, Reason, wait_for_lock,
+  whole_file,
+}
+import sim
+import tasks
+
+with recordlocks
+
+// Opens "inbox" for writing. From here on, only a sleep moves the clock.
+pub fn writer() -> Descriptor {
+  sim.set_max_delay(0ms)
+  Locks.open("inbox", :create)
+}
+
+// Lets the other tasks run until they're all waiting, and takes no time.
+pub fn settle() {
+  for _ in 0..10 { _ = tasks.sleep(0s) }
+}
+
+// Waits for a lock, and returns why that failed.
+pub fn refusal_of(
+  descriptor: Descriptor,
+  range: Range,
+  mode: Mode,
+  limit: Duration = forever,
+) -> Reason? {
+  wait_for_lock(descriptor, range, mode, limit) catch error { return error.reason }
+  none
+}
+
+// Runs `rest` while the descriptor waits in a task of its own. Returns why that wait failed.
+pub fn while_waiting(
+  descriptor: Descriptor,
+  range: Range,
+  mode: Mode,
+  limit: Duration = forever,
+  rest: fn() fails Error,
+) -> Reason? {
+  (_, refusal) = tasks.all(
+    () => {
+      settle()
+      rest()
+    },
+    () => refusal_of(descriptor, range, mode, limit),
+  )
+
+  refusal
+}
+
+pub fn waiting(descriptor: Descriptor) -> List<Descriptor> {
+  settle()
+  Locks.line(descriptor).map(request => request.descriptor)
+}
+
+pub fn held_by(holders: List<Descriptor>, range: Range, mode: Mode) -> List<HeldRange> {
+  [HeldRange { range, mode, holders }]
+}
+
+pub const first_ten = Range(0, 10)
+
+test "a wait gets nothing until all of its bytes are free, and then gets them at once" {
+  a = writer()
+  Locks.lock(a, Range(0, 100), :exclusive)
+  Files.add_hard_link("inbox", "alias")
+  b = Locks.open("alias", :write)
+  start = Clock.monotonic()
+  expect while_waiting(b, Range(50, 150), :exclusive, rest: () => {
+    expect Locks.line(a) == [LockRequest { descriptor: b, range: Range(50, 150), mode: :exclusive }]
+    expect Files.lock_elsewhere("inbox", Range(100, 150), :exclusive)
+    Files.unlock_elsewhere("inbox", whole_file)
+    Locks.unlock(a, Range(0, 60))
+    expect waiting(a) == [b] and Locks.held(a) == held_by([a], Range(60, 100), :exclusive)
+    Locks.unlock(a, whole_file)
+  }) is none
+
+  expect Locks.held(a) == held_by([b], Range(50, 150), :exclusive) and Locks.line(a).is_empty()
+  expect Clock.monotonic() == start and Files.mode_at("inbox", 149) == :exclusive
+}
+
+test "a wait is served within a tenth of a second of another process's unlock, without spinning" {
+  b = writer()
+  expect Files.lock_elsewhere("inbox", whole_file, :exclusive)
+  hold = each(1ms, 51ms, 2s)
+  start = Clock.monotonic()
+  expect while_waiting(b, first_ten, :exclusive, 5s, () => {
+    _ = tasks.sleep(hold)
+    Locks.close(Locks.open("inbox", :read))
+    expect waiting(b) == [b]
+    Files.unlock_elsewhere("inbox", whole_file)
+  }) is none
+
+  expect hold <= Clock.monotonic() - start < hold + 100ms and Files.lock.calls.size < 50
+}
+
+test "a wait gives up at its limit, and keeps what it had" {
+  (a, b) = (writer(), writer())
+  Locks.lock(b, first_ten, :shared)
+  if each(true, false) {
+    Locks.lock(a, Range(9, 10), :shared)
+  } else {
+    expect Files.lock_elsewhere("inbox", Range(9, 10), :shared)
+  }
+
+  (before, start, limit) = (Locks.held(a), Clock.monotonic(), each(-1s, 0s, 70ms, 1s))
+  expect refusal_of(b, Range(0, 20), :exclusive, limit) == :timed_out
+  expect Clock.monotonic() - start == max(limit, 0s)
+  expect Locks.held(a) == before and Locks.line(a).is_empty()
+  expect Files.mode_at("inbox", 0) == :shared and Files.mode_at("inbox", 10) is none
+}
+
+test "a limit of zero tries once" {
+  b = writer()
+  expect Files.lock_elsewhere("inbox", Range(0, 1), :exclusive)
+  expect refusal_of(b, first_ten, :shared, 0s) == :timed_out and Files.lock.calls.size == 1
+  expect refusal_of(b, Range(1, 10), :shared, 0s) is none
+}
+
+test "a wait whose way clears just before its limit is served" {
+  b = writer()
+  expect Files.lock_elsewhere("inbox", whole_file, :exclusive)
+  expect while_waiting(b, first_ten, :exclusive, 70ms, () => {
+    _ = tasks.sleep(69ms)
+    Files.unlock_elsewhere("inbox", whole_file)
+  }) is none
+}
+
+test "any other failure of a plain lock ends a wait at once" {
+  a = writer()
+  Locks.lock(a, first_ten, :exclusive)
+  (reader, closed, start) = (Locks.open("inbox", :read), writer(), Clock.monotonic())
+  Locks.hand_back(closed)
+  expect refusal_of(reader, first_ten, :exclusive) == :read_only
+  expect refusal_of(closed, first_ten, :exclusive) == :closed
+  Files.fail_next(:other)
+  expect refusal_of(reader, Range(10, 20), :shared) == :system(:other)
+  expect Clock.monotonic() == start and Locks.line(a).is_empty()
+}
+
+test "a task that's past its deadline gets no lock, even a free one" {
+  a = writer()
+  tasks.limit_waits(1s, () => {
+    _ = tasks.sleep(2s)
+    expect refusal_of(a, first_ten, :shared, each(0s, forever)) == :canceled
+  })
+
+  expect Locks.held(a).is_empty()
+}
+
+test "a descriptor that waits can't ask for another lock, but its other calls work" {
+  (a, b) = (writer(), writer())
+  Locks.lock(a, first_ten, :exclusive)
+  Locks.lock(b, Range(20, 30), :exclusive)
+  expect while_waiting(b, first_ten, :shared, rest: () => {
+    range = each(first_ten, Range(50, 60))
+    expect Locks.lock(b, range, :shared) fails Error { reason: :already_waiting, .. }
+    expect refusal_of(b, range, :shared) == :already_waiting
+    Locks.write(b, 20, "x")
+    Locks.unlock(b, whole_file)
+    expect waiting(b) == [b] and Locks.held(b) == held_by([a], first_ten, :exclusive)
+    Locks.unlock(a, whole_file)
+  }) is none
+}
