@@ -11,9 +11,10 @@ import grants
 import io
 import system { Disk, FsError }
 import tasks { Notify }
-import ./src/line { Line, Request }
+import ./src/line { Line }
 import ./src/range as ranges
 import ./src/record { Record, Span }
+import ./src/turns { Request }
 
 pub type Mode = ranges.Mode
 pub type Offset = ranges.Offset
@@ -69,7 +70,7 @@ pub port Locks {
   open(name: Str, access: Access) reads name, writes name, keeps -> Descriptor fails Error
 
   // Locks the bytes without waiting, and replaces the mode of any that the descriptor already
-  // holds. It locks all of them or none.
+  // holds. It locks all of them or none, and doesn't jump the file's line.
   lock(descriptor: Descriptor, range: Range, mode: Mode) writes descriptor fails Error
 
   // Releases whichever of the bytes the descriptor holds. Those that it shares with another stay

@@ -10,6 +10,8 @@ pub type Reason =
   | held_here(List<HeldRange>)
   // Another process holds a lock that's in the way. It may be worth trying again.
   | held_elsewhere
+  // A plain lock would have had to wait behind these requests, which are oldest first.
+  | waiters_ahead(List<LockRequest>)
   // A task is waiting for a lock through this descriptor, so it can't ask for another.
   | already_waiting
   // A wait reached its limit.
@@ -35,6 +37,7 @@ fn Reason.explanation(self) -> Text {
     :would_drop_locks(held) => "closing it would drop locks: {listed(held)}"
     :held_here(held) => "locked by this program: {listed(held)}"
     :held_elsewhere => "locked by another process"
+    :waiters_ahead(requests) => "others are waiting for it: {listed(requests)}"
     :already_waiting => "the descriptor is already waiting for a lock"
     :timed_out => "timed out waiting for a lock"
     :canceled => "the wait for a lock was canceled"
@@ -46,6 +49,6 @@ fn Reason.explanation(self) -> Text {
   }
 }
 
-fn listed(held: [HeldRange]) -> Text { held.map(range => "{range}").join("; ") }
+fn listed<T: Shown>(items: [T]) -> Text { items.map(item => "{item}").join("; ") }
 
 fn Descriptor.error(self, take reason: Reason) -> Error { Error { name: @name, reason } }

@@ -4,10 +4,8 @@
 // own task takes the lock. So a task that's canceled or stopped meanwhile has nothing to undo.
 
 import tasks { Notify }
-import ./range { Mode, Range }
 import ./record { Holder, Record }
-
-pub data Request { holder: Holder, range: Range, mode: Mode }
+import ./turns { Request }
 
 // The requests are oldest first, and a holder has at most one.
 pub type Line { pub readonly requests: List<Request> = [], alarms: Map<Holder, Alarm> = Map() }
@@ -17,14 +15,6 @@ pub type Line { pub readonly requests: List<Request> = [], alarms: Map<Holder, A
 data Alarm { key: Notify, is_asleep: Bool }
 
 pub fn Line.new() -> Line { Line {} }
-
-fn Request.conflicts_with(self, other: Request) -> Bool {
-  @range.overlaps(other.range) and (@mode is :exclusive or other.mode is :exclusive)
-}
-
-fn Request.is_blocked_by(self, record: Record) -> Bool {
-  record.spans.any(span => span.blocks(@holder, @range, @mode))
-}
 
 pub fn Line.position_of(self, holder: Holder) -> Int? {
   @requests.find_where(request => request.holder == holder)
@@ -37,9 +27,14 @@ pub fn Line.has_key(self, holder: Holder, key: Notify) -> Bool { @alarms.get(hol
 pub fn Line.is_due(self, at: Int, record: Record) -> Bool {
   require 0 <= at < @requests.size
 
-  request = @requests[at]
-  not request.is_blocked_by(record)
-    and not @requests[..at].any(earlier => earlier.conflicts_with(request))
+  not is_blocked(@requests[at], record)
+    and turns.requests_ahead(@requests, record.spans, at).is_empty()
+}
+
+// The requests that a new one would have to wait behind, oldest first.
+pub fn Line.ahead_of(self, request: Request, record: Record) -> List<Request> {
+  if @requests.is_empty() { return [] }
+  turns.requests_ahead(@requests + [request], record.spans, @requests.size)
 }
 
 pub fn Line.join(edit self, request: Request, key: Notify) {
@@ -63,11 +58,18 @@ pub fn Line.put_to_sleep(edit self, at: Int) {
 
 // This has to follow each change to the line or to the record.
 pub fn Line.wake_those_due(edit self, record: Record) {
-  for at in 0..@requests.size {
-    holder = @requests[at].holder
-    if @alarms[holder].is_asleep and @is_due(at, record) {
-      @alarms[holder].is_asleep = false
-      @alarms[holder].key.wake_all()
-    }
+  var unblocked = List<Int>()
+  for at, request in @requests {
+    if @alarms[request.holder].is_asleep and not is_blocked(request, record) { unblocked.push(at) }
   }
+
+  for at in turns.with_none_ahead(@requests, record.spans, unblocked) {
+    edit alarm = @alarms[@requests[at].holder]
+    alarm.is_asleep = false
+    alarm.key.wake_all()
+  }
+}
+
+fn is_blocked(request: Request, record: Record) -> Bool {
+  record.spans.any(span => span.blocks(request.holder, request.range, request.mode))
 }

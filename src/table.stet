@@ -274,7 +274,8 @@ pub LockTable is Locks {
       }
     }
 
-    // A valid request reaches the system, unless another descriptor's lock is in the way.
+    // A valid request reaches the system, unless another descriptor's lock or request is in the
+    // way.
     claim if (old self).is_open(descriptor)
         and not (old self).is_waiting(descriptor)
         and not (old self).is_on_other_files()
@@ -285,6 +286,10 @@ pub LockTable is Locks {
           and (span.mode, mode) != (:shared, :shared)
           and any holder in span.holders { holder != descriptor.number }
       }
+        or any request in (old self).files[descriptor.file].line.requests {
+          max(request.range.start, range.start) < min(request.range.end, range.end)
+            and (request.mode, mode) != (:shared, :shared)
+        }
     }
 
     @check_request(descriptor, mode)
@@ -292,6 +297,11 @@ pub LockTable is Locks {
     in_the_way = file.record.spans.filter(span => span.blocks(descriptor.number, range, mode))
     if not in_the_way.is_empty() {
       fail descriptor.error(:held_here(in_the_way.map(span => file.describe(span))))
+    }
+
+    ahead = file.line.ahead_of(Request { holder: descriptor.number, range, mode }, file.record)
+    if not ahead.is_empty() {
+      fail descriptor.error(:waiters_ahead(ahead.map(request => file.describe_request(request))))
     }
 
     match Files.lock(descriptor, range, mode, file.record.spans) {
@@ -304,10 +314,13 @@ pub LockTable is Locks {
   }
 
   fn join_line(edit self, descriptor: Descriptor, range: Range, mode: Mode, key: Notify) fails Error
-      uses Files {
+      uses Files, tasks {
     @check_request(descriptor, mode)
     edit file = @files[descriptor.file]
     file.line.join(Request { holder: descriptor.number, range, mode }, key)
+
+    // An older request may now be waiting, through this one, for one that was behind it.
+    file.line.wake_those_due(file.record)
   }
 
   fn take_turn(edit self, descriptor: Descriptor) -> Turn fails Error uses Files, tasks {
