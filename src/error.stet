@@ -14,6 +14,9 @@ pub type Reason =
   | waiters_ahead(List<LockRequest>)
   // A task is waiting for a lock through this descriptor, so it can't ask for another.
   | already_waiting
+  // Waiting would have completed this circle, which starts with the caller's descriptor. Each wants
+  // bytes that the next one's lock is in the way of.
+  | would_deadlock(List<Descriptor>)
   // A wait reached its limit.
   | timed_out
   // A wait's task was canceled, or passed its own deadline.
@@ -39,6 +42,7 @@ fn Reason.explanation(self) -> Text {
     :held_elsewhere => "locked by another process"
     :waiters_ahead(requests) => "others are waiting for it: {listed(requests)}"
     :already_waiting => "the descriptor is already waiting for a lock"
+    :would_deadlock(circle) => "these would wait for each other: {listed(circle)}"
     :timed_out => "timed out waiting for a lock"
     :canceled => "the wait for a lock was canceled"
     :read_only => "it's only open for reading"

@@ -37,6 +37,12 @@ pub fn Line.ahead_of(self, request: Request, record: Record) -> List<Request> {
   turns.requests_ahead(@requests + [request], record.spans, @requests.size)
 }
 
+// A circle of holders that a new request would complete, starting with its own.
+pub fn Line.circle_with(self, request: Request, record: Record) -> List<Holder>? {
+  if @requests.is_empty() { return none }
+  turns.circle_from(@requests + [request], record.spans, @requests.size)
+}
+
 pub fn Line.join(edit self, request: Request, key: Notify) {
   @requests.push(request)
   @alarms[request.holder] = Alarm { key, is_asleep: false }

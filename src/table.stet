@@ -180,9 +180,12 @@ fn SharedFile.held(self) -> List<HeldRange> {
   @record.spans.map(span => @describe(span))
 }
 
+fn SharedFile.waiter(self, number: Int) -> Descriptor {
+  @descriptors.get(number) else panic("a waiter is an open descriptor")
+}
+
 fn SharedFile.describe_request(self, request: Request) -> LockRequest {
-  descriptor = @descriptors.get(request.holder) else panic("a waiter is an open descriptor")
-  LockRequest { descriptor, range: request.range, mode: request.mode }
+  LockRequest { descriptor: @waiter(request.holder), range: request.range, mode: request.mode }
 }
 
 // Takes a descriptor's request out of the line, if it has one.
@@ -317,7 +320,12 @@ pub LockTable is Locks {
       uses Files, tasks {
     @check_request(descriptor, mode)
     edit file = @files[descriptor.file]
-    file.line.join(Request { holder: descriptor.number, range, mode }, key)
+    request = Request { holder: descriptor.number, range, mode }
+    if file.line.circle_with(request, file.record) is some(circle) {
+      fail descriptor.error(:would_deadlock(circle.map(number => file.waiter(number))))
+    }
+
+    file.line.join(request, key)
 
     // An older request may now be waiting, through this one, for one that was behind it.
     file.line.wake_those_due(file.record)

@@ -44,6 +44,21 @@ pub fn with_none_ahead(requests: [Request], spans: [Span], positions: [Int]) -> 
   found
 }
 
+// A circle that starts with the holder at `start`, in which each wants bytes that the next one's
+// lock is in the way of.
+pub fn circle_from(requests: [Request], spans: [Span], start: Int) -> List<Holder>? {
+  require 0 <= start < requests.size
+
+  next = Waits.for_locks(requests, spans).leading_to(start)
+  var circle: List<Holder> = [requests[start].holder], at = try next.get(start)
+  while at != start {
+    circle.push(requests[at].holder)
+    at = next[at]
+  }
+
+  circle
+}
+
 // For each request, those that wait directly for it. That's all those that its descriptor's locks
 // are in the way of, and those among the first `settled` that are behind it in the line.
 type Waits { requests: [Request], waiters: List<List<Int>>, settled: Size = 0 }

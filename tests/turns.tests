@@ -1,6 +1,6 @@
 // Who waits behind whom in a file's line.
 import recordlocks { Error, LockRequest, Locks, Range, wait_for_lock, whole_file }
-import ./waiting { first_ten, held_by, waiting, while_waiting, writer }
+import ./waiting { first_ten, held_by, refusal_of, waiting, while_waiting, writer }
 
 with recordlocks
 
@@ -111,4 +111,34 @@ test "a request that has gone ahead of another isn't waiting for what that one i
       expect Locks.lock(y, byte(9), :shared) fails Error { reason: :waiters_ahead([ahead]), .. }
     }) == :timed_out
   }) == :timed_out
+}
+
+test "the second of two readers that upgrade is told of the deadlock" {
+  (a, b) = (writer(), writer())
+  for reader in [a, b] { Locks.lock(reader, first_ten, :shared) }
+  expect while_waiting(a, first_ten, :exclusive, rest: () => {
+    expect refusal_of(b, first_ten, :exclusive, each(0s, 1s, forever)) == :would_deadlock([b, a])
+    expect waiting(a) == [a] and Locks.held(a) == held_by([a, b], first_ten, :shared)
+    expect Locks.lock(a, Range(50, 60), :shared) fails Error { reason: :already_waiting, .. }
+    Locks.unlock(b, whole_file)
+  }) is none
+
+  expect Locks.held(a) == held_by([a], first_ten, :exclusive)
+}
+
+test "a circle of three is listed in order, and the others go on waiting" {
+  (a, b, c) = (writer(), writer(), writer())
+  for at, holder in [a, b, c] { Locks.lock(holder, byte(at), :exclusive) }
+  expect while_waiting(a, byte(1), :exclusive, rest: () => {
+    expect while_waiting(b, byte(2), :exclusive, rest: () => {
+      refusal = refusal_of(c, byte(0), :exclusive) else panic("it was served")
+      expect refusal == :would_deadlock([c, a, b]) and waiting(a) == [a, b]
+      expect "{Error { name: "inbox", reason: refusal }}"
+        == "inbox: these would wait for each other: "
+          + "descriptor 3 (inbox); descriptor 1 (inbox); descriptor 2 (inbox)"
+      Locks.unlock(c, whole_file)
+    }) is none
+
+    Locks.unlock(b, whole_file)
+  }) is none
 }
