@@ -1,4 +1,5 @@
-import recordlocks { Descriptor, Error, Files, Locks, Range }
+import recordlocks { Descriptor, Error, Files, Locks, Range, wait_for_lock }
+import sim
 import tasks
 
 with recordlocks
@@ -57,4 +58,65 @@ test "tasks exclude each other, and their closes drop nobody's lock" {
   }))
 
   expect Files.contents("counter") == [4] and Files.open_count() == 4
+}
+
+// Reads the count under a shared lock, and upgrades that to write. It starts again if it's told of
+// a deadlock, or gives up waiting.
+fn count_by_upgrading(counter: Descriptor, limit: Duration) {
+  loop {
+    wait_for_lock(counter, Range(0, 1), :shared, forever)
+    count = Locks.read(counter, Range(0, 1))[0]
+    _ = tasks.sleep(2ms)
+    wait_for_lock(counter, Range(0, 1), :exclusive, limit) catch Error {
+      reason: :would_deadlock(_) | :timed_out,
+      ..,
+    } {
+      expect Files.mode_at(counter.name, 0) == :shared
+      Locks.unlock(counter, Range(0, 1))
+      continue
+    }
+
+    _ = tasks.sleep(2ms)
+    expect Files.mode_at(counter.name, 0) == :exclusive
+    Locks.write(counter, 0, [count + 1])
+    Locks.unlock(counter, Range(0, 1))
+    return
+  }
+}
+
+test "readers that all upgrade each get their turn, and lose no update" {
+  Files.add_file("counter", [0])
+  Files.add_hard_link("counter", "alias")
+  simulate(only: [], () => tasks.each_index(6, task => {
+    for round in 0..3 {
+      counter = Locks.open(if task % 2 == 0 { "counter" } else { "alias" }, :write)
+      count_by_upgrading(counter, if task < 2 and round == 0 { 1ms } else { forever })
+      Locks.hand_back(counter)
+    }
+  }))
+
+  expect Files.contents("counter") == [18] and Files.open_count() == 0
+}
+
+fn keep_reading(start: Duration) {
+  reader = Locks.open("inbox", :read)
+  _ = tasks.sleep(start)
+  for _ in 0..10 {
+    wait_for_lock(reader, Range(0, 10), :shared, forever)
+    _ = tasks.sleep(30ms)
+    Locks.unlock(reader, Range(0, 10))
+  }
+}
+
+test "a writer gets in among readers whose locks overlap in time" {
+  sim.set_max_delay(0ms)
+  writer = Locks.open("inbox", :create)
+  _ = tasks.all(
+    () => {
+      _ = tasks.sleep(45ms)
+      wait_for_lock(writer, Range(0, 10), :exclusive, 30ms)
+      Locks.unlock(writer, Range(0, 10))
+    },
+    () => tasks.each_index(3, task => keep_reading(10ms * task)),
+  )
 }
