@@ -77,5 +77,5 @@ pub fn Line.wake_those_due(edit self, record: Record) {
 }
 
 fn is_blocked(request: Request, record: Record) -> Bool {
-  record.spans.any(span => span.blocks(request.holder, request.range, request.mode))
+  record.blocks(request.holder, request.range, request.mode)
 }

@@ -67,6 +67,20 @@ pub fn Span.freed_by(self, holder: Holder, range: Range) -> Range? {
 
 fn Span.is_held_besides(self, holder: Holder) -> Bool { @holders.any(other => other != holder) }
 
+// Whether any span keeps `holder` from locking `range` in `mode`. It's asked for each request in a
+// line, so it only looks at the spans that overlap.
+pub fn Record.blocks(self, holder: Holder, range: Range, mode: Mode) -> Bool {
+  claim result == any span in @spans { span.blocks(holder, range, mode) }
+
+  first = @spans.partition_point(span => span.range.end <= range.start)
+  for span in @spans[first..] {
+    if span.range.start >= range.end { break }
+    if span.blocks(holder, range, mode) { return true }
+  }
+
+  false
+}
+
 // Gives `holder` these bytes in `mode`, in place of whatever it held there.
 pub fn Record.acquire(edit self, holder: Holder, range: Range, mode: Mode) {
   proved require not @spans.any(span => span.blocks(holder, range, mode))

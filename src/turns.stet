@@ -37,6 +37,8 @@ pub fn with_none_ahead(requests: [Request], spans: [Span], positions: [Int]) -> 
   if positions.is_empty() { return [] }
   var waits = Waits.for_locks(requests, spans), found = List<Int>()
   for at in positions {
+    // One that's been found waits for nobody, so it can't be passed. That often saves the search.
+    if found.any(earlier => requests[earlier].conflicts_with(requests[at])) { continue }
     passed = waits.passed_by(at)
     if not waits.is_behind_any(at, passed) { found.push(at) }
   }
