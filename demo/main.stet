@@ -1,10 +1,11 @@
 // A small delivery agent. It appends standard input to a mailbox in the folder mail/, under a lock
 // that other mail programs respect.
-import backoff
 import cli
 import grants
 import io
 import recordlocks { Descriptor, DiskFiles, Error, Files, LockTable, Locks, Offset, whole_file }
+
+const lock_limit = 30s
 
 // Appends standard input to a mailbox in the folder mail/.
 data Options { mailbox: Text }
@@ -41,24 +42,13 @@ fn deliver(name: Str, message: [u8]) {
 fn try_to_deliver(name: Str, message: [u8], edit opened: List<Descriptor>) -> Bool {
   mailbox = Locks.open(name, :create)
   opened.push(mailbox)
-  wait_for_lock(mailbox)
+  recordlocks.wait_for_lock(mailbox, whole_file, :exclusive, lock_limit)
 
   spare = Locks.open(name, :create)
   opened.push(spare)
   if spare.file != mailbox.file { return false }
   append(mailbox, spare, message)
   true
-}
-
-// A lock call never waits, so the caller chooses how long to keep trying.
-fn wait_for_lock(mailbox: Descriptor) {
-  var retries = backoff.Backoff.new(max_attempts: 50, first_delay: 10ms, max_delay: 1s)
-  loop {
-    return Locks.lock(mailbox, whole_file, :exclusive) catch error {
-      if error.reason is :held_elsewhere | :held_here(_) and retries.wait() { continue }
-      fail error
-    }
-  }
 }
 
 // If the message can't be stored, any part that was written is cut off again. That takes a spare

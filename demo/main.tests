@@ -1,4 +1,5 @@
 import recordlocks { Range }
+import sim
 import system { Disk, FakeDisk, Fs }
 import tasks
 import unix { FileControl, FileInfo }
@@ -24,6 +25,16 @@ test "a delivery waits for a mail reader in another process" {
   )
 
   expect Files.contents("ann") == "one\n".bytes
+}
+
+test "a delivery gives up after 30 seconds" {
+  sim.set_max_delay(0ms)
+  Files.add_file("ann")
+  expect Files.lock_elsewhere("ann", whole_file, :shared)
+  start = Clock.monotonic()
+  expect deliver("ann", "one\n") fails Error { reason: :timed_out, .. }
+  expect Clock.monotonic() - start == 30s
+  expect Files.contents("ann").is_empty() and Files.open_count() == 0
 }
 
 test "a message that can't be synced is taken out again" {
@@ -53,7 +64,7 @@ test "giving up on an alias doesn't drop the lock on the mailbox itself" {
   ann = Locks.open("ann", :create)
   Files.add_hard_link("ann", "postmaster")
   Locks.lock(ann, Range(0, 10), :exclusive)
-  expect deliver("postmaster", "one\n") fails Error { reason: :held_here(_), .. }
+  expect deliver("postmaster", "one\n") fails Error { reason: :timed_out, .. }
   expect Files.mode_at("ann", 0) == :exclusive
 }
 
@@ -61,7 +72,7 @@ test "giving up on a mailbox that the program has locked leaves nothing open" {
   ann = Locks.open("ann", :create)
   Locks.lock(ann, Range(0, 10), :shared)
   for _ in 0..3 {
-    expect deliver("ann", "one\n") fails Error { reason: :held_here(_), .. }
+    expect deliver("ann", "one\n") fails Error { reason: :timed_out, .. }
   }
 
   expect Locks.descriptors(ann) == [ann] and Files.open_count() == 2
@@ -74,7 +85,7 @@ test "a disk doesn't have to wait for the unlock"
   with Files = DiskFiles.new(grants.writable(".")), Locks = LockTable.new() {
     ann = Locks.open("ann", :create)
     Locks.lock(ann, Range(0, 10), :shared)
-    expect deliver("ann", "one\n") fails Error { reason: :held_here(_), .. }
+    expect deliver("ann", "one\n") fails Error { reason: :timed_out, .. }
     expect Locks.descriptors(ann) == [ann] and Fs.open_count() == 1
   }
 }
