@@ -7,14 +7,19 @@ import tasks { Notify }
 import ./record { Holder, Record }
 import ./turns { Request }
 
-// The requests are oldest first, and a holder has at most one.
+// The requests are oldest first.
 pub type Line { pub readonly requests: List<Request> = [], alarms: Map<Holder, Alarm> = Map() }
   claim every request in @requests { @alarms.has(request.holder) }
+  claim turns.has_one_for_each_holder(@requests)
 
 // How to wake a request's task. Unless it's asleep, the task will try again by itself.
 data Alarm { key: Notify, is_asleep: Bool }
 
 pub fn Line.new() -> Line { Line {} }
+
+pub spec fn Line.has(self, holder: Holder) -> Bool {
+  any request in @requests { request.holder == holder }
+}
 
 pub fn Line.position_of(self, holder: Holder) -> Int? {
   @requests.find_where(request => request.holder == holder)
@@ -26,6 +31,12 @@ pub fn Line.has_key(self, holder: Holder, key: Notify) -> Bool { @alarms.get(hol
 // Whether no lock or request of this program is in the way of the request at `at`.
 pub fn Line.is_due(self, at: Int, record: Record) -> Bool {
   require 0 <= at < @requests.size
+  claim if result {
+    not is_blocked(@requests[at], record) and turns.may_go_ahead(@requests, record.spans, at)
+  } else {
+    (any holder: Holder { @requests[at].is_held_up_by(holder, record.spans) })
+      or any earlier in 0..at { turns.is_earlier_rival(@requests, earlier, at) }
+  }
 
   not is_blocked(@requests[at], record)
     and turns.requests_ahead(@requests, record.spans, at).is_empty()
@@ -33,23 +44,41 @@ pub fn Line.is_due(self, at: Int, record: Record) -> Bool {
 
 // The requests that a new one would have to wait behind, oldest first.
 pub fn Line.ahead_of(self, request: Request, record: Record) -> List<Request> {
+  proved require not @has(request.holder)
+  claim if result.is_empty() {
+    turns.may_go_ahead(@requests + [request], record.spans, @requests.size)
+  }
+
+  claim every earlier in result {
+    @requests.has(earlier) and request.is_at_odds_with(earlier.range, earlier.mode)
+  }
+
   if @requests.is_empty() { return [] }
   turns.requests_ahead(@requests + [request], record.spans, @requests.size)
 }
 
 // A circle of holders that a new request would complete, starting with its own.
 pub fn Line.circle_with(self, request: Request, record: Record) -> List<Holder>? {
+  proved require not @has(request.holder)
+  claim if result is some(circle) {
+    turns.is_circle(circle, @requests + [request], record.spans) and circle[0] == request.holder
+  }
+
   if @requests.is_empty() { return none }
   turns.circle_from(@requests + [request], record.spans, @requests.size)
 }
 
 pub fn Line.join(edit self, request: Request, key: Notify) {
+  proved require not @has(request.holder)
+
   @requests.push(request)
   @alarms[request.holder] = Alarm { key, is_asleep: false }
 }
 
 // Takes the holder's request out, if it has one, and wakes its task to find that out.
 pub fn Line.remove(edit self, holder: Holder) {
+  claim @requests == (old @requests).filter(request => request.holder != holder)
+
   alarm = @alarms.swap_remove(holder) else return
   @requests.retain(request => request.holder != holder)
   alarm.key.wake_all()
@@ -58,12 +87,15 @@ pub fn Line.remove(edit self, holder: Holder) {
 // The task of the request at `at` won't try again until it's woken.
 pub fn Line.put_to_sleep(edit self, at: Int) {
   require 0 <= at < @requests.size
+  claim identical(@requests, old @requests)
 
   @alarms[@requests[at].holder].is_asleep = true
 }
 
 // This has to follow each change to the line or to the record.
 pub fn Line.wake_those_due(edit self, record: Record) {
+  claim identical(@requests, old @requests)
+
   var unblocked = List<Int>()
   for at, request in @requests {
     if @alarms[request.holder].is_asleep and not is_blocked(request, record) { unblocked.push(at) }

@@ -18,6 +18,10 @@ pub shared type LockTable {
   claim every pub method except [lock, take_turn, unlock, force_close] {
     hold_the_same(self, old self)
   }
+  // Nobody joins a line, leaves it or moves in it, except by a wait or by giving up a descriptor.
+  claim every pub method except [join_line, take_turn, leave_line, close, hand_back, force_close] {
+    have_the_same_lines(self, old self)
+  }
   // Only these four change which descriptors are open.
   claim every pub method except [open, close, hand_back, force_close] {
     every who: Descriptor { @is_open(who) == (old self).is_open(who) }
@@ -48,6 +52,7 @@ type SharedFile {
   claim every holder: Int, byte: Int, mode: Mode {
     if record.holds(@record.spans, holder, byte, mode) { @descriptors.has(holder) }
   }
+  claim every request in @line.requests { @descriptors.has(request.holder) }
 
 pub fn LockTable.new() -> LockTable { LockTable {} }
 
@@ -78,7 +83,8 @@ fn LockTable.check_writable(self, descriptor: Descriptor) fails Error {
 
 // Makes the checks that a lock has to pass whether or not it waits.
 fn LockTable.check_request(self, descriptor: Descriptor, mode: Mode) fails Error {
-  claim if succeeds { @is_open(descriptor) }
+  claim if succeeds { @is_open(descriptor) and not @is_waiting(descriptor) }
+  claim if succeeds { mode is :shared or descriptor.access is not :read }
 
   @check_open(descriptor)
   if @files[descriptor.file].line.position_of(descriptor.number) is not none {
@@ -99,8 +105,61 @@ spec fn LockTable.holds_any(self, descriptor: Descriptor) -> Bool {
 }
 
 spec fn LockTable.is_waiting(self, descriptor: Descriptor) -> Bool {
-  @is_open(descriptor)
-    and any request in @files[descriptor.file].line.requests { request.holder == descriptor.number }
+  @is_open(descriptor) and @files[descriptor.file].line.has(descriptor.number)
+}
+
+spec fn LockTable.line_of(self, key: FileKey) -> [Request] {
+  if @files.get(key) is some(file) { file.line.requests } else { [] }
+}
+
+spec fn have_the_same_lines(a: LockTable, b: LockTable) -> Bool {
+  every key: FileKey { a.line_of(key) == b.line_of(key) }
+}
+
+// The descriptor's request is gone, if it had one, and all the others have kept their places.
+spec fn LockTable.has_withdrawn(self, before: LockTable, file: FileKey, number: Int) -> Bool {
+  @line_of(file) == before.line_of(file).filter(request => request.holder != number)
+    and every key: FileKey { key == file or @line_of(key) == before.line_of(key) }
+}
+
+// If the descriptor has just been given up, its request went with it. Otherwise no line has
+// changed.
+spec fn LockTable.has_kept_others_waiting(self, before: LockTable, descriptor: Descriptor) -> Bool {
+  if before.is_open(descriptor) and not @is_open(descriptor) {
+    @has_withdrawn(before, descriptor.file, descriptor.number)
+  } else {
+    have_the_same_lines(self, before)
+  }
+}
+
+// The descriptor now has these bytes in this mode, and nothing else has changed hands.
+spec fn LockTable.has_granted(
+  self,
+  before: LockTable,
+  descriptor: Descriptor,
+  range: Range,
+  mode: Mode,
+) -> Bool {
+  every who: Descriptor, byte: Int, how: Mode {
+    @holds(who, byte, how)
+      == if who == descriptor and range.has(byte) {
+        how == mode
+      } else {
+        before.holds(who, byte, how)
+      }
+  }
+}
+
+// Asking the system for this lock changes none that another descriptor relies on.
+spec fn LockTable.is_harmless(self, descriptor: Descriptor, range: Range, mode: Mode) -> Bool {
+  every who: Descriptor, byte: Int, how: Mode {
+    if who != descriptor
+        and who.file == descriptor.file
+        and range.has(byte)
+        and @holds(who, byte, how) {
+      how == mode
+    }
+  }
 }
 
 spec fn LockTable.has_locks_on(self, key: FileKey) -> Bool {
@@ -180,16 +239,18 @@ fn SharedFile.held(self) -> List<HeldRange> {
   @record.spans.map(span => @describe(span))
 }
 
-fn SharedFile.waiter(self, number: Int) -> Descriptor {
-  @descriptors.get(number) else panic("a waiter is an open descriptor")
-}
-
 fn SharedFile.describe_request(self, request: Request) -> LockRequest {
-  LockRequest { descriptor: @waiter(request.holder), range: request.range, mode: request.mode }
+  require @descriptors.has(request.holder)
+
+  LockRequest { descriptor: @descriptors[request.holder], range: request.range, mode: request.mode }
 }
 
 // Takes a descriptor's request out of the line, if it has one.
 fn SharedFile.withdraw(edit self, number: Int) {
+  claim identical(@descriptors, old @descriptors) and identical(@record, old @record)
+  claim @line.requests == (old @line.requests).filter(request => request.holder != number)
+  claim not @line.has(number)
+
   @line.remove(number)
   @line.wake_those_due(@record)
 }
@@ -197,6 +258,17 @@ fn SharedFile.withdraw(edit self, number: Int) {
 // Forgets the descriptor, its request and all of its file's locks.
 fn LockTable.forget(edit self, descriptor: Descriptor) {
   require @is_open(descriptor)
+  claim identical(self, LockTable { ..old self, files: @files })
+  claim every who: Descriptor {
+    @is_open(who) == (who != descriptor and (old self).is_open(who))
+  }
+
+  claim every who: Descriptor, byte: Int, how: Mode {
+    @holds(who, byte, how) == (who.file != descriptor.file and (old self).holds(who, byte, how))
+  }
+
+  claim not @has_locks_on(descriptor.file)
+  claim @has_withdrawn(old self, descriptor.file, descriptor.number)
 
   edit file = @files[descriptor.file]
   file.record = Record()
@@ -245,17 +317,7 @@ pub LockTable is Locks {
     // A lock is recorded exactly when the system has granted it.
     claim succeeds == (Files.lock(descriptor, range, mode) returned :done)
     claim if fails { identical(self, old self) }
-    claim if succeeds {
-      every who: Descriptor, byte: Int, how: Mode {
-        @holds(who, byte, how)
-          == if who == descriptor and range.has(byte) {
-            how == mode
-          } else {
-            (old self).holds(who, byte, how)
-          }
-      }
-    }
-
+    claim if succeeds { @has_granted(old self, descriptor, range, mode) }
     claim if succeeds { mode is :shared or descriptor.access is not :read }
 
     // The system is asked for just this lock, and is told of all that the file has.
@@ -267,14 +329,18 @@ pub LockTable is Locks {
 
     // The system is never asked to change a lock that another descriptor relies on.
     claim before Files.lock(through, asked, asked_mode) {
-      every who: Descriptor, byte: Int, how: Mode {
-        if who != descriptor
-            and who.file == through.file
-            and asked.has(byte)
-            and (old self).holds(who, byte, how) {
-          how == asked_mode
-        }
-      }
+      (old self).is_harmless(through, asked, asked_mode)
+    }
+
+    // It doesn't jump the line.
+    spec line = (old self).line_of(descriptor.file)
+    claim if succeeds {
+      not (old self).is_waiting(descriptor)
+        and turns.may_go_ahead(
+          line + [Request { holder: descriptor.number, range, mode }],
+          (old self).files[descriptor.file].record.spans,
+          line.size,
+        )
     }
 
     // A valid request reaches the system, unless another descriptor's lock or request is in the
@@ -318,11 +384,25 @@ pub LockTable is Locks {
 
   fn join_line(edit self, descriptor: Descriptor, range: Range, mode: Mode, key: Notify) fails Error
       uses Files, tasks {
+    claim never uses Files except [Files.first_origin]
+    claim if fails { identical(self, old self) }
+    claim if succeeds { mode is :shared or descriptor.access is not :read }
+
+    // The request goes to the back of its own file's line.
+    claim if succeeds {
+      @line_of(descriptor.file)
+          == (old self).line_of(descriptor.file)
+            + [Request { holder: descriptor.number, range, mode }]
+        and every other: FileKey {
+          other == descriptor.file or @line_of(other) == (old self).line_of(other)
+        }
+    }
+
     @check_request(descriptor, mode)
     edit file = @files[descriptor.file]
     request = Request { holder: descriptor.number, range, mode }
     if file.line.circle_with(request, file.record) is some(circle) {
-      fail descriptor.error(:would_deadlock(circle.map(number => file.waiter(number))))
+      fail descriptor.error(:would_deadlock(circle.map(number => file.descriptors[number])))
     }
 
     file.line.join(request, key)
@@ -332,6 +412,42 @@ pub LockTable is Locks {
   }
 
   fn take_turn(edit self, descriptor: Descriptor) -> Turn fails Error uses Files, tasks {
+    claim never uses Files except [Files.first_origin, Files.lock]
+
+    // It's served exactly when the system has granted the lock. Until then it gains nothing.
+    spec line = (old self).line_of(descriptor.file)
+    claim (succeeds and result is :served) == (Files.lock returned :done)
+    claim if succeeds and result is :served {
+      @has_withdrawn(old self, descriptor.file, descriptor.number) and every at, request in line {
+        if request.holder == descriptor.number {
+          @has_granted(old self, descriptor, request.range, request.mode)
+            and turns.may_go_ahead(line, (old self).files[descriptor.file].record.spans, at)
+        }
+      }
+    } else {
+      hold_the_same(self, old self) and have_the_same_lines(self, old self)
+    }
+
+    // The system is asked for just the lock that was requested, as it would be by `lock`.
+    claim before Files.lock(through, range, mode, held) {
+      through == descriptor
+        and (old self).is_open(descriptor)
+        and line.has(Request { holder: descriptor.number, range, mode })
+        and identical(held, (old self).files[descriptor.file].record.spans[..])
+        and (old self).is_harmless(descriptor, range, mode)
+    }
+
+    // It's only kept waiting if another descriptor's lock or an earlier request is in the way.
+    claim if succeeds and result is :not_due {
+      every at, request in line {
+        request.holder != descriptor.number
+          or ((any earlier in 0..at { turns.is_earlier_rival(line, earlier, at) })
+            or any holder: Int {
+              request.is_held_up_by(holder, (old self).files[descriptor.file].record.spans)
+            })
+      }
+    }
+
     @check_open(descriptor)
     edit file = @files[descriptor.file]
     at = file.line.position_of(descriptor.number) else panic("only a close ends another's wait")
@@ -353,6 +469,13 @@ pub LockTable is Locks {
 
   // By now the descriptor may be closed, or be in the line for another wait.
   fn leave_line(edit self, file: FileKey, number: Int, key: Notify) uses tasks {
+    claim never uses Files
+    claim if (old @files).get(file) is some(found) and found.line.has_key(number, key) {
+      @has_withdrawn(old self, file, number)
+    } else {
+      identical(self, old self)
+    }
+
     if edit @files.get(file) is some(found) and found.line.has_key(number, key) {
       found.withdraw(number)
     }
@@ -486,6 +609,8 @@ pub LockTable is Locks {
       other == descriptor or @is_open(other) == (old self).is_open(other)
     }
 
+    claim @has_kept_others_waiting(old self, descriptor)
+
     @check_open(descriptor)
     file = @files[descriptor.file]
     if not file.record.spans.is_empty() { fail descriptor.error(:would_drop_locks(file.held())) }
@@ -538,6 +663,7 @@ pub LockTable is Locks {
 
     // Nothing is left open for a file that has no locks.
     claim if not @has_locks_on(descriptor.file) { Files.hand_back never called }
+    claim @has_kept_others_waiting(old self, descriptor)
 
     @check_open(descriptor)
     edit file = @files[descriptor.file]
@@ -585,6 +711,7 @@ pub LockTable is Locks {
     }
 
     claim if succeeds { (old self).is_listed_in(descriptor.file, result) }
+    claim @has_kept_others_waiting(old self, descriptor)
 
     @check_open(descriptor)
     lost = @files[descriptor.file].held()
@@ -618,6 +745,19 @@ pub LockTable is Locks {
   }
 
   fn line(self, descriptor: Descriptor) -> List<LockRequest> fails Error uses Files {
+    claim succeeds == (@is_open(descriptor) and not @is_on_other_files())
+    claim if succeeds { @is_on_its_own_files() }
+    claim if succeeds {
+      result.size == @line_of(descriptor.file).size
+        and every at, request in @line_of(descriptor.file) {
+          result[at] == LockRequest {
+            descriptor: @files[descriptor.file].descriptors[request.holder],
+            range: request.range,
+            mode: request.mode,
+          }
+        }
+    }
+
     @check_open(descriptor)
     file = @files[descriptor.file]
     file.line.requests.map(request => file.describe_request(request))

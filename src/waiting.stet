@@ -21,6 +21,19 @@ pub program_only restricted fn wait_for_lock(
   mode: Mode,
   limit: Duration,
 ) fails Error uses Locks, tasks {
+  claim never uses Locks except [Locks.join_line, Locks.take_turn, Locks.leave_line]
+  claim before Locks.join_line(through, asked, asked_mode) {
+    (through, asked, asked_mode) == (descriptor, range, mode)
+  }
+
+  claim before Locks.take_turn(through) { through == descriptor and Locks.join_line returned _ }
+
+  // It never fails with the lock taken, or succeeds without it, or leaves its request behind.
+  claim succeeds == (Locks.take_turn returned :served)
+  claim after Locks.join_line(_, _, _, key) returned _ {
+    Locks.leave_line(descriptor.file, descriptor.number, key) called
+  }
+
   if tasks.is_canceled() { fail descriptor.error(:canceled) }
   place = Place { file: descriptor.file, number: descriptor.number, key: Notify.new() }
   Locks.join_line(descriptor, range, mode, place.key)
