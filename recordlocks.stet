@@ -11,6 +11,7 @@ import grants
 import io
 import system { Disk, FsError }
 import tasks { Notify }
+import ./src/circles
 import ./src/line { Line }
 import ./src/range as ranges
 import ./src/record { Record, Span }

@@ -4,6 +4,7 @@
 // own task takes the lock. So a task that's canceled or stopped meanwhile has nothing to undo.
 
 import tasks { Notify }
+import ./circles { has_no_circle }
 import ./record { Holder, Record }
 import ./turns { Request }
 
@@ -62,8 +63,11 @@ pub fn Line.circle_with(self, request: Request, record: Record) -> List<Holder>?
   proved require not @has(request.holder)
   claim if result is some(circle) {
     turns.is_circle(circle, @requests + [request], record.spans) and circle[0] == request.holder
+  } else if has_no_circle(@requests, record.spans) {
+    has_no_circle(@requests + [request], record.spans)
   }
 
+  proof if @requests.is_empty() { circles.none_if_too_few([request], record.spans) }
   if @requests.is_empty() { return none }
   turns.circle_from(@requests + [request], record.spans, @requests.size)
 }

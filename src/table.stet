@@ -53,6 +53,7 @@ type SharedFile {
     if record.holds(@record.spans, holder, byte, mode) { @descriptors.has(holder) }
   }
   claim every request in @line.requests { @descriptors.has(request.holder) }
+  claim circles.has_no_circle(@line.requests, @record.spans)
 
 pub fn LockTable.new() -> LockTable { LockTable {} }
 
@@ -214,6 +215,17 @@ pub proof fn exclusive_means_alone(
   }
 }
 
+// A file's descriptors never wait for each other's locks in a circle.
+pub proof fn never_in_a_circle(locks: LockTable, key: FileKey, numbers: List<Int>) {
+  claim if locks.files.get(key) is some(file) {
+    not turns.is_circle(numbers, file.line.requests, file.record.spans)
+  }
+
+  if locks.files.get(key) is some(file) {
+    circles.means_no_circle(numbers, file.line.requests, file.record.spans)
+  }
+}
+
 fn SharedFile.describe(self, span: Span) -> HeldRange {
   claim result.range == span.range and result.mode == span.mode
   claim every who: Descriptor {
@@ -245,6 +257,31 @@ fn SharedFile.describe_request(self, request: Request) -> LockRequest {
   LockRequest { descriptor: @descriptors[request.holder], range: request.range, mode: request.mode }
 }
 
+fn SharedFile.acquire(edit self, number: Int, range: Range, mode: Mode) {
+  proved require @descriptors.has(number)
+    and not @record.spans.any(span => span.blocks(number, range, mode))
+  proved require every request in @line.requests {
+    request.holder != number or (request.range, request.mode) == (range, mode)
+  }
+
+  @record.acquire(number, range, mode)
+  proof circles.none_after_change(@line.requests, old @record.spans, @record.spans, number)
+}
+
+// Releases the bytes, and wakes the requests whose way that clears.
+fn SharedFile.release(edit self, number: Int, range: Range) {
+  claim identical(@descriptors, old @descriptors) and @line.requests == old @line.requests
+  claim every who: Int, byte: Int, how: Mode {
+    record.holds(@record.spans, who, byte, how)
+      == (record.holds(old @record.spans, who, byte, how)
+        and not (who == number and range.has(byte)))
+  }
+
+  @record.release(number, range)
+  proof circles.none_after_change(@line.requests, old @record.spans, @record.spans, number)
+  @line.wake_those_due(@record)
+}
+
 // Takes a descriptor's request out of the line, if it has one.
 fn SharedFile.withdraw(edit self, number: Int) {
   claim identical(@descriptors, old @descriptors) and identical(@record, old @record)
@@ -252,6 +289,7 @@ fn SharedFile.withdraw(edit self, number: Int) {
   claim not @line.has(number)
 
   @line.remove(number)
+  proof circles.none_after_leaving(old @line.requests, @line.requests, @record.spans)
   @line.wake_those_due(@record)
 }
 
@@ -272,6 +310,7 @@ fn LockTable.forget(edit self, descriptor: Descriptor) {
 
   edit file = @files[descriptor.file]
   file.record = Record()
+  proof circles.none_if_too_few(file.line.requests, file.record.spans)
   file.withdraw(descriptor.number)
   _ = file.descriptors.swap_remove(descriptor.number)
   if file.descriptors.is_empty() { _ = @files.swap_remove(descriptor.file) }
@@ -374,7 +413,7 @@ pub LockTable is Locks {
     }
 
     match Files.lock(descriptor, range, mode, file.record.spans) {
-      :done => file.record.acquire(descriptor.number, range, mode)
+      :done => file.acquire(descriptor.number, range, mode)
       :busy => fail descriptor.error(:held_elsewhere)
       :failed(error) => fail descriptor.error(:system(error))
     }
@@ -398,11 +437,29 @@ pub LockTable is Locks {
         }
     }
 
+    // A valid request is only refused for a deadlock, and the circle that it lists is real.
+    claim if (old self).is_open(descriptor)
+        and not (old self).is_waiting(descriptor)
+        and not (old self).is_on_other_files()
+        and (mode is :shared or descriptor.access is not :read)
+        and fails {
+      fails Error { reason: :would_deadlock(listed), .. }
+        and turns.is_circle(
+          listed.map(member => member.number),
+          (old self).line_of(descriptor.file)
+            + [Request { holder: descriptor.number, range, mode }],
+          (old self).files[descriptor.file].record.spans,
+        )
+        and listed[0] == descriptor
+    }
+
     @check_request(descriptor, mode)
     edit file = @files[descriptor.file]
     request = Request { holder: descriptor.number, range, mode }
     if file.line.circle_with(request, file.record) is some(circle) {
-      fail descriptor.error(:would_deadlock(circle.map(number => file.descriptors[number])))
+      members = circle.map(number => file.descriptors[number])
+      prove members.map(member => member.number) == circle
+      fail descriptor.error(:would_deadlock(members))
     }
 
     file.line.join(request, key)
@@ -458,7 +515,7 @@ pub LockTable is Locks {
 
     Request { range, mode, .. } = file.line.requests[at]
     match Files.lock(descriptor, range, mode, file.record.spans) {
-      :done => file.record.acquire(descriptor.number, range, mode)
+      :done => file.acquire(descriptor.number, range, mode)
       :busy => return :held_elsewhere
       :failed(error) => fail descriptor.error(:system(error))
     }
@@ -555,10 +612,8 @@ pub LockTable is Locks {
         spec mode = file.record.spans[at].mode
         prove file.record.spans[at].gives(descriptor.number, freed.start, mode)
         if Range.checked(range.start, freed.start) is some(done) {
-          file.record.release(descriptor.number, done)
+          file.release(descriptor.number, done)
         }
-
-        file.line.wake_those_due(file.record)
 
         // The bytes that the system failed to release are still held, so the file has a lock left.
         prove record.holds(file.record.spans, descriptor.number, freed.start, mode)
@@ -566,8 +621,7 @@ pub LockTable is Locks {
       }
     }
 
-    file.record.release(descriptor.number, range)
-    file.line.wake_those_due(file.record)
+    file.release(descriptor.number, range)
     if file.record.spans.is_empty() { Files.close_handed_back(descriptor.file) }
   }
 

@@ -3,6 +3,7 @@
 // It's worked out afresh from the requests and the locks, since any unlock or new request can
 // change who goes ahead of whom.
 
+import ./circles { has_no_circle }
 import ./range { Mode, Range }
 import ./record { Holder, Span }
 
@@ -155,7 +156,29 @@ pub fn circle_from(requests: [Request], spans: [Span], start: Int) -> List<Holde
     is_circle(circle, requests, spans) and circle[0] == requests[start].holder
   }
 
-  next = Waits.for_locks(requests, spans).leading_to(start)
+  claim if result is none
+      and start == requests.size - 1
+      and has_no_circle(requests[..start], spans) {
+    has_no_circle(requests, spans)
+  }
+
+  waits = Waits.for_locks(requests, spans)
+  next = waits.leading_to(start)
+  proof if not next.has(start)
+      and start == requests.size - 1
+      and has_no_circle(requests[..start], spans) {
+    behind = [requests[start].holder] + next.keys().map(at => requests[at].holder)
+    prove every at in 0..requests.size {
+      behind.has(requests[at].holder) == (at == start or next.has(at))
+    }
+
+    prove every holder in behind {
+      any at in 0..requests.size { requests[at].holder == holder }
+    }
+
+    circles.none_after_joining(requests[..start], requests, spans, requests[start].holder, behind)
+  }
+
   var circle: List<Holder> = [requests[start].holder], at = try next.get(start)
   while at != start {
     invariant at == start or next.has(at)
@@ -184,6 +207,7 @@ fn Waits.for_locks(requests: [Request], spans: [Span]) -> Waits {
   proved require has_one_for_each_holder(requests)
   claim identical(result.requests, requests) and identical(result.spans, spans)
   claim are_all_held_up(result.waiters, requests, spans)
+  claim has_all_held_up(result.waiters, requests, spans)
 
   var positions = Map<Holder, Int>(), waiters = List.filled(requests.size, List<Int>())
   for at, request in requests {
@@ -191,21 +215,42 @@ fn Waits.for_locks(requests: [Request], spans: [Span]) -> Waits {
       0 <= position < at and requests[position].holder == holder
     }
 
+    invariant every done in 0..at { positions.get(requests[done].holder) == done }
+
     positions[request.holder] = at
   }
 
-  for span in spans {
+  for done, span in spans {
     invariant are_all_held_up(waiters, requests, spans)
+    invariant has_all_held_up(waiters, requests, spans[..done])
 
     // A holder that isn't waiting passes no wait on, so it's left out.
     owners = span.holders.filter_map(holder => positions.get(holder))
+    prove every owner in 0..requests.size {
+      owners.has(owner) == span.holders.has(requests[owner].holder)
+    }
+
     if owners.is_empty() { continue }
     for at, request in requests {
       invariant are_all_held_up(waiters, requests, spans)
+      invariant has_all_held_up(waiters, requests, spans[..done])
+      invariant every earlier in 0..at {
+        every owner in owners {
+          if owner != earlier and requests[earlier].is_at_odds_with(span.range, span.mode) {
+            waiters[owner].has(earlier)
+          }
+        }
+      }
 
       if not request.clashes_with(span.range, span.mode) { continue }
-      for owner in owners {
+      spec before = waiters
+      for count, owner in owners {
         invariant are_all_held_up(waiters, requests, spans)
+        invariant every other in 0..requests.size {
+          every waiter in before[other] { waiters[other].has(waiter) }
+        }
+
+        invariant every other in owners[..count] { other == at or waiters[other].has(at) }
 
         if owner != at { waiters[owner].push(at) }
       }
@@ -223,6 +268,19 @@ spec fn are_all_held_up(waiters: [List<Int>], requests: [Request], spans: [Span]
   }
 }
 
+spec fn has_all_held_up(waiters: [List<Int>], requests: [Request], spans: [Span]) -> Bool {
+  waiters.size == requests.size and every at in 0..requests.size {
+    every waiter in 0..requests.size {
+      if requests[waiter].is_held_up_by(requests[at].holder, spans) { waiters[at].has(waiter) }
+    }
+  }
+}
+
+// The map has all that wait directly for the request at `at`.
+spec fn Waits.is_covered(self, at: Int, next: Map<Int, Int>) -> Bool {
+  0 <= at < @waiters.size and every waiter in @waiters[at] { next.has(waiter) }
+}
+
 // Each of the map's requests waits directly for the target, or for another of them.
 spec fn Waits.all_lead_to(self, next: Map<Int, Int>, target: Int) -> Bool {
   every waiter, onward in next {
@@ -238,15 +296,28 @@ spec fn Waits.all_lead_to(self, next: Map<Int, Int>, target: Int) -> Bool {
 fn Waits.leading_to(self, target: Int) -> Map<Int, Int> {
   require 0 <= target < @requests.size
   claim @all_lead_to(result, target)
+  claim every at: Int {
+    if at == target or result.has(at) { @is_covered(at, result) }
+  }
 
   var next = Map<Int, Int>(), pending: List<Int> = [target]
   while pending.pop() is some(at) {
     invariant @all_lead_to(next, target)
     invariant every found in pending { found == target or next.has(found) }
+    invariant every found: Int {
+      if found == target or next.has(found) { pending.has(found) or @is_covered(found, next) }
+    }
 
-    for waiter in @waiters[at] {
+    for done, waiter in @waiters[at] {
       invariant @all_lead_to(next, target) and (at == target or next.has(at))
       invariant every found in pending { found == target or next.has(found) }
+      invariant every found: Int {
+        if found == target or next.has(found) {
+          found == at or pending.has(found) or @is_covered(found, next)
+        }
+      }
+
+      invariant every found in @waiters[at][..done] { next.has(found) }
 
       if next.has(waiter) { continue }
       proof extend_chain(@requests, @spans, waiter, at, target)

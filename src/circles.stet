@@ -1,0 +1,122 @@
+// Why a file's descriptors never wait for each other's locks in a circle. It's all proof code.
+
+import ./range { Mode }
+import ./record { Holder, Span, holds }
+import ./turns { Request, is_circle, waits_for_lock_of }
+
+// Each member wants bytes that a member's lock is in the way of. A circle is such a group.
+pub spec fn is_stuck(group: [Holder], requests: [Request], spans: [Span]) -> Bool {
+  not group.is_empty() and every member in group {
+    any other in group { waits_for_lock_of(member, other, requests, spans) }
+  }
+}
+
+pub spec fn has_no_circle(requests: [Request], spans: [Span]) -> Bool {
+  opaque
+
+  every group: List<Holder> { not is_stuck(group, requests, spans) }
+}
+
+pub proof fn means_no_circle(holders: List<Holder>, requests: [Request], spans: [Span]) {
+  require has_no_circle(requests, spans)
+  claim not is_circle(holders, requests, spans)
+
+  unfold has_no_circle(requests, spans)
+  prove if is_circle(holders, requests, spans) { is_stuck(holders, requests, spans) }
+}
+
+pub proof fn none_if_too_few(requests: [Request], spans: [Span]) {
+  require spans.is_empty() or requests.size <= 1
+  claim has_no_circle(requests, spans)
+}
+
+pub proof fn none_after_leaving(before: [Request], after: [Request], spans: [Span]) {
+  require has_no_circle(before, spans), every request in after { before.has(request) }
+  claim has_no_circle(after, spans)
+
+  unfold has_no_circle(before, spans)
+  prove every group: List<Holder> {
+    if is_stuck(group, after, spans) { is_stuck(group, before, spans) }
+  }
+}
+
+// Only `holder` has gained locks, if anyone has, and no lock was in the way of a request of its
+// own.
+pub proof fn none_after_change(requests: [Request], before: [Span], after: [Span], holder: Holder) {
+  require has_no_circle(requests, before)
+  require every who: Holder, byte: Int, how: Mode {
+    if holds(after, who, byte, how) and not holds(before, who, byte, how) {
+      who == holder
+        and every other: Holder { not waits_for_lock_of(holder, other, requests, before) }
+    }
+  }
+
+  claim has_no_circle(requests, after)
+
+  unfold has_no_circle(requests, before)
+  prove every waiter: Holder, other: Holder {
+    if waits_for_lock_of(waiter, other, requests, after)
+        and not waits_for_lock_of(waiter, other, requests, before) {
+      any byte: Int, how: Mode {
+        holds(after, other, byte, how) and not holds(before, other, byte, how)
+      }
+    }
+  } by {
+    new_wait_needs_new_lock(waiter, other, requests, before, after)
+  }
+
+  prove every group: List<Holder> {
+    if is_stuck(group, requests, after) { is_stuck(group, requests, before) }
+  }
+}
+
+proof fn new_wait_needs_new_lock(
+  waiter: Holder,
+  holder: Holder,
+  requests: [Request],
+  before: [Span],
+  after: [Span],
+) {
+  claim if waits_for_lock_of(waiter, holder, requests, after)
+      and not waits_for_lock_of(waiter, holder, requests, before) {
+    any byte: Int, how: Mode {
+      holds(after, holder, byte, how) and not holds(before, holder, byte, how)
+    }
+  }
+
+  prove every request in requests {
+    every span in after {
+      if span.holders.has(holder) and request.is_at_odds_with(span.range, span.mode) {
+        holds(after, holder, max(request.range.start, span.range.start), span.mode)
+      }
+    }
+  }
+}
+
+// `behind` has the new request's holder and all that wait for it, directly or not, and the new
+// request waits for none of them. So a stuck group would be stuck without them, and would have been
+// before.
+pub proof fn none_after_joining(
+  before: [Request],
+  after: [Request],
+  spans: [Span],
+  joiner: Holder,
+  behind: [Holder],
+) {
+  require has_no_circle(before, spans), behind.has(joiner)
+  require every request in after { request.holder == joiner or before.has(request) }
+  require every waiter: Holder, holder: Holder {
+    if behind.has(holder) and waits_for_lock_of(waiter, holder, after, spans) {
+      behind.has(waiter) and waiter != joiner
+    }
+  }
+
+  claim has_no_circle(after, spans)
+
+  unfold has_no_circle(before, spans)
+  prove every group: List<Holder> { not is_stuck(group, after, spans) } by {
+    rest = group.filter(member => not behind.has(member))
+    prove not is_stuck(group, before, spans) and not is_stuck(rest, before, spans)
+    cases group.has(joiner)
+  }
+}
