@@ -2,7 +2,7 @@
 
 import ./range { Mode }
 import ./record { Holder, Span, holds }
-import ./turns { Request, is_circle, waits_for_lock_of }
+import ./turns { Request, waits_for_lock_of }
 
 // Each member wants bytes that a member's lock is in the way of. A circle is such a group.
 pub spec fn is_stuck(group: [Holder], requests: [Request], spans: [Span]) -> Bool {
@@ -17,16 +17,8 @@ pub spec fn has_no_circle(requests: [Request], spans: [Span]) -> Bool {
   every group: List<Holder> { not is_stuck(group, requests, spans) }
 }
 
-pub proof fn means_no_circle(holders: List<Holder>, requests: [Request], spans: [Span]) {
-  require has_no_circle(requests, spans)
-  claim not is_circle(holders, requests, spans)
-
-  unfold has_no_circle(requests, spans)
-  prove if is_circle(holders, requests, spans) { is_stuck(holders, requests, spans) }
-}
-
-pub proof fn none_if_too_few(requests: [Request], spans: [Span]) {
-  require spans.is_empty() or requests.size <= 1
+pub proof fn none_without_locks(requests: [Request], spans: [Span]) {
+  require spans.is_empty()
   claim has_no_circle(requests, spans)
 }
 
@@ -34,7 +26,6 @@ pub proof fn none_after_leaving(before: [Request], after: [Request], spans: [Spa
   require has_no_circle(before, spans), every request in after { before.has(request) }
   claim has_no_circle(after, spans)
 
-  unfold has_no_circle(before, spans)
   prove every group: List<Holder> {
     if is_stuck(group, after, spans) { is_stuck(group, before, spans) }
   }
@@ -53,7 +44,6 @@ pub proof fn none_after_change(requests: [Request], before: [Span], after: [Span
 
   claim has_no_circle(requests, after)
 
-  unfold has_no_circle(requests, before)
   prove every waiter: Holder, other: Holder {
     if waits_for_lock_of(waiter, other, requests, after)
         and not waits_for_lock_of(waiter, other, requests, before) {
@@ -63,10 +53,6 @@ pub proof fn none_after_change(requests: [Request], before: [Span], after: [Span
     }
   } by {
     new_wait_needs_new_lock(waiter, other, requests, before, after)
-  }
-
-  prove every group: List<Holder> {
-    if is_stuck(group, requests, after) { is_stuck(group, requests, before) }
   }
 }
 
@@ -113,10 +99,8 @@ pub proof fn none_after_joining(
 
   claim has_no_circle(after, spans)
 
-  unfold has_no_circle(before, spans)
   prove every group: List<Holder> { not is_stuck(group, after, spans) } by {
     rest = group.filter(member => not behind.has(member))
     prove not is_stuck(group, before, spans) and not is_stuck(rest, before, spans)
-    cases group.has(joiner)
   }
 }

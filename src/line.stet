@@ -67,7 +67,6 @@ pub fn Line.circle_with(self, request: Request, record: Record) -> List<Holder>?
     has_no_circle(@requests + [request], record.spans)
   }
 
-  proof if @requests.is_empty() { circles.none_if_too_few([request], record.spans) }
   if @requests.is_empty() { return none }
   turns.circle_from(@requests + [request], record.spans, @requests.size)
 }

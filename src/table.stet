@@ -220,10 +220,6 @@ pub proof fn never_in_a_circle(locks: LockTable, key: FileKey, numbers: List<Int
   claim if locks.files.get(key) is some(file) {
     not turns.is_circle(numbers, file.line.requests, file.record.spans)
   }
-
-  if locks.files.get(key) is some(file) {
-    circles.means_no_circle(numbers, file.line.requests, file.record.spans)
-  }
 }
 
 fn SharedFile.describe(self, span: Span) -> HeldRange {
@@ -310,7 +306,7 @@ fn LockTable.forget(edit self, descriptor: Descriptor) {
 
   edit file = @files[descriptor.file]
   file.record = Record()
-  proof circles.none_if_too_few(file.line.requests, file.record.spans)
+  proof circles.none_without_locks(file.line.requests, file.record.spans)
   file.withdraw(descriptor.number)
   _ = file.descriptors.swap_remove(descriptor.number)
   if file.descriptors.is_empty() { _ = @files.swap_remove(descriptor.file) }

@@ -114,12 +114,6 @@ pub fn requests_ahead(requests: [Request], spans: [Span], at: Int) -> List<Reque
       }
     }
 
-    invariant every request in ahead {
-      any done in 0..at {
-        is_earlier_rival(requests, done, at) and requests[done] == request
-      }
-    }
-
     if waits.is_behind(at, earlier, passed) { ahead.push(requests[earlier]) }
   }
 
@@ -135,9 +129,6 @@ pub fn with_none_ahead(requests: [Request], spans: [Span], positions: [Int]) -> 
   if positions.is_empty() { return [] }
   var waits = Waits.for_locks(requests, spans), found = List<Int>()
   for at in positions {
-    invariant identical(waits.requests, requests)
-    invariant every earlier in found { 0 <= earlier < requests.size }
-
     // One that's been found waits for nobody, so it can't be passed. That often saves the search.
     if found.any(earlier => requests[earlier].conflicts_with(requests[at])) { continue }
     passed = waits.passed_by(at)
