@@ -2,6 +2,7 @@
 set -e
 # Adds the package to a new program, as an untrusted package, and checks that the program can ban
 # the override and that there's no other way to reach it, such as through a copy of the table.
+# It also checks who may wait for a lock.
 package=$PWD
 app=$(mktemp -d)
 trap 'rm -rf "$app"' EXIT
@@ -56,3 +57,36 @@ builds
 mkdir mail
 ./app
 test -f mail/inbox
+
+program 'recordlocks.wait_for_lock(inbox, recordlocks.whole_file, :exclusive, 1s)'
+builds
+./app
+program '_ = Locks.take_turn(inbox)'
+is_refused_with 'take_turn.*internal'
+
+# Writes a folder of the given kind, trusted or restricted, that calls a function with these arguments.
+cp package.stet without_helper
+helper() {
+  mkdir -p helper
+  cat > helper/helper.stet <<END
+pub module
+
+import acme/recordlocks { Descriptor, Error, Locks, whole_file }
+
+pub fn take_lock(inbox: Descriptor) fails Error uses Locks, $2, tasks { $2($3) }
+END
+  { head -n 1 without_helper; printf "\nfolder helper $1\n"; tail -n +2 without_helper; } > package.stet
+}
+
+# The same code may wait for a lock as may take a plain one.
+program 'helper.take_lock(inbox)'
+sed -i '1i import helper' src/main.stet
+untrusted='restricted\n  may use files, tasks, recordlocks.Locks'
+helper trusted Locks.lock 'inbox, whole_file, :shared'
+builds
+helper trusted recordlocks.wait_for_lock 'inbox, whole_file, :shared, 1s'
+builds
+helper "$untrusted" Locks.lock 'inbox, whole_file, :shared'
+is_refused_with 'package-not-granted.*Locks.lock'
+helper "$untrusted" recordlocks.wait_for_lock 'inbox, whole_file, :shared, 1s'
+is_refused_with "wait_for_lock, and no .may. line can grant it"
