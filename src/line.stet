@@ -99,6 +99,7 @@ pub fn Line.put_to_sleep(edit self, at: Int) {
 pub fn Line.wake_those_due(edit self, record: Record) {
   claim identical(@requests, old @requests)
 
+  if @requests.is_empty() { return }
   var unblocked = List<Int>()
   for at, request in @requests {
     if @alarms[request.holder].is_asleep and not is_blocked(request, record) { unblocked.push(at) }
