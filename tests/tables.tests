@@ -19,6 +19,8 @@ fn refuses_a_lookalike(foreign: Descriptor) {
   expect Locks.hand_back(foreign) fails closed
   expect recordlocks.close_dropping_locks(foreign) fails closed
   expect Locks.lock(foreign, whole_file, :shared) fails closed
+  expect recordlocks.wait_for_lock(foreign, whole_file, :shared, forever) fails closed
+  expect Locks.line(foreign) fails closed
   expect Locks.unlock(foreign, whole_file) fails closed
   expect Locks.write(foreign, 0, "x") fails closed
   expect Locks.descriptors(own) == [own]
@@ -81,10 +83,14 @@ fn leaves_bob_alone(edit anns_table: LockTable, ann: Descriptor) {
   bob = Locks.open("bob", :create)
   Locks.lock(bob, whole_file, :exclusive)
   with Locks = edit anns_table {
-    match each(0..4) {
+    match each(0..5) {
       0 => expect Locks.write(ann, 0, "for ann") fails Error { reason: :wrong_files, .. }
       1 => expect Locks.open("bob", :read) fails Error { reason: :wrong_files, .. }
       2 => expect Locks.hand_back(ann) fails Error { reason: :wrong_files, .. }
+      3 => expect recordlocks.wait_for_lock(ann, whole_file, :shared, forever) fails Error {
+        reason: :wrong_files,
+        ..,
+      }
       else => expect Locks.close(ann) fails Error { reason: :wrong_files, .. }
     }
   }

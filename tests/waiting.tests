@@ -147,6 +147,14 @@ test "a task that's past its deadline gets no lock, even a free one" {
   expect Locks.held(a).is_empty()
 }
 
+test "a reader that waits is told so, even if it asks for an exclusive lock" {
+  (a, reader) = (writer(), Locks.open("inbox", :read))
+  Locks.lock(a, first_ten, :exclusive)
+  expect while_waiting(reader, first_ten, :shared, 1s, () => {
+    expect Locks.lock(reader, first_ten, :exclusive) fails Error { reason: :already_waiting, .. }
+  }) == :timed_out
+}
+
 test "a descriptor that waits can't ask for another lock, but its other calls work" {
   (a, b) = (writer(), writer())
   Locks.lock(a, first_ten, :exclusive)
