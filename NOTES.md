@@ -1,7 +1,11 @@
 # Notes
 
 ## Open questions
-None.
+- Is it acceptable that a program that never waits has to grant `tasks` too? An unlock has to wake the
+  next task, and Stet counts that against every program that provides a `LockTable`. One that used no
+  tasks before also gets Stet's larger runtime, which made a loop of locks and unlocks about a tenth
+  slower. Avoiding both would take a second kind of table, on which nobody could wait. For now there's
+  one kind.
 
 ## Rules that must always hold
 1. I never lose a lock to a close, unless I call the override. The refusal tells me which ranges are
