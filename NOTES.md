@@ -1,11 +1,11 @@
 # Notes
 
 ## Open questions
-- Is it acceptable that a program that never waits has to grant `tasks` too? An unlock has to wake the
-  next task, and Stet counts that against every program that provides a `LockTable`. One that used no
-  tasks before also gets Stet's larger runtime, which made a loop of locks and unlocks about a tenth
-  slower. Avoiding both would take a second kind of table, on which nobody could wait. For now there's
-  one kind.
+- Is it right to refuse a pass that would complete a circle? Any open descriptor of the file may
+  receive locks, but one that's waiting could then break rule 12. Say that B waits for C's lock, C
+  waits for A's, and A passes its lock to B. For now just such a pass fails, with `:would_deadlock`,
+  and changes nothing. The other way would be to make the pass and fail one of the waits, but requests
+  are meant to keep their places.
 
 ## Rules that must always hold
 1. I never lose a lock to a close, unless I call the override. The refusal tells me which ranges are
@@ -25,6 +25,9 @@
 11. A wait that fails changes nobody's locks, in the record or in the system, and holds nobody up
     afterward.
 12. A file's descriptors never wait for each other in a circle.
+13. While my locks are passed, other processes see no change in them, even for an instant.
+14. A pass moves all of the bytes that it should or, if it fails, none. It changes no third
+    descriptor's locks.
 
 ## Other rules
 - A second table with its own `DiskFiles` keeps its own record. The two exclude each other as two
@@ -57,9 +60,9 @@
   is private to its owner, unless the grant says otherwise. `:create` makes no folders.
 - A grant that's limited to certain names, or to a file size, opens nothing: it fails with `:denied`.
 - A folder can be opened with `:read`, and so can `.`, but reading one fails.
-- `open`, `lock`, `wait_for_lock`, `unlock`, `close` and `hand_back` declare the files that they
-  touch, so only the program and its trusted packages can call them. An untrusted one can read and
-  write through a descriptor that it's given.
+- `open`, `lock`, `wait_for_lock`, `unlock`, `pass`, `close` and `hand_back` declare the files that
+  they touch, so only the program and its trusted packages can call them. An untrusted one can read
+  and write through a descriptor that it's given.
 - A wait gets all of its bytes or none, and only waits for the locks and the earlier requests that are
   in its way. It leaves the line however it ends.
 - A request goes ahead of one that's waiting for its descriptor. If either of two requests could give
@@ -70,3 +73,12 @@
 - `:already_waiting` takes precedence over `:read_only` too.
 - A request never causes a close or a hand-back to be refused. Giving up its descriptor ends the wait
   with `:closed`, and the other requests keep their places.
+- A pass gives the receiver whichever of the bytes the giver holds, in the same modes. It never waits,
+  and every request keeps its place in the line.
+- A pass fails with `:closed`, `:different_file`, `:read_only` or `:would_deadlock`, in that order. The
+  error has the receiver's name, unless the giver is closed or the table is on the wrong `Files`.
+- A descriptor that's waiting can give and receive locks, and its request stays its own. It keeps what
+  it received if the wait fails. If the wait is served, the bytes that it asked for take the mode that
+  it asked for, even if they were passed to it as exclusive.
+- A receiver whose sync has failed gets the locks, and still can't write. A giver's failed sync isn't
+  passed on.
