@@ -93,7 +93,7 @@ pub fn Record.acquire(edit self, holder: Holder, range: Range, mode: Mode) {
       }
   }
 
-  @spans = changed(replace(edit @spans, []), Change { holder, range, mode })
+  @spans = changed(replace(edit @spans, []), Change { holder, range, action: :lock(mode) })
 }
 
 // Takes these bytes from `holder`, which needn't hold them all.
@@ -103,19 +103,40 @@ pub fn Record.release(edit self, holder: Holder, range: Range) {
       == (holds(old @spans, who, byte, how) and not (who == holder and range.has(byte)))
   }
 
-  @spans = changed(replace(edit @spans, []), Change { holder, range, mode: none })
+  @spans = changed(replace(edit @spans, []), Change { holder, range, action: :release })
 }
 
-// What one holder is to have in a range. A mode of none releases it.
-data Change { holder: Holder, range: Range, mode: Mode? }
+// The record as it would be if `receiver` had whichever of these bytes `giver` holds.
+pub fn Record.after_pass(self, giver: Holder, receiver: Holder, range: Range) -> Record {
+  claim every who: Holder, byte: Int, how: Mode {
+    holds(result.spans, who, byte, how)
+      == if range.has(byte) and holds(@spans, giver, byte, how) {
+        who == receiver or (who != giver and holds(@spans, who, byte, how))
+      } else {
+        holds(@spans, who, byte, how)
+      }
+  }
 
-// Whether `who` holds a byte after the change, given whether it did before.
-spec fn Change.leaves(self, was_held: Bool, who: Holder, byte: Int, how: Mode) -> Bool {
-  if who == @holder and @range.has(byte) { @mode == some(how) } else { was_held }
+  Record { spans: changed(@spans, Change { holder: giver, range, action: :pass_to(receiver) }) }
+}
+
+// What one holder does with a range.
+data Change { holder: Holder, range: Range, action: Action }
+
+type Action = lock(Mode) | release | pass_to(Holder)
+
+// Whether `who` holds a byte after the change, given the spans from before it.
+spec fn Change.leaves(self, spans: [Span], who: Holder, byte: Int, how: Mode) -> Bool {
+  if not @range.has(byte) { return holds(spans, who, byte, how) }
+  (who != @holder and holds(spans, who, byte, how)) or match @action {
+    :lock(mode) => who == @holder and how == mode
+    :release => false
+    :pass_to(receiver) => who == receiver and holds(spans, @holder, byte, how)
+  }
 }
 
 spec fn Change.is_allowed_by(self, span: Span) -> Bool {
-  if @mode is some(mode) { not span.blocks(@holder, @range, mode) }
+  if @action is :lock(mode) { not span.blocks(@holder, @range, mode) }
 }
 
 spec fn is_built_up_to(out: [Span], end: Int) -> Bool {
@@ -127,7 +148,7 @@ fn changed(take spans: List<Span>, change: Change) -> List<Span> {
   proved require is_merged(spans) and every span in spans { change.is_allowed_by(span) }
   claim is_merged(result)
   claim every who: Holder, byte: Int, how: Mode {
-    holds(result, who, byte, how) == change.leaves(holds(old spans, who, byte, how), who, byte, how)
+    holds(result, who, byte, how) == change.leaves(old spans, who, byte, how)
   }
 
   var out = List<Span>(), done: Offset = 0
@@ -137,8 +158,7 @@ fn changed(take spans: List<Span>, change: Change) -> List<Span> {
     invariant is_built_up_to(out, done)
     invariant done == if at == 0 { 0 } else { (old spans)[at - 1].range.end }
     invariant every who: Holder, byte: Int, how: Mode {
-      holds(out, who, byte, how)
-        == (byte < done and change.leaves(holds(old spans, who, byte, how), who, byte, how))
+      holds(out, who, byte, how) == (byte < done and change.leaves(old spans, who, byte, how))
     }
 
     add_gap(edit out, done, span.range.start, change)
@@ -156,10 +176,10 @@ fn add_gap(edit out: List<Span>, start: Offset, end: Offset, change: Change) {
   claim every who: Holder, byte: Int, how: Mode {
     holds(out, who, byte, how)
       == (holds(old out, who, byte, how)
-        or (start <= byte < end and change.leaves(false, who, byte, how)))
+        or (start <= byte < end and change.leaves([], who, byte, how)))
   }
 
-  mode = change.mode else return
+  :lock(mode) = change.action else return
   range = Range.checked(max(start, change.range.start), min(end, change.range.end)) else return
   add_merging(edit out, Span { range, mode, holders: Set.of([change.holder]) })
 }
@@ -173,8 +193,7 @@ fn add_changed(edit out: List<Span>, take span: Span, change: Change) {
   claim every who: Holder, byte: Int, how: Mode {
     holds(out, who, byte, how)
       == (holds(old out, who, byte, how)
-        or ((old span).range.has(byte)
-          and change.leaves((old span).gives(who, byte, how), who, byte, how)))
+        or ((old span).range.has(byte) and change.leaves([old span], who, byte, how)))
   }
 
   Range { start, end } = span.range
@@ -188,11 +207,15 @@ fn add_changed(edit out: List<Span>, take span: Span, change: Change) {
   }
 
   var middle = Span { ..span, range: inside }
-  if change.mode is some(mode) {
-    middle.mode = mode
-    middle.holders.add(change.holder)
-  } else {
-    _ = middle.holders.swap_remove(change.holder)
+  match change.action {
+    :lock(mode) => {
+      middle.mode = mode
+      middle.holders.add(change.holder)
+    }
+    :release => _ = middle.holders.swap_remove(change.holder)
+    :pass_to(receiver) => if middle.holders.swap_remove(change.holder) {
+      middle.holders.add(receiver)
+    }
   }
 
   if not middle.holders.is_empty() { add_merging(edit out, middle) }

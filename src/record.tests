@@ -34,15 +34,24 @@ test "shared ranges split where they overlap, and merge again when one is releas
   expect record.summary() == "0..10 shared [1]"
 }
 
+test "a pass splits a range, and passing the rest merges it again" {
+  var record = Record()
+  record.acquire(1, Range(0, 10), :exclusive)
+  record = record.after_pass(1, 2, Range(3, 5))
+  expect record.summary() == "0..3 exclusive [1]; 3..5 exclusive [2]; 5..10 exclusive [1]"
+  expect record.after_pass(1, 2, whole_file).summary() == "0..10 exclusive [2]"
+}
+
 type Byte = Int where 0 <= it < 8
 type SmallHolder = Int where 0 <= it < 3
-data Step { holder: SmallHolder, one_end: Byte, other_end: Byte, mode: Mode? }
+type Call = acquire(Mode) | release | pass_to(SmallHolder)
+data Step { holder: SmallHolder, one_end: Byte, other_end: Byte, call: Call }
 
 test "a record agrees with a grid of holders and bytes" (steps: List<Step>) {
   var record = Record(), grid = Map<(Int, Int), Mode>()
   for step in steps {
     (start, end) = (min(step.one_end, step.other_end), max(step.one_end, step.other_end) + 1)
-    if step.mode is some(mode) {
+    if step.call is :acquire(mode) {
       is_blocked = grid.any(
         ((holder, byte), held) => holder != step.holder
           and start <= byte < end
@@ -53,6 +62,11 @@ test "a record agrees with a grid of holders and bytes" (steps: List<Step>) {
       if is_blocked { continue }
       record.acquire(step.holder, Range(start, end), mode)
       for byte in start..end { grid[(step.holder, byte)] = mode }
+    } else if step.call is :pass_to(receiver) {
+      record = record.after_pass(step.holder, receiver, Range(start, end))
+      for byte in start..end {
+        if grid.swap_remove((step.holder, byte)) is some(mode) { grid[(receiver, byte)] = mode }
+      }
     } else {
       record.release(step.holder, Range(start, end))
       for byte in start..end { _ = grid.swap_remove((step.holder, byte)) }
