@@ -78,6 +78,11 @@ pub port Locks {
   // locked for that one. If the system fails partway, the later bytes are still held.
   unlock(descriptor: Descriptor, range: Range) writes descriptor fails Error
 
+  // Whichever of the bytes the giver holds become the receiver's, in the same modes, and other
+  // processes see no change. It passes all of them or none, and never waits.
+  pass(giver: Descriptor, receiver: Descriptor, range: Range) writes giver, writes receiver
+    fails Error
+
   // Refuses, and changes nothing, while any descriptor of the file holds a lock. If the system
   // reports an error, the descriptor is closed all the same.
   close(descriptor: Descriptor) writes descriptor fails Error

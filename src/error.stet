@@ -23,6 +23,8 @@ pub type Reason =
   | canceled
   // The descriptor was opened with `:read`, and this needs more.
   | read_only
+  // The receiver of a pass isn't a descriptor of the giver's file.
+  | different_file
   // The descriptor has been closed, or was opened by another table.
   | closed
   // Another `LockTable` is using the same `Files`, and wouldn't know of this one's locks.
@@ -46,6 +48,7 @@ fn Reason.explanation(self) -> Text {
     :timed_out => "timed out waiting for a lock"
     :canceled => "the wait for a lock was canceled"
     :read_only => "it's only open for reading"
+    :different_file => "it isn't the file that the locks would come from"
     :closed => "the descriptor is closed"
     :second_table => "another lock table is already in use"
     :wrong_files => "the lock table belongs to another Files"

@@ -81,6 +81,13 @@ pub fn Record.blocks(self, holder: Holder, range: Range, mode: Mode) -> Bool {
   false
 }
 
+// Whether `holder` has any of these bytes exclusively.
+pub fn Record.has_exclusive(self, holder: Holder, range: Range) -> Bool {
+  @spans.any(
+    span => span.mode is :exclusive and span.range.overlaps(range) and span.holders.has(holder)
+  )
+}
+
 // Gives `holder` these bytes in `mode`, in place of whatever it held there.
 pub fn Record.acquire(edit self, holder: Holder, range: Range, mode: Mode) {
   proved require not @spans.any(span => span.blocks(holder, range, mode))

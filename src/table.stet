@@ -14,8 +14,8 @@ pub shared type LockTable {
       descriptor.file == key and number <= @last_number
     }
   }
-  // Only these four change who holds what. That covers a method that's added later too.
-  claim every pub method except [lock, take_turn, unlock, force_close] {
+  // Only these five change who holds what. That covers a method that's added later too.
+  claim every pub method except [lock, take_turn, unlock, pass, force_close] {
     hold_the_same(self, old self)
   }
   // Nobody joins a line, leaves it or moves in it, except by a wait or by giving up a descriptor.
@@ -619,6 +619,27 @@ pub LockTable is Locks {
 
     file.release(descriptor.number, range)
     if file.record.spans.is_empty() { Files.close_handed_back(descriptor.file) }
+  }
+
+  // The system's locks belong to the process and not to a descriptor, so it isn't told.
+  fn pass(edit self, giver: Descriptor, receiver: Descriptor, range: Range) fails Error
+      uses Files, tasks {
+    for descriptor in [giver, receiver] {
+      if not @is_open(descriptor) { fail descriptor.error(:closed) }
+    }
+
+    @check_files(giver.name)
+    if receiver.file != giver.file { fail receiver.error(:different_file) }
+    edit file = @files[giver.file]
+    if receiver.access is :read and file.record.has_exclusive(giver.number, range) {
+      fail receiver.error(:read_only)
+    }
+
+    file.record = file.record.after_pass(giver.number, receiver.number, range)
+
+    // The giver's lock may have been in the way of the receiver's request, and who goes ahead of
+    // whom may have changed.
+    file.line.wake_those_due(file.record)
   }
 
   fn close(edit self, descriptor: Descriptor) fails Error uses Files, tasks {

@@ -22,6 +22,8 @@ fn refuses_a_lookalike(foreign: Descriptor) {
   expect recordlocks.wait_for_lock(foreign, whole_file, :shared, forever) fails closed
   expect Locks.line(foreign) fails closed
   expect Locks.unlock(foreign, whole_file) fails closed
+  expect Locks.pass(foreign, own, whole_file) fails closed
+  expect Locks.pass(own, foreign, whole_file) fails closed
   expect Locks.write(foreign, 0, "x") fails closed
   expect Locks.descriptors(own) == [own]
 }
@@ -83,7 +85,7 @@ fn leaves_bob_alone(edit anns_table: LockTable, ann: Descriptor) {
   bob = Locks.open("bob", :create)
   Locks.lock(bob, whole_file, :exclusive)
   with Locks = edit anns_table {
-    match each(0..5) {
+    match each(0..6) {
       0 => expect Locks.write(ann, 0, "for ann") fails Error { reason: :wrong_files, .. }
       1 => expect Locks.open("bob", :read) fails Error { reason: :wrong_files, .. }
       2 => expect Locks.hand_back(ann) fails Error { reason: :wrong_files, .. }
@@ -91,6 +93,7 @@ fn leaves_bob_alone(edit anns_table: LockTable, ann: Descriptor) {
         reason: :wrong_files,
         ..,
       }
+      4 => expect Locks.pass(ann, ann, whole_file) fails Error { reason: :wrong_files, .. }
       else => expect Locks.close(ann) fails Error { reason: :wrong_files, .. }
     }
   }
