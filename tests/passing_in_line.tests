@@ -1,0 +1,90 @@
+// Passing locks while requests are waiting.
+import grants
+import recordlocks { DiskFiles, Error, Files, LockTable, Locks, Range, whole_file }
+import system { Disk, FakeDisk, Fs }
+import unix { FileControl, FileInfo }
+import ./waiting { first_ten, held_by, waiting, while_waiting, writer }
+
+with recordlocks
+with Fs, Disk, FileInfo, FileControl = FakeDisk.new()
+
+fn byte(at: Int) -> Range { Range(at, at + 1) }
+
+fn goes_on_as_a_writer() {
+  (w, b, r) = (writer(), writer(), Locks.open("inbox", :read))
+  Locks.lock(r, first_ten, :shared)
+  expect while_waiting(w, first_ten, :exclusive, rest: () => {
+    Locks.pass(r, b, first_ten)
+    Locks.hand_back(r)
+    expect waiting(b) == [w]
+    Locks.lock(b, first_ten, :exclusive)
+    expect waiting(b) == [w] and Locks.held(b) == held_by([b], first_ten, :exclusive)
+    Locks.unlock(b, first_ten)
+  }) is none
+
+  expect Locks.held(w) == held_by([w], first_ten, :exclusive)
+}
+
+test "a reader goes on as a writer, ahead of one that's waiting" {
+  goes_on_as_a_writer()
+  with Files = DiskFiles.new(grants.writable(".")), Locks = LockTable.new() {
+    goes_on_as_a_writer()
+  }
+}
+
+test "a receiver that's waiting for the bytes is served, in the mode that it asked for" {
+  (a, w, b) = (writer(), writer(), writer())
+  mode = each(recordlocks.Mode.all)
+  Locks.lock(a, first_ten, :exclusive)
+  expect while_waiting(w, first_ten, :exclusive, rest: () => {
+    expect while_waiting(b, first_ten, mode, rest: () => {
+      Locks.pass(a, b, whole_file)
+      expect Locks.line(a).map(request => request.descriptor) == [w, b]
+      expect waiting(a) == [w] and Locks.held(a) == held_by([b], first_ten, mode)
+    }) is none
+
+    Locks.unlock(b, whole_file)
+  }) is none
+}
+
+test "a receiver keeps what it was passed when its wait fails" {
+  (a, b) = (writer(), writer())
+  Locks.lock(a, first_ten, :exclusive)
+  expect while_waiting(b, first_ten, :exclusive, 1s, () => Locks.pass(a, b, byte(0))) == :timed_out
+  expect Locks.held(a) == held_by([b], byte(0), :exclusive) + held_by([a], Range(1, 10), :exclusive)
+}
+
+test "a giver's request stays its own, and no longer goes ahead" {
+  (a, b, c, w) = (writer(), writer(), writer(), writer())
+  for reader in [a, c] { Locks.lock(reader, first_ten, :shared) }
+  expect while_waiting(w, first_ten, :exclusive, rest: () => {
+    expect while_waiting(a, first_ten, :exclusive, rest: () => {
+      Locks.pass(a, b, whole_file)
+      Locks.unlock(c, whole_file)
+      expect waiting(a) == [w, a]
+      Locks.unlock(b, whole_file)
+      expect waiting(a) == [a]
+      Locks.unlock(w, whole_file)
+    }) is none
+  }) is none
+}
+
+test "a pass can make a third descriptor's request go ahead" {
+  (a, b, c, w) = (writer(), writer(), writer(), writer())
+  Locks.lock(a, byte(0), :exclusive)
+  Locks.lock(c, byte(20), :exclusive)
+  expect while_waiting(w, first_ten, :exclusive, rest: () => {
+    expect while_waiting(c, byte(5), :exclusive, rest: () => {
+      expect while_waiting(b, byte(20), :exclusive, rest: () => {
+        expect waiting(a) == [w, c, b]
+
+        // Now W is waiting for C, through B.
+        Locks.pass(a, b, whole_file)
+        expect waiting(a) == [w, b]
+        Locks.unlock(c, whole_file)
+      }) is none
+
+      Locks.unlock(b, whole_file)
+    }) is none
+  }) is none
+}
