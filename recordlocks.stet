@@ -79,7 +79,8 @@ pub port Locks {
   unlock(descriptor: Descriptor, range: Range) writes descriptor fails Error
 
   // Whichever of the bytes the giver holds become the receiver's, in the same modes, and other
-  // processes see no change. It passes all of them or none, and never waits.
+  // processes see no change. It passes all of them or none, and never waits. It's refused if the
+  // receiver is waiting, and would then be in a circle of descriptors that wait for each other.
   pass(giver: Descriptor, receiver: Descriptor, range: Range) writes giver, writes receiver
     fails Error
 

@@ -14,8 +14,8 @@ pub type Reason =
   | waiters_ahead(List<LockRequest>)
   // A task is waiting for a lock through this descriptor, so it can't ask for another.
   | already_waiting
-  // Waiting would have completed this circle, which starts with the caller's descriptor. Each wants
-  // bytes that the next one's lock is in the way of.
+  // A wait or a pass would have completed this circle, which starts with the descriptor that would
+  // have waited or received. Each wants bytes that the next one's lock would be in the way of.
   | would_deadlock(List<Descriptor>)
   // A wait reached its limit.
   | timed_out

@@ -71,6 +71,11 @@ pub fn Line.circle_with(self, request: Request, record: Record) -> List<Holder>?
   turns.circle_from(@requests + [request], record.spans, @requests.size)
 }
 
+// A circle that the holder would be in if the file had this record, starting with that holder.
+pub fn Line.circle_through(self, holder: Holder, record: Record) -> List<Holder>? {
+  turns.circle_from(@requests, record.spans, try @position_of(holder))
+}
+
 pub fn Line.join(edit self, request: Request, key: Notify) {
   proved require not @has(request.holder)
 

@@ -635,7 +635,14 @@ pub LockTable is Locks {
       fail receiver.error(:read_only)
     }
 
-    file.record = file.record.after_pass(giver.number, receiver.number, range)
+    // Those that were waiting for these bytes will be waiting for the receiver, which may be
+    // waiting for them.
+    passed = file.record.after_pass(giver.number, receiver.number, range)
+    if file.line.circle_through(receiver.number, passed) is some(circle) {
+      fail receiver.error(:would_deadlock(circle.map(number => file.descriptors[number])))
+    }
+
+    file.record = passed
 
     // The giver's lock may have been in the way of the receiver's request, and who goes ahead of
     // whom may have changed.

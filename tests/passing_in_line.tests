@@ -88,3 +88,49 @@ test "a pass can make a third descriptor's request go ahead" {
     }) is none
   }) is none
 }
+
+test "a pass that would complete a circle is refused, and any other isn't" {
+  (a, b, c) = (writer(), writer(), writer())
+  Locks.lock(a, first_ten, :exclusive)
+  Locks.lock(c, byte(20), :exclusive)
+  expect while_waiting(b, byte(20), :exclusive, rest: () => {
+    expect while_waiting(c, byte(0), :exclusive, rest: () => {
+      held = Locks.held(a)
+      expect Locks.pass(a, b, whole_file) fails Error { reason: :would_deadlock([b, c]), .. }
+      expect Locks.held(a) == held and waiting(a) == [b, c]
+
+      // C doesn't want these.
+      Locks.pass(a, b, Range(1, 10))
+      expect waiting(a) == [b, c]
+      Locks.unlock(a, whole_file)
+    }) is none
+
+    Locks.unlock(c, whole_file)
+  }) is none
+}
+
+test "a giver that's upgrading can't pass its share to one that's waiting for it" {
+  (a, b, c) = (writer(), writer(), writer())
+  for reader in [a, c] { Locks.lock(reader, byte(0), :shared) }
+  Locks.lock(a, byte(20), :exclusive)
+  expect while_waiting(a, byte(0), :exclusive, rest: () => {
+    expect while_waiting(b, byte(20), :exclusive, rest: () => {
+      expect Locks.pass(a, b, byte(0)) fails Error { reason: :would_deadlock([b, a]), .. }
+
+      // With the rest too, B has nothing left to wait for.
+      Locks.pass(a, b, whole_file)
+    }) is none
+
+    for reader in [b, c] { Locks.unlock(reader, whole_file) }
+  }) is none
+}
+
+test "a reader is told that it only reads, even if the pass would complete a circle" {
+  (a, c, r) = (writer(), writer(), Locks.open("inbox", :read))
+  for (holder, at) in [(a, 0), (c, 20)] { Locks.lock(holder, byte(at), :exclusive) }
+  expect while_waiting(r, byte(20), :shared, 1s, () => {
+    expect while_waiting(c, byte(0), :exclusive, 1s, () => {
+      expect Locks.pass(a, r, whole_file) fails Error { reason: :read_only, .. }
+    }) == :timed_out
+  }) == :timed_out
+}
