@@ -31,6 +31,7 @@ type Step =
   | wait(Slot, Byte, Byte, Mode)
   | try_once(Slot, Byte, Byte, Mode)
   | unlock(Slot, Byte, Byte)
+  | pass(Slot, Slot, Byte, Byte)
   | cancel(Slot)
   | give_up(Slot, Closing)
   | lock_elsewhere(Byte, Byte, Mode)
@@ -169,6 +170,12 @@ fn Model.lock(edit self, want: Want) {
   }
 }
 
+fn Model.expect_circle(self, listed: [Descriptor], first: Slot, pairs: [Pair]) {
+  circle = listed.map(member => Slot(@slots.find(member) else panic("it isn't open")))
+  expect circle[0] == first and Set.of(circle).size == circle.size
+  for at, slot in circle { expect pairs.has((slot, circle[(at + 1) % circle.size])) }
+}
+
 fn Model.wait(edit self, want: Want, tries_once: Bool) {
   (descriptor, line) = (copy @slots[want.slot], @line + [want])
   pairs = @waits_for_locks(line)
@@ -178,9 +185,7 @@ fn Model.wait(edit self, want: Want, tries_once: Bool) {
     limit = if tries_once { 0s } else { forever }
     some(:would_deadlock(listed)) = refusal_of(descriptor, want.range, want.mode, limit)
       else panic("it should have seen the deadlock")
-    circle = listed.map(member => Slot(@slots.find(member) else panic("it isn't open")))
-    expect circle[0] == want.slot and Set.of(circle).size == circle.size
-    for at, slot in circle { expect pairs.has((slot, circle[(at + 1) % circle.size])) }
+    @expect_circle(listed, want.slot, pairs)
   } else if not tries_once {
     Errands.give(want.slot, Errand { request: @request(want), cancel: @cancels[want.slot] })
     @given.wake_all()
@@ -190,6 +195,25 @@ fn Model.wait(edit self, want: Want, tries_once: Bool) {
     @set(want.slot, want.range, want.mode)
   } else {
     expect refusal_of(descriptor, want.range, want.mode, 0s) == :timed_out
+  }
+}
+
+fn Model.pass(edit self, giver: Slot, receiver: Slot, range: Range) {
+  var found: Reason? = none
+  Locks.pass(@slots[giver], @slots[receiver], range) catch error { found = error.reason }
+  before = copy @locked
+  @set(giver, range, none)
+  for lock in before.filter(lock => lock.slot == giver and range.start <= lock.byte < range.end) {
+    @set(receiver, Range(lock.byte, lock.byte + 1), lock.mode)
+  }
+
+  pairs = @waits_for_locks(@line)
+  if @line.any(want => leads_to(pairs, want.slot, want.slot)) {
+    some(:would_deadlock(listed)) = found else panic("it should have seen the deadlock")
+    @expect_circle(listed, receiver, pairs)
+    @locked = before
+  } else {
+    expect found is none
   }
 }
 
@@ -229,6 +253,7 @@ fn Model.take_step(edit self, step: Step) {
       Locks.unlock(@slots[slot], between(a, b))
       @set(slot, between(a, b), none)
     }
+    :pass(giver, receiver, a, b) => @pass(giver, receiver, between(a, b))
     :cancel(slot) => {
       @cancels[slot].wake_all()
       @end_wait(slot, :canceled)
@@ -303,10 +328,10 @@ fn follow<W: World>(take world: W, steps: [Step]) {
 // is when they go ahead of each other. So this walk leans that way.
 fn long_walk(seed: Int) -> List<Step> {
   var rng = random.new(seed), steps = List<Step>()
-  for _ in 0..100 {
+  for _ in 0..120 {
     (slot, a, mode) = (rng.below(slot_count), rng.below(file_size), Mode.all[rng.below(2)])
     b = if rng.below(2) == 0 { a } else { rng.below(file_size) }
-    steps.append(match rng.below(24) {
+    steps.append(match rng.below(29) {
       0..=3 => [:lock(slot, a, a, mode)]
       4..=5 => [:lock(slot, a, b, mode)]
       6..=13 => [:wait(slot, a, b, mode)]
@@ -316,6 +341,8 @@ fn long_walk(seed: Int) -> List<Step> {
       19..=20 => [:cancel(slot)]
       21 => [:give_up(slot, Closing.all[rng.below(3)])]
       22 => [:lock_elsewhere(a, a, mode)]
+      23..=25 => [:pass(slot, rng.below(slot_count), a, b)]
+      26..=27 => [:pass(slot, rng.below(slot_count), 0, file_size - 1)]
       else => [:unlock_elsewhere(0, file_size - 1)]
     })
   }

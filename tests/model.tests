@@ -27,6 +27,7 @@ data Fault { calls_before: CallCount, is_outage: Bool }
 type Step =
   | lock(Slot, Byte, Byte, Mode)
   | unlock(Slot, Byte, Byte)
+  | pass(Slot, Slot, Byte, Byte)
   | close(Slot)
   | hand_back(Slot)
   | force_close(Slot)
@@ -226,6 +227,28 @@ fn Model.unlock(edit self, slot: Slot, range: Range) {
   }
 }
 
+fn Model.pass(edit self, from: Slot, to: Slot, range: Range) {
+  (giver, receiver) = (copy @slots[from], copy @slots[to])
+  moving = @locked.filter(lock => lock.slot == from and range.start <= lock.byte < range.end)
+  reason: Reason? = if not giver.is_open or not receiver.is_open {
+    :closed
+  } else if giver.file != receiver.file {
+    :different_file
+  } else if not receiver.can_write and moving.any(lock => lock.mode == :exclusive) {
+    :read_only
+  } else {
+    none
+  }
+
+  name = if giver.is_open { receiver.real.name } else { giver.real.name }
+  if @call(name, reason, () => Locks.pass(giver.real, receiver.real, range)) is none {
+    @forget(from, giver.file, range)
+    for lock in moving {
+      @grant(to, giver.file, Range(lock.byte, lock.byte + 1), lock.mode)
+    }
+  }
+}
+
 fn Model.close(edit self, slot: Slot, is_forced: Bool) {
   ModelDescriptor { real, file, is_open, sync_error, .. } = copy @slots[slot]
   held = @held(file)
@@ -330,6 +353,7 @@ fn Model.take_step(edit self, step: Step) {
   match step {
     :lock(slot, a, b, mode) => @lock(slot, between(a, b), mode)
     :unlock(slot, a, b) => @unlock(slot, between(a, b))
+    :pass(from, to, a, b) => @pass(from, to, between(a, b))
     :close(slot) => @close(slot, is_forced: false)
     :hand_back(slot) => @hand_back(slot)
     :force_close(slot) => @close(slot, is_forced: true)
@@ -444,12 +468,12 @@ test "the package agrees with the model on a disk" (steps: List<Step>) {
 // that way.
 fn long_walk(seed: Int) -> List<Step> {
   var rng = random.new(seed), steps = List<Step>()
-  for _ in 0..150 {
+  for _ in 0..175 {
     (slot, name, access) = (rng.below(4), Name.all[rng.below(3)], Access.all[rng.below(3)])
     a = rng.below(file_size)
     b = if rng.below(2) == 0 { a } else { rng.below(file_size) }
     if rng.below(4) == 0 { steps.push(:fail_next(random_fault(edit rng, 5))) }
-    steps.append(match rng.below(32) {
+    steps.append(match rng.below(37) {
       0..=3 => [:lock(slot, a, b, :shared)]
       4..=7 => [:lock(slot, a, b, :exclusive)]
       8..=10 => [:unlock(slot, a, b)]
@@ -465,6 +489,12 @@ fn long_walk(seed: Int) -> List<Step> {
       22 => [:replace(:inbox), :link(:inbox, :alias)]
       23..=26 => [:hand_back(slot), :reopen(slot, name, access)]
       27..=28 => [:unlock(slot, 0, file_size - 1), :hand_back(slot), :reopen(slot, name, access)]
+      29..=31 => [:pass(slot, rng.below(4), a, b)]
+      32..=33 => [
+        :pass(slot, rng.below(4), 0, file_size - 1),
+        :hand_back(slot),
+        :reopen(slot, name, access),
+      ]
       else => writer_after_reader(
         a,
         unlock_fault: random_fault(edit rng, 2),

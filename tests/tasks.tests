@@ -98,6 +98,52 @@ test "readers that all upgrade each get their turn, and lose no update" {
   expect Files.contents("counter") == [18] and Files.open_count() == 0
 }
 
+// Reads the count through one descriptor and writes it through another. It starts again if it's
+// told of a deadlock.
+fn count_by_passing(name: Str) {
+  loop {
+    (reader, writer) = (Locks.open(name, :read), Locks.open(name, :write))
+    wait_for_lock(reader, Range(0, 1), :shared, forever)
+    count = Locks.read(reader, Range(0, 1))[0]
+    _ = tasks.sleep(2ms)
+    Locks.pass(reader, writer, Range(0, 1))
+    Locks.hand_back(reader)
+    wait_for_lock(
+      writer,
+      Range(0, 1),
+      :exclusive,
+      forever,
+    ) catch Error { reason: :would_deadlock(_), .. } {
+      Locks.unlock(writer, Range(0, 1))
+      Locks.hand_back(writer)
+      continue
+    }
+
+    _ = tasks.sleep(2ms)
+    fresh = Locks.open(name, :write)
+    Locks.pass(writer, fresh, Range(0, 1))
+    Locks.hand_back(writer)
+    _ = tasks.sleep(2ms)
+    expect Files.mode_at(name, 0) == :exclusive
+    Locks.write(fresh, 0, [count + 1])
+    Locks.unlock(fresh, Range(0, 1))
+    Locks.hand_back(fresh)
+    return
+  }
+}
+
+test "tasks that pass their locks on let nobody in between, and lose no update" {
+  Files.add_file("counter", [0])
+  Files.add_hard_link("counter", "alias")
+  simulate(only: [], () => tasks.each_index(6, task => {
+    for _ in 0..3 {
+      count_by_passing(if task % 2 == 0 { "counter" } else { "alias" })
+    }
+  }))
+
+  expect Files.contents("counter") == [18] and Files.open_count() == 0
+}
+
 fn keep_reading(start: Duration) {
   reader = Locks.open("inbox", :read)
   _ = tasks.sleep(start)
