@@ -3,12 +3,15 @@
 import fcntl
 import os
 import resource
+import select
 import subprocess
 import tempfile
+import time
 
 MAX_OFFSET = 1 << 61
 MANY = 10_000
 JOBS = 100_000
+PASSES = 100_000
 
 
 def call(line):
@@ -127,6 +130,30 @@ def check_many_jobs(access):
     assert open_count() == 0
 
 
+def check_passing_back_and_forth():
+    expect("open inbox write")
+    expect("open alias write")
+    expect("lock inbox 0 10 exclusive")
+    began, tries = time.monotonic(), 0
+
+    # On a busy machine, this process may get no turn during one batch of passes.
+    while tries < 100:
+        assert time.monotonic() - began < 60, f"it only tried {tries} times"
+        asked = time.monotonic()
+        print(f"pass_back_and_forth inbox alias {PASSES}", file=driver.stdin, flush=True)
+        while not select.select([driver.stdout], [], [], 0)[0]:
+            assert not can_lock(0, fcntl.LOCK_SH)
+            tries += 1
+        assert driver.stdout.readline() == "ok\n"
+        seconds = time.monotonic() - asked
+        assert seconds < 5, f"the passes took {seconds:.2f} s"
+
+    expect("hand_back alias")
+    expect("unlock inbox 0 10")
+    expect("close inbox")
+    assert open_count() == 0
+
+
 def cpu_seconds():
     """The driver's own time, which leaves out the kernel's and which a busy machine doesn't add to."""
     with open(f"/proc/{driver.pid}/stat") as stat:
@@ -156,6 +183,9 @@ def check_many_ranges(access, mode, picture):
     expect_quickly("hand_back passer")
     expect_quickly("hand_back inbox", "inbox: closing it would drop locks")
     expect_quickly(f"lock alias 0 {MAX_OFFSET} exclusive", "alias: locked by this program")
+    expect_quickly(f"pass inbox alias 0 {MAX_OFFSET}")
+    expect_quickly("hand_back alias", "alias: closing it would drop locks")
+    expect_quickly(f"pass alias inbox 0 {MAX_OFFSET}")
     expect_quickly(f"unlock alias 0 {MAX_OFFSET}")
     expect_quickly(f"unlock inbox {MANY // 2} {MAX_OFFSET}")
     expect_quickly("lock alias 1 2 exclusive")
@@ -182,6 +212,7 @@ with tempfile.TemporaryDirectory() as folder:
         check_handing_back_the_first_to_lock()
         check_many_jobs("read")
         check_many_jobs("write")
+        check_passing_back_and_forth()
         check_many_ranges("write", "exclusive", "x.x..")
         check_many_ranges("read", "shared", "s.s..")
     assert driver.returncode == 0

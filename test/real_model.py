@@ -57,6 +57,7 @@ class Walk:
         self.history = [f"seed {seed}"]
         # Handing back cuts a descriptor's life short, so the first walks go without it.
         self.hand_back_weight = 0 if seed < 100 else 3
+        self.pass_weight = 0 if seed < 300 else 8
         for name in ["inbox", "other"]:
             self.replace(name)
         self.link("inbox", "alias")
@@ -120,6 +121,19 @@ class Walk:
         self.descriptors[label].file.set(label, span, None)
         self.expect(f"unlock {label} {span.start} {span.stop}", "ok")
 
+    def pass_locks(self, label, to, span):
+        file, receiver = self.descriptors[label].file, self.descriptors[to]
+        moving = {byte: file.locks[label, byte] for byte in span if (label, byte) in file.locks}
+        if receiver.file is not file:
+            wanted = "it isn't the file"
+        elif "exclusive" in moving.values() and not receiver.can_write:
+            wanted = "only open for reading"
+        else:
+            wanted = "ok"
+            file.set(label, span, None)
+            file.locks.update({(to, byte): mode for byte, mode in moving.items()})
+        self.expect(f"pass {label} {to} {span.start} {span.stop}", wanted)
+
     def close(self, label, call):
         descriptor = self.descriptors[label]
         file = descriptor.file
@@ -160,6 +174,10 @@ class Walk:
             (4, lambda: self.close(label, choice(["close", "force"]))),
             (self.hand_back_weight, lambda: self.close(label, "hand_back")),
             (self.hand_back_weight, lambda: self.finish(label)),
+            (
+                self.pass_weight,
+                lambda: self.pass_locks(label, choice([*self.descriptors]), choice([span, range(SIZE)])),
+            ),
             (3, lambda: self.change(label, choice(["write", "resize", "sync"]))),
             (1, lambda: self.lock_elsewhere(file, span, choice(["shared", "exclusive"]))),
             (1, lambda: self.lock_elsewhere(file, range(SIZE), None)),
@@ -190,7 +208,7 @@ left_overs_seen = set()
 with tempfile.TemporaryDirectory() as top:
     program = f"{top}/driver"
     subprocess.run(["stet", "build", "testdata/driver.stet", "-o", program], check=True)
-    for seed in range(300):
+    for seed in range(400):
         os.makedirs(f"{top}/{seed}/data")
         pipes = {"stdin": subprocess.PIPE, "stdout": subprocess.PIPE}
         with subprocess.Popen([program], cwd=f"{top}/{seed}", text=True, **pipes) as driver:
@@ -210,6 +228,8 @@ for answer in [
     ("close", "system: missing"),
     ("hand_back", "closing it would drop locks"),
     ("hand_back", "system: missing"),
+    ("pass", "it isn't the file"),
+    ("pass", "only open for reading"),
     ("write", "system: missing"),
 ]:
     assert answers_seen[answer], f"no walk reached {answer}"

@@ -52,6 +52,16 @@ def check_refused(access, limit_ms, answer, least, most):
     fcntl.lockf(inbox, fcntl.LOCK_UN)
 
 
+def check_upgrade_by_passing():
+    waiter = start("upgrade")
+    assert waiter.stdout.read().splitlines() == [
+        "bytes 0..10 exclusive, held by descriptor 3 (inbox)",
+        "bytes 0..10 exclusive, wanted by descriptor 2 (inbox)",
+        "served",
+    ]
+    finish(waiter)
+
+
 def check_crowd(crowd):
     inbox.truncate(0)
     began = time.monotonic()
@@ -76,5 +86,6 @@ with tempfile.TemporaryDirectory() as folder:
     check_refused("write", 1000, "timed out waiting for a lock", 1, 1.5)
     check_refused("write", 0, "timed out waiting for a lock", 0, 0.5)
     check_refused("read", 5000, "it's only open for reading", 0, 0.5)
+    check_upgrade_by_passing()
     for crowd in ["writers", "readers", "passing", "chain", "among_ranges"]:
         check_crowd(crowd)

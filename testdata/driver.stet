@@ -34,6 +34,12 @@ fn run(words: [Text], edit descriptors: Map<Text, Descriptor>) -> Text {
       Mode.from_name(mode) else panic("no such mode"),
     )
     ["unlock", name, start, end] => Locks.unlock(descriptors[name], range(start, end))
+    ["pass", giver, receiver, start, end] =>
+      Locks.pass(descriptors[giver], descriptors[receiver], range(start, end))
+    ["pass_back_and_forth", a, b, count] => for _ in 0..offset(count) {
+      Locks.pass(descriptors[a], descriptors[b], whole_file)
+      Locks.pass(descriptors[b], descriptors[a], whole_file)
+    }
     ["close", name] => Locks.close(descriptors[name])
     ["hand_back", name] => Locks.hand_back(descriptors[name])
     ["close_in_second_table", name] => close_in_second_table(descriptors[name])

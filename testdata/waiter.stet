@@ -1,6 +1,7 @@
 // An importer for test/real_waits.py, which waits for locks on data/inbox.
 //
 //     waiter one ACCESS LIMIT_MS   waits for bytes 0..10, and prints how that ended
+//     waiter upgrade               has a reader go on as a writer while another waits
 //     waiter CROWD COUNT           has that many tasks wait at once
 import grants
 import recordlocks {
@@ -14,6 +15,7 @@ fn main() {
     match Env.args().map(arg => "{arg}") {
       ["one", access, limit] =>
         wait_once(Access.from_name(access) else panic("no such access"), number(limit) * 1ms)
+      ["upgrade"] => upgrade_by_passing()
       [crowd, count] =>
         serve_crowd(Crowd.from_name(crowd) else panic("no such crowd"), number(count))
       else => panic("no such command")
@@ -37,6 +39,26 @@ fn wait_once(access: Access, limit: Duration) {
     () => {
       _ = tasks.sleep(200ms)
       Locks.close(Locks.open("inbox", :read))
+    },
+  )
+}
+
+fn upgrade_by_passing() {
+  (r, w, b) = (Locks.open("inbox", :read), Locks.open("inbox", :write), Locks.open("inbox", :write))
+  Locks.lock(r, Range(0, 10), :shared)
+  _ = tasks.all(
+    () => {
+      wait_for_lock(w, Range(0, 10), :exclusive, 5s)
+      Console.print("served")
+    },
+    () => {
+      sleep_until(() => not Locks.line(r).is_empty())
+      Locks.pass(r, b, Range(0, 10))
+      Locks.hand_back(r)
+      Locks.lock(b, Range(0, 10), :exclusive)
+      for held in Locks.held(b) { Console.print("{held}") }
+      for request in Locks.line(b) { Console.print("{request}") }
+      Locks.unlock(b, Range(0, 10))
     },
   )
 }
