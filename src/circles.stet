@@ -17,6 +17,13 @@ pub spec fn has_no_circle(requests: [Request], spans: [Span]) -> Bool {
   every group: List<Holder> { not is_stuck(group, requests, spans) }
 }
 
+// Any circle that there is goes through this holder.
+pub spec fn has_no_circle_without(holder: Holder, requests: [Request], spans: [Span]) -> Bool {
+  opaque
+
+  every group: List<Holder> { group.has(holder) or not is_stuck(group, requests, spans) }
+}
+
 pub proof fn none_without_locks(requests: [Request], spans: [Span]) {
   require spans.is_empty()
   claim has_no_circle(requests, spans)
@@ -56,6 +63,35 @@ pub proof fn none_after_change(requests: [Request], before: [Span], after: [Span
   }
 }
 
+// Only `receiver` has gained locks, so nobody has begun to wait for any other holder.
+pub proof fn none_without_receiver(
+  requests: [Request],
+  before: [Span],
+  after: [Span],
+  receiver: Holder,
+) {
+  require has_no_circle(requests, before)
+  require every who: Holder, byte: Int, how: Mode {
+    if holds(after, who, byte, how) and not holds(before, who, byte, how) { who == receiver }
+  }
+
+  claim has_no_circle_without(receiver, requests, after)
+
+  prove every waiter: Holder, other: Holder {
+    if other != receiver and waits_for_lock_of(waiter, other, requests, after) {
+      waits_for_lock_of(waiter, other, requests, before)
+    }
+  } by {
+    new_wait_needs_new_lock(waiter, other, requests, before, after)
+  }
+
+  prove every group: List<Holder> {
+    if not group.has(receiver) and is_stuck(group, requests, after) {
+      is_stuck(group, requests, before)
+    }
+  }
+}
+
 proof fn new_wait_needs_new_lock(
   waiter: Holder,
   holder: Holder,
@@ -79,28 +115,37 @@ proof fn new_wait_needs_new_lock(
   }
 }
 
-// `behind` has the new request's holder and all that wait for it, directly or not, and the new
-// request waits for none of them. So a stuck group would be stuck without them, and would have been
-// before.
-pub proof fn none_after_joining(
-  before: [Request],
-  after: [Request],
-  spans: [Span],
-  joiner: Holder,
-  behind: [Holder],
-) {
-  require has_no_circle(before, spans), behind.has(joiner)
-  require every request in after { request.holder == joiner or before.has(request) }
+pub proof fn none_without_joiner(before: [Request], joiner: Request, spans: [Span]) {
+  require has_no_circle(before, spans)
+  claim has_no_circle_without(joiner.holder, before + [joiner], spans)
+
+  prove every group: List<Holder> {
+    if not group.has(joiner.holder) and is_stuck(group, before + [joiner], spans) {
+      is_stuck(group, before, spans)
+    }
+  }
+}
+
+pub proof fn none_through_bystander(holder: Holder, requests: [Request], spans: [Span]) {
+  require every request in requests { request.holder != holder }
+  claim if has_no_circle_without(holder, requests, spans) { has_no_circle(requests, spans) }
+}
+
+// `behind` has `start` and all that wait for it, directly or not, and `start` waits for none of
+// them. So a stuck group would be stuck without them.
+pub proof fn none_through(start: Holder, behind: [Holder], requests: [Request], spans: [Span]) {
+  require has_no_circle_without(start, requests, spans), behind.has(start)
   require every waiter: Holder, holder: Holder {
-    if behind.has(holder) and waits_for_lock_of(waiter, holder, after, spans) {
-      behind.has(waiter) and waiter != joiner
+    if behind.has(holder) and waits_for_lock_of(waiter, holder, requests, spans) {
+      behind.has(waiter) and waiter != start
     }
   }
 
-  claim has_no_circle(after, spans)
+  claim has_no_circle(requests, spans)
 
-  prove every group: List<Holder> { not is_stuck(group, after, spans) } by {
+  prove every group: List<Holder> { not is_stuck(group, requests, spans) } by {
     rest = group.filter(member => not behind.has(member))
-    prove not is_stuck(group, before, spans) and not is_stuck(rest, before, spans)
+    prove not rest.has(start) and not is_stuck(rest, requests, spans)
+    prove group.has(start) or not is_stuck(group, requests, spans)
   }
 }

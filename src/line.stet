@@ -4,7 +4,7 @@
 // own task takes the lock. So a task that's canceled or stopped meanwhile has nothing to undo.
 
 import tasks { Notify }
-import ./circles { has_no_circle }
+import ./circles { has_no_circle, has_no_circle_without }
 import ./record { Holder, Record }
 import ./turns { Request }
 
@@ -68,11 +68,25 @@ pub fn Line.circle_with(self, request: Request, record: Record) -> List<Holder>?
   }
 
   if @requests.is_empty() { return none }
+  proof if has_no_circle(@requests, record.spans) {
+    circles.none_without_joiner(@requests, request, record.spans)
+  }
+
   turns.circle_from(@requests + [request], record.spans, @requests.size)
 }
 
 // A circle that the holder would be in if the file had this record, starting with that holder.
 pub fn Line.circle_through(self, holder: Holder, record: Record) -> List<Holder>? {
+  claim if result is some(circle) {
+    turns.is_circle(circle, @requests, record.spans) and circle[0] == holder
+  } else if has_no_circle_without(holder, @requests, record.spans) {
+    has_no_circle(@requests, record.spans)
+  }
+
+  proof if not @has(holder) {
+    circles.none_through_bystander(holder, @requests, record.spans)
+  }
+
   turns.circle_from(@requests, record.spans, try @position_of(holder))
 }
 

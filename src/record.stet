@@ -83,6 +83,14 @@ pub fn Record.blocks(self, holder: Holder, range: Range, mode: Mode) -> Bool {
 
 // Whether `holder` has any of these bytes exclusively.
 pub fn Record.has_exclusive(self, holder: Holder, range: Range) -> Bool {
+  claim result == any byte: Int { range.has(byte) and holds(@spans, holder, byte, :exclusive) }
+
+  prove every span in @spans {
+    if span.mode is :exclusive and span.range.overlaps(range) and span.holders.has(holder) {
+      holds(@spans, holder, max(span.range.start, range.start), :exclusive)
+    }
+  }
+
   @spans.any(
     span => span.mode is :exclusive and span.range.overlaps(range) and span.holders.has(holder)
   )

@@ -151,6 +151,26 @@ spec fn LockTable.has_granted(
   }
 }
 
+// The receiver now has whichever of these bytes the giver had, and nothing else has changed hands.
+spec fn LockTable.has_passed(
+  self,
+  before: LockTable,
+  giver: Descriptor,
+  receiver: Descriptor,
+  range: Range,
+) -> Bool {
+  every who: Descriptor, byte: Int, how: Mode {
+    @holds(who, byte, how)
+      == if who == receiver and range.has(byte) {
+        before.holds(receiver, byte, how) or before.holds(giver, byte, how)
+      } else if who == giver and range.has(byte) {
+        false
+      } else {
+        before.holds(who, byte, how)
+      }
+  }
+}
+
 // Asking the system for this lock changes none that another descriptor relies on.
 spec fn LockTable.is_harmless(self, descriptor: Descriptor, range: Range, mode: Mode) -> Bool {
   every who: Descriptor, byte: Int, how: Mode {
@@ -624,10 +644,46 @@ pub LockTable is Locks {
   // The system's locks belong to the process and not to a descriptor, so it isn't told.
   fn pass(edit self, giver: Descriptor, receiver: Descriptor, range: Range) fails Error
       uses Files, tasks {
-    for descriptor in [giver, receiver] {
-      if not @is_open(descriptor) { fail descriptor.error(:closed) }
+    // No lock in the system is touched, so other processes can see no change.
+    claim never uses Files except [Files.first_origin]
+
+    // It moves all that it should, or nothing.
+    claim if succeeds { @has_passed(old self, giver, receiver, range) }
+    claim if fails { identical(self, old self) }
+
+    // Whatever the system is holding still has a holder in that mode, and nothing else has one.
+    claim if succeeds {
+      every byte: Int, how: Mode {
+        (@holds(giver, byte, how) or @holds(receiver, byte, how))
+          == ((old self).holds(giver, byte, how) or (old self).holds(receiver, byte, how))
+      }
     }
 
+    // It fails for just these reasons, in this order, and a circle that it lists is real.
+    claim if not (old self).is_open(giver) or not (old self).is_open(receiver) {
+      fails Error { reason: :closed, .. }
+    } else if (old self).is_on_other_files() {
+      fails
+    } else if giver.file != receiver.file {
+      fails Error { reason: :different_file, .. }
+    } else if receiver.access is :read and any byte: Int {
+      range.has(byte) and (old self).holds(giver, byte, :exclusive)
+    } {
+      fails Error { reason: :read_only, .. }
+    } else if fails {
+      fails Error { reason: :would_deadlock(listed), .. }
+        and turns.is_circle(
+          listed.map(member => member.number),
+          (old self).line_of(giver.file),
+          (old self).files[giver.file].record.after_pass(
+            giver.number, receiver.number, range,
+          ).spans,
+        )
+        and listed[0] == receiver
+    }
+
+    if not @is_open(giver) { fail giver.error(:closed) }
+    if not @is_open(receiver) { fail receiver.error(:closed) }
     @check_files(giver.name)
     if receiver.file != giver.file { fail receiver.error(:different_file) }
     edit file = @files[giver.file]
@@ -639,9 +695,14 @@ pub LockTable is Locks {
     // waiting for them.
     passed = file.record.after_pass(giver.number, receiver.number, range)
     if file.line.circle_through(receiver.number, passed) is some(circle) {
-      fail receiver.error(:would_deadlock(circle.map(number => file.descriptors[number])))
+      members = circle.map(number => file.descriptors[number])
+      prove members.map(member => member.number) == circle
+      fail receiver.error(:would_deadlock(members))
     }
 
+    proof circles.none_without_receiver(
+      file.line.requests, file.record.spans, passed.spans, receiver.number,
+    )
     file.record = passed
 
     // The giver's lock may have been in the way of the receiver's request, and who goes ahead of

@@ -3,7 +3,7 @@
 // It's worked out afresh from the requests and the locks, since any unlock or new request can
 // change who goes ahead of whom.
 
-import ./circles { has_no_circle }
+import ./circles { has_no_circle, has_no_circle_without }
 import ./range { Mode, Range }
 import ./record { Holder, Span }
 
@@ -147,17 +147,13 @@ pub fn circle_from(requests: [Request], spans: [Span], start: Int) -> List<Holde
     is_circle(circle, requests, spans) and circle[0] == requests[start].holder
   }
 
-  claim if result is none
-      and start == requests.size - 1
-      and has_no_circle(requests[..start], spans) {
+  claim if result is none and has_no_circle_without(requests[start].holder, requests, spans) {
     has_no_circle(requests, spans)
   }
 
   waits = Waits.for_locks(requests, spans)
   next = waits.leading_to(start)
-  proof if not next.has(start)
-      and start == requests.size - 1
-      and has_no_circle(requests[..start], spans) {
+  proof if not next.has(start) and has_no_circle_without(requests[start].holder, requests, spans) {
     behind = [requests[start].holder] + next.keys().map(at => requests[at].holder)
     prove every at in 0..requests.size {
       behind.has(requests[at].holder) == (at == start or next.has(at))
@@ -167,7 +163,7 @@ pub fn circle_from(requests: [Request], spans: [Span], start: Int) -> List<Holde
       any at in 0..requests.size { requests[at].holder == holder }
     }
 
-    circles.none_after_joining(requests[..start], requests, spans, requests[start].holder, behind)
+    circles.none_through(requests[start].holder, behind, requests, spans)
   }
 
   var circle: List<Holder> = [requests[start].holder], at = try next.get(start)
