@@ -84,12 +84,6 @@ pub proof fn none_without_receiver(
   } by {
     new_wait_needs_new_lock(waiter, other, requests, before, after)
   }
-
-  prove every group: List<Holder> {
-    if not group.has(receiver) and is_stuck(group, requests, after) {
-      is_stuck(group, requests, before)
-    }
-  }
 }
 
 proof fn new_wait_needs_new_lock(
@@ -115,22 +109,6 @@ proof fn new_wait_needs_new_lock(
   }
 }
 
-pub proof fn none_without_joiner(before: [Request], joiner: Request, spans: [Span]) {
-  require has_no_circle(before, spans)
-  claim has_no_circle_without(joiner.holder, before + [joiner], spans)
-
-  prove every group: List<Holder> {
-    if not group.has(joiner.holder) and is_stuck(group, before + [joiner], spans) {
-      is_stuck(group, before, spans)
-    }
-  }
-}
-
-pub proof fn none_through_bystander(holder: Holder, requests: [Request], spans: [Span]) {
-  require every request in requests { request.holder != holder }
-  claim if has_no_circle_without(holder, requests, spans) { has_no_circle(requests, spans) }
-}
-
 // `behind` has `start` and all that wait for it, directly or not, and `start` waits for none of
 // them. So a stuck group would be stuck without them.
 pub proof fn none_through(start: Holder, behind: [Holder], requests: [Request], spans: [Span]) {
@@ -146,6 +124,5 @@ pub proof fn none_through(start: Holder, behind: [Holder], requests: [Request], 
   prove every group: List<Holder> { not is_stuck(group, requests, spans) } by {
     rest = group.filter(member => not behind.has(member))
     prove not rest.has(start) and not is_stuck(rest, requests, spans)
-    prove group.has(start) or not is_stuck(group, requests, spans)
   }
 }

@@ -68,10 +68,6 @@ pub fn Line.circle_with(self, request: Request, record: Record) -> List<Holder>?
   }
 
   if @requests.is_empty() { return none }
-  proof if has_no_circle(@requests, record.spans) {
-    circles.none_without_joiner(@requests, request, record.spans)
-  }
-
   turns.circle_from(@requests + [request], record.spans, @requests.size)
 }
 
@@ -81,10 +77,6 @@ pub fn Line.circle_through(self, holder: Holder, record: Record) -> List<Holder>
     turns.is_circle(circle, @requests, record.spans) and circle[0] == holder
   } else if has_no_circle_without(holder, @requests, record.spans) {
     has_no_circle(@requests, record.spans)
-  }
-
-  proof if not @has(holder) {
-    circles.none_through_bystander(holder, @requests, record.spans)
   }
 
   turns.circle_from(@requests, record.spans, try @position_of(holder))
