@@ -2,7 +2,7 @@
 set -e
 # Adds the package to a new program, as an untrusted package, and checks that the program can ban
 # the override and that there's no other way to reach it, such as through a copy of the table.
-# It also checks who may wait for a lock.
+# It also checks who may wait for a lock, or pass one.
 package=$PWD
 app=$(mktemp -d)
 trap 'rm -rf "$app"' EXIT
@@ -61,6 +61,9 @@ test -f mail/inbox
 program 'recordlocks.wait_for_lock(inbox, recordlocks.whole_file, :exclusive, 1s)'
 builds
 ./app
+program 'Locks.pass(inbox, Locks.open("inbox", :write), recordlocks.whole_file)'
+builds
+./app
 program '_ = Locks.take_turn(inbox)'
 is_refused_with 'take_turn.*internal'
 
@@ -78,7 +81,7 @@ END
   { head -n 1 without_helper; printf "\nfolder helper $1\n"; tail -n +2 without_helper; } > package.stet
 }
 
-# The same code may wait for a lock as may take a plain one.
+# The same code may wait for a lock, or pass one, as may take a plain one.
 program 'helper.take_lock(inbox)'
 sed -i '1i import helper' src/main.stet
 untrusted='restricted\n  may use files, tasks, recordlocks.Locks'
@@ -86,6 +89,10 @@ helper trusted Locks.lock 'inbox, whole_file, :shared'
 builds
 helper trusted recordlocks.wait_for_lock 'inbox, whole_file, :shared, 1s'
 builds
+helper trusted Locks.pass 'inbox, inbox, whole_file'
+builds
+helper "$untrusted" Locks.pass 'inbox, inbox, whole_file'
+is_refused_with 'package-not-granted.*Locks.pass'
 helper "$untrusted" Locks.lock 'inbox, whole_file, :shared'
 is_refused_with 'package-not-granted.*Locks.lock'
 helper "$untrusted" recordlocks.wait_for_lock 'inbox, whole_file, :shared, 1s'
