@@ -1,6 +1,6 @@
 // Passing locks from one descriptor to another, while nobody is waiting.
 import grants
-import recordlocks { DiskFiles, Error, Files, LockTable, Locks, Range, whole_file }
+import recordlocks { Descriptor, DiskFiles, Error, Files, LockTable, Locks, Range, whole_file }
 import system { Disk, FakeDisk, Fs }
 import unix { FileControl, FileInfo }
 import ./waiting { first_ten, held_by, writer }
@@ -137,4 +137,37 @@ test "a writer whose sync has failed moves to a fresh descriptor, and lets nobod
   with Disk = FlakyDisk {}, Files = DiskFiles.new(grants.writable(".")), Locks = LockTable.new() {
     carries_on_after_a_failed_sync(DiskWorld {})
   }
+}
+
+// This is the example in README.md.
+fn move_to_fresh(failed: Descriptor) -> Descriptor {
+  fresh = Locks.open(failed.name, :write)
+  Locks.pass(failed, fresh, whole_file) catch error {
+    Locks.hand_back(fresh)  // The name may lead to another file by now.
+    fail error
+  }
+
+  // This reports the failed sync again, and gives the descriptor up all the same.
+  Locks.hand_back(failed) catch Error { reason: :system(_), .. } {}
+  fresh
+}
+
+test "the README's way to carry on keeps the locks, even if the name has been replaced" {
+  db = writer()
+  Files.add_hard_link("inbox", "alias")
+  Locks.lock(db, first_ten, :exclusive)
+  Files.fail_next(:other)
+  expect Locks.sync(db) fails Error { reason: :system(:other), .. }
+  if each(true, false) {
+    fresh = move_to_fresh(db)
+    Locks.write(fresh, 0, "again")
+    Locks.sync(fresh)
+    expect Locks.descriptors(fresh) == [fresh]
+  } else {
+    Files.add_file("inbox")
+    expect move_to_fresh(db) fails Error { reason: :different_file, .. }
+    expect Files.open_count() == 1
+  }
+
+  expect Files.mode_at("alias", 0) == :exclusive
 }
