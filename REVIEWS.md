@@ -49,8 +49,7 @@ Each of these is documented, and I saw it happen on a real disk.
   NOTES.md.
 - **A passed exclusive lock can turn shared a moment later.** A holds 0..10 exclusively, B waits for
   it shared, and A passes it to B. `held` shows B's lock as exclusive, and then as shared once B's task
-  runs. So code that counts on "the same modes" lets other processes' readers in. NOTES.md says so, but
-  README.md doesn't.
+  runs. So code that counts on "the same modes" lets other processes' readers in.
 - **A failed close can go unreported.** A writes without a sync, passes its lock to B and is handed
   back. The system then fails A's close with EIO, and every call still succeeds. On a disk that only
   reports a failed write at the close, the data is lost silently.
