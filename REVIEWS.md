@@ -71,3 +71,94 @@ All of this was on a real disk, and gave the right answers.
   Those took under 4 s.
 - The demo, with 100 deliveries at once through two hard links, with a mailbox as its own input, and
   with bad names.
+
+## 2027-01-07, second review, at 4ec5e35
+I looked where the first review didn't, mostly at what an importer sees. I found four bugs, the last two
+minor. I saw no lost lock or wrong grant. The code hasn't changed, so the two bugs above are still open.
+
+### Bugs
+**1. An untrusted package that's given a read-only descriptor can overwrite the file.** A program adds
+recordlocks and a second package, whose only grant is `may use recordlocks.Locks`. It needs that just to
+read. The program opens "inbox" with `:create`, locks it, writes a message and syncs. It then calls this
+function of the second package with `Locks.open("inbox", :read)`:
+
+```stet
+pub fn count(reader: Descriptor) -> Int fails Error uses Locks {
+  size = Locks.read(reader, whole_file).size
+  for other in Locks.descriptors(reader) {
+    if other.access is not :read {
+      Locks.resize(other, 0)
+      Locks.write(other, 0, "gone\n")
+    }
+  }
+
+  size
+}
+```
+That shouldn't build, or the changes should fail. NOTES.md lets an untrusted package read and write
+"through a descriptor that it's given", and the one that it was given only reads.
+
+It built, every call succeeded, and the mailbox on a real disk held just "gone". A `restricted` folder
+could do the same. `held`, `line` and some errors list descriptors too, though I only tried this call.
+
+**2. An importer that follows README.md can't use the fake.** In a new program, add the package and put
+`may use files, tasks` below its entry, as "Using it" says. Copy the sample under "Testing your program"
+into tests/a.tests, and run `stet test`.
+
+The test should pass. It doesn't compile:
+
+    recordlocks.fakes:8:26: error: package-not-granted: Package `acme/recordlocks` uses `Random.below`
+
+It passes once `Random` is granted too, which README.md never mentions.
+
+**3. A line of 1,000 takes most of a minute if each task holds a few dozen rows.** Unlike in the first
+review's bug 1, nobody wants a byte that a waiting task holds. On a real disk, with every lock exclusive:
+1. A locks byte 0. For each j below k and each i below 1,000, Di locks byte 1 + 1,000j + i.
+2. Each Di waits for byte 0, in a task of its own.
+3. Once all are in line, A unlocks. Each task unlocks everything and hands back as soon as it's served.
+
+README.md says that this "can take a few seconds". These times leave out step 1. The last column is for
+the same descriptors taking byte 0 one after another, by plain locks.
+
+| k | Waiting | Without waiting |
+|-|-|-|
+| 10 | 18 s | 0.4 s |
+| 20 | 28 s | 0.6 s |
+| 40 | 51 s | 2 s |
+
+**4. A lock or an unlock gets slower with each reader, though the ranges are the same.** On a real disk, A
+locks byte 2j shared for each j below 5,000. Then 1,000 readers each lock `whole_file` shared, and then
+each unlocks it and hands back.
+
+README.md says that the time is in proportion to the number of locked ranges, which stays at 10,000. The
+first reader's lock took under 3 ms, so all 2,000 calls should take about 5 s. The last reader's lock took
+43 to 62 ms, and the run took 68 s and 530 MB.
+
+### For the owner to decide
+I saw each of these happen, on a real disk where it needs one.
+- **Two busy processes can keep a wait out until its limit.** Each took a blocking `lockf` on a mailbox,
+  held it for 50 ms and paused for 5 ms. Neither ever waited more than 50 ms, but four of the demo's five
+  deliveries timed out after 30 s. README.md says that other processes can get in ahead.
+- **The demo can report a failure for a message that it has stored.** If the last sync, of the folder,
+  fails with EIO, it exits with 1 and leaves the message in the mailbox. A retry then delivers it twice.
+  When the mailbox's own sync fails, the message is taken out again.
+- **A task that's stopped keeps its locks.** After a panic or a limit in `tasks.isolated`, its request
+  leaves the line, but its descriptor stays open and locked until other code finds it and unlocks it.
+  NOTES.md only says that dropping a descriptor doesn't close it.
+- **An `Error` can't leave `tasks.isolated`.** A closure that lets one out doesn't compile
+  (`shared-by-tasks`), so it has to be caught inside. README.md doesn't say so.
+- **The first exclusive lock after a reader's 20,000 ranges took 31 s,** as README.md warns. It's one
+  call, so no other task on that core can run meanwhile.
+
+### What else I tried
+All of this was on a real disk, and gave the right answers.
+- 600 runs of 120 random opens, locks, unlocks, passes, syncs, closes and hand-backs through two hard
+  links, with ENOLCK injected into `fcntl` and EIO into `fsync`. After each call, the kernel held just the
+  bytes and modes that the answers implied, and each close was refused exactly when it should be.
+- 30 waiting tasks that were stopped by panics and by limits on memory and processor time.
+- 10,000 waits for separate bytes that another process held for 5 s. All were served by 6.5 s, though
+  they kept the processor busy. 1,000 used under a tenth of it.
+- 1,800 deliveries by the demo, 12 at a time, into a folder that's a symbolic link, while a mail reader
+  kept emptying, removing and replacing the mailbox. Each message arrived once.
+- README.md's first sample in a new importer, a lock on a folder, a write and a resize at 2^61, and an
+  empty write after a failed sync.
