@@ -1,11 +1,7 @@
 # Notes
 
 ## Open questions
-- Is it right to refuse a pass that would complete a circle? Any open descriptor of the file may
-  receive locks, but one that's waiting could then break rule 12. Say that B waits for C's lock, C
-  waits for A's, and A passes its lock to B. For now just such a pass fails, with `:would_deadlock`,
-  and changes nothing. The other way would be to make the pass and fail one of the waits, but requests
-  are meant to keep their places.
+None.
 
 ## Rules that must always hold
 1. I never lose a lock to a close, unless I call the override. The refusal tells me which ranges are
@@ -75,6 +71,7 @@
   with `:closed`, and the other requests keep their places.
 - A pass gives the receiver whichever of the bytes the giver holds, in the same modes. It never waits,
   and every request keeps its place in the line.
+- A pass that would complete a circle is refused, and no wait is failed to make way for it.
 - A pass fails with `:closed`, `:different_file`, `:read_only` or `:would_deadlock`, in that order. The
   error has the receiver's name, unless the giver is closed or the table is on the wrong `Files`.
 - A descriptor that's waiting can give and receive locks, and its request stays its own. It keeps what
