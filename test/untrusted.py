@@ -1,0 +1,99 @@
+#!/usr/bin/env python3
+"""Checks that untrusted code has just the access of the descriptors that it's given."""
+import tempfile
+
+from importer import Importer
+
+# W holds the file and has written to it, another writer is waiting, and R only reads.
+PROGRAM = """\
+import acme/recordlocks { DiskFiles, Files, LockTable, Locks, whole_file }
+import grants
+import guest
+import io
+import tasks
+
+fn main() {
+  io.make_folders("mail")
+  with Files = DiskFiles.new(grants.writable("mail")), Locks = LockTable.new() {
+    w = Locks.open("inbox", :create)
+    Locks.lock(w, whole_file, :exclusive)
+    Locks.resize(w, 0)
+    Locks.write(w, 0, "Hello")
+    (waiter, r) = (Locks.open("inbox", :write), Locks.open("inbox", :read))
+    _ = tasks.all(
+      () => {
+        recordlocks.wait_for_lock(waiter, whole_file, :exclusive, 30s)
+        Console.print("served")
+      },
+      () => {
+        while Locks.line(r).is_empty() and tasks.sleep(1ms) is :woke {}
+        Console.print(guest.visit(GIVEN) catch error { "{error}" })
+        Locks.unlock(Locks.held(r)[0].holders[0], whole_file)
+      },
+    )
+  }
+}
+"""
+
+GUEST = """\
+pub module
+
+import acme/recordlocks {{ Descriptor, Error, Locks, whole_file }}
+
+pub fn visit(given: Descriptor) -> Text fails Error uses {uses} {{
+  {body}
+}}
+"""
+
+# Each way to get at the file's other descriptors, and what it has to be granted.
+OVERRIDE = "recordlocks.close_dropping_locks"
+LISTS = {
+    "Locks.descriptors": ("Locks.descriptors(given)", []),
+    "Locks.held": ("Locks.held(given).flat_map(held => held.holders)", []),
+    "Locks.line": ("Locks.line(given).map(request => request.descriptor)", []),
+    OVERRIDE: (f"{OVERRIDE}(given).flat_map(held => held.holders)", [OVERRIDE]),
+}
+
+
+def invite(body, given="r", more=(), is_trusted=False):
+    grants = ", ".join(["recordlocks.Locks", *more])
+    app.configure("folder guest " + ("trusted" if is_trusted else f"restricted\n  may use {grants}"))
+    app.write("src/main.stet", PROGRAM.replace("GIVEN", given))
+    app.write("guest/guest.stet", GUEST.format(uses=", ".join(["Locks", *more]), body=body))
+
+
+def inbox():
+    return (app.folder / "mail/inbox").read_text()
+
+
+def check_lists():
+    for name, (listed, more) in LISTS.items():
+        body = f'Locks.resize({listed}[0], 0)\n  "emptied"'
+        invite(body, more=more)
+        log = app.stet("check").stdout
+        assert f"{name}, and no `may` line can grant it" in log, f"{name}: {log}"
+
+        # Trusted code can use what's listed. The override leaves the program no lock to release.
+        invite(body, more=more, is_trusted=True)
+        if name == OVERRIDE:
+            app.passes("check")
+        else:
+            assert app.run() == "emptied\nserved\n" and inbox() == ""
+
+
+def check_what_it_is_given():
+    invite('"{Locks.read(given, whole_file).utf8_lossy()} {Locks.size(given)}"')
+    assert app.run() == "Hello 5\nserved\n"
+
+    for change in ['Locks.write(given, 0, "J")', "Locks.resize(given, 0)"]:
+        invite(f'{change}\n  "changed"')
+        assert app.run() == "inbox: it's only open for reading\nserved\n" and inbox() == "Hello"
+
+    invite('Locks.write(given, 0, "J")\n  Locks.resize(given, 4)\n  Locks.sync(given)\n  "ok"', "w")
+    assert app.run() == "ok\nserved\n" and inbox() == "Jell"
+
+
+with tempfile.TemporaryDirectory() as folder:
+    app = Importer(folder, "may use files, tasks")
+    check_what_it_is_given()
+    check_lists()
