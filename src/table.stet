@@ -109,6 +109,14 @@ spec fn LockTable.is_waiting(self, descriptor: Descriptor) -> Bool {
   @is_open(descriptor) and @files[descriptor.file].line.has(descriptor.number)
 }
 
+spec fn LockTable.lets_write(self, descriptor: Descriptor) -> Bool {
+  @is_open(descriptor) and descriptor.access is :write | :create
+}
+
+spec fn Reason.lists_no_descriptor(self) -> Bool {
+  self is :closed | :read_only | :second_table | :wrong_files | :system(_)
+}
+
 spec fn LockTable.line_of(self, key: FileKey) -> [Request] {
   if @files.get(key) is some(file) { file.line.requests } else { [] }
 }
@@ -903,9 +911,12 @@ pub LockTable is Locks {
   }
 
   // Each call on the contents makes its own system call and no other, so it can't touch a lock.
+  // Untrusted code can make these calls, so they only use the descriptor that it passes, and never
+  // show it another.
   fn size(self, descriptor: Descriptor) -> Int fails Error uses Files {
     claim never uses Files except [Files.first_origin, Files.size]
     claim before Files.size(_) { @is_on_its_own_files() }
+    claim if fails { fails Error { reason, .. } and reason.lists_no_descriptor() }
 
     @check_open(descriptor)
     match Files.size(descriptor) {
@@ -917,6 +928,7 @@ pub LockTable is Locks {
   fn read(self, descriptor: Descriptor, range: Range) -> List<u8> fails Error uses Files {
     claim never uses Files except [Files.first_origin, Files.read]
     claim before Files.read(_) { @is_on_its_own_files() }
+    claim if fails { fails Error { reason, .. } and reason.lists_no_descriptor() }
 
     @check_open(descriptor)
     match Files.read(descriptor, range) {
@@ -928,6 +940,8 @@ pub LockTable is Locks {
   fn write(self, descriptor: Descriptor, at: Offset, data: [u8]) fails Error uses Files {
     claim never uses Files except [Files.first_origin, Files.write]
     claim before Files.write(_) { @is_on_its_own_files() }
+    claim before Files.write(through) { @lets_write(descriptor) and through == descriptor }
+    claim if fails { fails Error { reason, .. } and reason.lists_no_descriptor() }
 
     @check_writable(descriptor)
     if Files.write(descriptor, at, data) is :failed(error) { fail descriptor.error(:system(error)) }
@@ -936,6 +950,8 @@ pub LockTable is Locks {
   fn resize(self, descriptor: Descriptor, size: Offset) fails Error uses Files {
     claim never uses Files except [Files.first_origin, Files.resize]
     claim before Files.resize(_) { @is_on_its_own_files() }
+    claim before Files.resize(through) { @lets_write(descriptor) and through == descriptor }
+    claim if fails { fails Error { reason, .. } and reason.lists_no_descriptor() }
 
     @check_writable(descriptor)
     if Files.resize(descriptor, size) is :failed(error) { fail descriptor.error(:system(error)) }
@@ -944,6 +960,7 @@ pub LockTable is Locks {
   fn sync(self, descriptor: Descriptor) fails Error uses Files {
     claim never uses Files except [Files.first_origin, Files.sync]
     claim before Files.sync(_) { @is_on_its_own_files() }
+    claim if fails { fails Error { reason, .. } and reason.lists_no_descriptor() }
 
     @check_open(descriptor)
     if Files.sync(descriptor) is :failed(error) { fail descriptor.error(:system(error)) }

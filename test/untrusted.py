@@ -1,5 +1,6 @@
 #!/usr/bin/env python3
 """Checks that untrusted code has just the access of the descriptors that it's given."""
+import re
 import tempfile
 
 from importer import Importer
@@ -93,7 +94,58 @@ def check_what_it_is_given():
     assert app.run() == "ok\nserved\n" and inbox() == "Jell"
 
 
+def public_calls():
+    """The package's operations and functions, each with its parameters and what follows them."""
+    owner = "recordlocks"
+    for line in doc.splitlines():
+        if port := re.match(r"\| pub port (\w+)", line):
+            owner = port[1]
+        elif line == "| }":
+            owner = "recordlocks"
+        elif call := re.match(r"\| pub [a-z_ ]*fn ([\w.]+)\((.*?)\)(.*)", line):
+            yield f"recordlocks.{call[1]}", call[2], call[3]
+        elif owner != "recordlocks" and (call := re.match(r"\|   (\w+)\((.*?)\)(.*)", line)):
+            yield f"{owner}.{call[1]}", call[2], call[3]
+
+
+def can_call(name, parameters, entry):
+    types = ", ".join(re.findall(r"^\| pub (?:type|data|port) (\w+)", doc, re.MULTILINE))
+    arguments = ", ".join(re.findall(r"(\w+):", parameters))
+    app.configure(f"folder guest {entry}")
+    app.write(
+        "guest/guest.stet",
+        f"pub module\n\nimport acme/recordlocks {{ {types} }}\n\n"
+        f"pub fn visit({parameters}) fails Error uses Locks, {name}, tasks {{\n"
+        f"  _ = {name}({arguments})\n}}\n",
+    )
+    return app.stet("check").returncode == 0
+
+
+# This goes through all that the package offers, so it covers a call that's added later too.
+def check_every_call():
+    app.write("src/main.stet", "import guest\n\nfn main() {}\n")
+    open_to_guests = {}
+    for name, parameters, rest in public_calls():
+        if re.search(r"\b(Descriptor|HeldRange|LockRequest|Error|Reason)\b", parameters + rest):
+            assert can_call(name, parameters, "trusted"), name
+            grant = name if name.startswith("recordlocks.") else f"recordlocks.{name}"
+            if can_call(name, parameters, f"restricted\n  may use recordlocks.Locks, {grant}, tasks"):
+                answer = re.search(r"-> (\S+)", rest)
+                open_to_guests[name] = answer and answer[1]
+
+    # No answer has a descriptor in it. src/table.stet claims that no failure of these has, either.
+    assert open_to_guests == {
+        "Locks.size": "Int",
+        "Locks.read": "List<u8>",
+        "Locks.write": None,
+        "Locks.resize": None,
+        "Locks.sync": None,
+    }, open_to_guests
+
+
 with tempfile.TemporaryDirectory() as folder:
     app = Importer(folder, "may use files, tasks")
+    doc = app.passes("doc", "deps/acme.recordlocks/recordlocks.stet")
     check_what_it_is_given()
+    check_every_call()
     check_lists()
