@@ -24,6 +24,7 @@ None.
 13. While my locks are passed, other processes see no change in them, even for an instant.
 14. A pass moves all of the bytes that it should or, if it fails, none. It changes no third
     descriptor's locks.
+15. Untrusted code that I give only descriptors that read can never change a file.
 
 ## Other rules
 - A second table with its own `DiskFiles` keeps its own record. The two exclude each other as two
@@ -56,9 +57,6 @@ None.
   is private to its owner, unless the grant says otherwise. `:create` makes no folders.
 - A grant that's limited to certain names, or to a file size, opens nothing: it fails with `:denied`.
 - A folder can be opened with `:read`, and so can `.`, but reading one fails.
-- `open`, `lock`, `wait_for_lock`, `unlock`, `pass`, `close` and `hand_back` declare the files that
-  they touch, so only the program and its trusted packages can call them. An untrusted one can read
-  and write through a descriptor that it's given.
 - A wait gets all of its bytes or none, and only waits for the locks and the earlier requests that are
   in its way. It leaves the line however it ends.
 - A request goes ahead of one that's waiting for its descriptor. If either of two requests could give

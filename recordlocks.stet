@@ -67,6 +67,9 @@ LockRequest is Shown {
 }
 
 // What a program calls. A `LockTable` provides it.
+//
+// Whoever has a descriptor can use it. So any call that can return one, or list one in a failure,
+// is closed to untrusted packages, by a verb or by `program_only`.
 pub port Locks {
   open(name: Str, access: Access) reads name, writes name, keeps -> Descriptor fails Error
 
@@ -105,13 +108,13 @@ pub port Locks {
   internal leave_line(file: FileKey, number: Int, key: Notify)
 
   // The open descriptors of the same file, oldest first. That includes this one.
-  descriptors(descriptor: Descriptor) readonly -> List<Descriptor> fails Error
+  descriptors(descriptor: Descriptor) readonly, program_only -> List<Descriptor> fails Error
 
   // The file's lock record: what all of its descriptors hold, in order.
-  held(descriptor: Descriptor) readonly -> List<HeldRange> fails Error
+  held(descriptor: Descriptor) readonly, program_only -> List<HeldRange> fails Error
 
   // The file's line: the requests that are waiting for a lock on it, oldest first.
-  line(descriptor: Descriptor) readonly -> List<LockRequest> fails Error
+  line(descriptor: Descriptor) readonly, program_only -> List<LockRequest> fails Error
 
   // The rest work on a file's contents, so that there's no need to open it another way. Locks are
   // advisory, so none of these needs one.
@@ -135,8 +138,8 @@ pub port Locks {
 // Closes the descriptor even if its file has locks, and returns the locks that were lost. The
 // file's other descriptors stay open, and hold nothing. If the system reports an error, the
 // descriptor and the locks are gone all the same.
-pub restricted fn close_dropping_locks(descriptor: Descriptor) -> List<HeldRange> fails Error
-    uses Locks {
+pub program_only restricted fn close_dropping_locks(descriptor: Descriptor) -> List<HeldRange>
+    fails Error uses Locks {
   weakens "Every lock on the file is dropped, and the descriptors that held them aren't told."
 
   Locks.force_close(descriptor)
