@@ -9,7 +9,7 @@ class Importer:
     def __init__(self, folder, grants):
         self.folder = pathlib.Path(folder)
         self.write("package.stet", (PACKAGE / "package.stet").read_text())
-        self.passes("add", PACKAGE, "acme/recordlocks")
+        self.report = self.passes("add", PACKAGE, "acme/recordlocks")
         self.entries = (self.folder / "package.stet").read_text() + f"  {grants}\n"
         self.configure("")
 
