@@ -25,6 +25,7 @@ None.
 14. A pass moves all of the bytes that it should or, if it fails, none. It changes no third
     descriptor's locks.
 15. Untrusted code that I give only descriptors that read can never change a file.
+16. README.md's samples work in a new importer that grants just what README.md says to.
 
 ## Other rules
 - A second table with its own `DiskFiles` keeps its own record. The two exclude each other as two

@@ -61,7 +61,8 @@ data FakeLock { range: Range, mode: Mode }
 
 data Fault { calls_before: Size, error: FsError }
 
-pub fn FakeFiles.new() -> FakeFiles { FakeFiles { origin: :fake(Random.below(1 << 62)) } }
+// Nobody waits on this key. It's unique, and needs no grant that an importer hasn't already given.
+pub fn FakeFiles.new() -> FakeFiles { FakeFiles { origin: :fake(Notify.new()) } }
 
 // Makes a new file, which takes the name from any other, and the folders above it.
 pub fn FakeFiles.add_file(edit self, name: Str, contents: [u8] = [], device: Int = 1) {

@@ -43,7 +43,7 @@ pub type Descriptor {
 Descriptor is Equal
 
 // Every table numbers its descriptors from 1, so this tells those of two tables apart.
-type Origin = disk(system.FileId) | fake(Int)
+type Origin = disk(system.FileId) | fake(Notify)
 
 Descriptor is Shown {
   fn text(self) -> Text { "descriptor {@number} ({@name})" }

@@ -21,7 +21,7 @@ import grants
 fn main() {
   with Files = DiskFiles.new(grants.writable("mail")), Locks = LockTable.new() {
     inbox = Locks.open("inbox", :create)
-    Locks.close(Locks.open("db", :create))
+    (giver, receiver) = (Locks.open("db", :create), Locks.open("db", :write))
 STATEMENTS
   }
 }
