@@ -32,3 +32,49 @@ test "whichever write or sync fails, the agent says so, and a retry stores the m
     expect mailbox() == "{before}New"
   })
 }
+
+type CallCount = Int where 0 <= it < 40
+
+// Each of `gaps` lets that many calls of the disk through, and fails the next.
+fn check_outcome(before: Str, gaps: [Int]) {
+  with_mailbox(before, () => {
+    main_host().edit_disk(disk => { disk.failing_calls = copy gaps })
+    outcome = deliver()
+    unmet = main_host().edit_disk(disk => replace(edit disk.failing_calls, []))
+    expect outcome.exit_code == 0 or unmet.size < gaps.size
+    expect unmet.size == gaps.size or gaps[0] < 39  // So every call can have its turn.
+    if outcome.stderr.contains("the message may still be there") {
+      expect outcome.exit_code == 1 and unmet.size < gaps.size - 1
+      return
+    }
+
+    if outcome.exit_code != 0 {
+      expect mailbox() == before
+      if each(true, false) { scenarios.power_loss() }
+      expect deliver() == CommandResult {}
+    }
+
+    scenarios.power_loss()
+    expect mailbox() == "{before}New"
+  })
+}
+
+test "whichever call of the disk fails, the message is stored once and survives a power cut" {
+  check_outcome(each("Old", ""), [each(0..40)])
+}
+
+test "if more calls fail, that still holds unless the agent warns" (
+  is_new: Bool,
+  first: CallCount,
+  later: List<u8>,
+) {
+  check_outcome(if is_new { "" } else { "Old" }, [first] + later.map(gap => gap % 4))
+}
+
+test "the agent warns if the disk won't let it take the message out" {
+  with_mailbox("Old", () => {
+    scenarios.set_disk_fault(:error_after(2))
+    outcome = deliver()
+    expect outcome.exit_code == 1 and outcome.stderr.contains("the message may still be there")
+  })
+}

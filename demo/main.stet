@@ -13,6 +13,9 @@ data Options { mailbox: Text }
 Options is cli.Cli { mailbox as "MAILBOX" }
 
 fn main() -> u8 {
+  // A sender tries again after a failure, so none is reported once the message has been stored.
+  claim if append returned _ { succeeds and result == 0 }
+
   options = cli.read<Options>("deliver") catch error { return cli.report(error) }
   message = io.read_stdin()
   io.make_folders("mail")
