@@ -26,6 +26,8 @@ None.
     descriptor's locks.
 15. Untrusted code that I give only descriptors that read can never change a file.
 16. README.md's samples work in a new importer that grants just what README.md says to.
+17. If a delivery reports a failure, trying it again doesn't store the message twice, unless I was
+    warned that it may still be there.
 
 ## Other rules
 - A second table with its own `DiskFiles` keeps its own record. The two exclude each other as two

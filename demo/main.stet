@@ -21,14 +21,15 @@ fn main() -> u8 {
   io.make_folders("mail")
   folder = grants.writable("mail")
   with Files = DiskFiles.new(folder), Locks = LockTable.new() { deliver(options.mailbox, message) }
-
-  // The mailbox may be new, and its name has to survive a power cut too.
-  grants.writable("mail").sync_parent(options.mailbox)
   0
 }
 
 fn deliver(name: Str, message: [u8]) {
+  claim succeeds == (append returned _)
+
   loop {
+    invariant not (append returned _)
+
     var opened = List<Descriptor>()
     is_delivered = try_to_deliver(name, message, edit opened) catch error {
       finish(opened)
@@ -50,6 +51,10 @@ fn try_to_deliver(name: Str, message: [u8], edit opened: List<Descriptor>) -> Bo
   spare = Locks.open(name, :create)
   opened.push(spare)
   if spare.file != mailbox.file { return false }
+
+  // The mailbox may be new, and its name has to survive a power cut too. That comes before the
+  // message, so that a failure leaves nothing to undo.
+  grants.writable("mail").sync_parent(name)
   append(mailbox, spare, message)
   true
 }

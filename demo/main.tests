@@ -5,6 +5,14 @@ import tasks
 import unix { FileControl, FileInfo }
 
 with recordlocks
+with Fs, Disk, FileInfo, FileControl = disk_with_mail_folder()
+
+// A delivery syncs this folder, even if its mailbox is on the fake.
+fn disk_with_mail_folder() -> FakeDisk {
+  var disk = FakeDisk.new()
+  disk.folders["mail"] = true
+  disk
+}
 
 test "messages are appended, and the mailbox is left unlocked and closed" {
   for message in ["one\n", "two\n"] { deliver("ann", message) }
@@ -44,12 +52,13 @@ test "a message that can't be synced is taken out again" {
   expect Files.contents("ann") == "one\n".bytes and Files.open_count() == 0
 }
 
-test "it's taken out again on a disk too" with Fs, Disk, FileInfo, FileControl = FakeDisk.new() {
-  Fs.write_file("ann", "one\n")
-  Fs.failing_syncs = 1
-  with Files = DiskFiles.new(grants.writable(".")), Locks = LockTable.new() {
+test "it's taken out again on a disk too" {
+  Fs.write_file("mail/ann", "one\n")
+  Fs.failing_changes = [2]  // The folder's sync and the write come first.
+  with Files = DiskFiles.new(grants.writable("mail")), Locks = LockTable.new() {
     expect deliver("ann", "two\n") fails Error { reason: :system(:other), .. }
-    expect Fs.files["ann"] == "one\n".bytes and Fs.open_count() == 0
+    expect Locks.resize.calls.size == 1
+    expect Fs.files["mail/ann"] == "one\n".bytes and Fs.open_count() == 0
   }
 }
 
@@ -80,8 +89,7 @@ test "giving up on a mailbox that the program has locked leaves nothing open" {
   expect Files.open_count() == 1
 }
 
-test "a disk doesn't have to wait for the unlock"
-    with Fs, Disk, FileInfo, FileControl = FakeDisk.new() {
+test "a disk doesn't have to wait for the unlock" {
   with Files = DiskFiles.new(grants.writable(".")), Locks = LockTable.new() {
     ann = Locks.open("ann", :create)
     Locks.lock(ann, Range(0, 10), :shared)
