@@ -1,7 +1,12 @@
 #!/usr/bin/env python3
-"""Serves lines of 1,000 on a real disk, where the tasks hold locks while they wait."""
+"""Serves lines of 1,000 on a real disk, where the tasks hold locks while they wait.
+
+With `tangled`, it draws only lines in which the tasks want wide ranges that overlap.
+"""
 import os
+import random
 import subprocess
+import sys
 import tempfile
 
 CROWD = 1000
@@ -16,7 +21,7 @@ def row(verb, descriptor, span, mode="exclusive"):
     return f"{verb} {descriptor} {span[0]} {span[1]} {mode}\n"
 
 
-def serve(name, rows):
+def serve(name, rows, limit=10):
     """Returns the descriptors in the order in which they were served. It goes by processor time,
     which a busy machine doesn't add to, and starts at the first wait."""
     pipes = {"stdin": subprocess.PIPE, "stdout": subprocess.PIPE}
@@ -34,7 +39,7 @@ def serve(name, rows):
     served = [int(descriptor) for descriptor, outcome in endings if outcome == "served\n"]
     report = f"{name}: {len(served)} were served, in {seconds:.2f} s"
     print(report, flush=True)
-    assert line.returncode == 0 and len(served) == CROWD and seconds < 10, report
+    assert line.returncode == 0 and len(served) == CROWD and seconds < limit, report
     return served
 
 
@@ -56,11 +61,60 @@ def check_rows_that_nobody_wants():
     assert serve("40 rows each", rows) == list(range(1, CROWD + 1))
 
 
+def check_drawn_line(seed, is_tangled):
+    """Each task that has rows holds one below byte `top`, and only wants bytes above that one and up
+    to `top`, so there's no deadlock. The rest of its rows are further on."""
+    rng = random.Random(seed)
+    top, row_count = rng.choice([100, 500, 900, 990]), rng.choice([1, 1, 5, 20])
+    end = top + 1 + top * row_count
+
+    def draw_modes():
+        share = rng.choice([0, 0, 0.5, 0.99])
+        return lambda: "shared" if rng.random() < share else "exclusive"
+
+    def draw_wants(plain, wide):
+        chosen = rng.sample(plain, rng.randint(1, 2)) + ([rng.choice(wide)] if is_tangled else [])
+        return lambda *args: rng.choice(chosen)(*args)
+
+    held_mode, wanted_mode = draw_modes(), draw_modes()
+    holder_wants = draw_wants(
+        plain=[
+            lambda own: byte(own + 1),
+            lambda own: byte(top),
+            lambda own: byte(rng.randint(own + 1, min(own + 20, top))),
+        ],
+        wide=[lambda own: (own + 1, top + 1), lambda own: (rng.randint(own + 1, top), top + 1)],
+    )
+    other_wants = draw_wants(
+        plain=[lambda: WHOLE_FILE, lambda: byte(rng.randrange(end))],
+        wide=[lambda: (rng.randint(0, top), rng.randint(top + 1, end))],
+    )
+
+    rows = [row("hold", 0, byte(top))]
+    rows += [row("hold", 1 + at, byte(at), held_mode()) for at in range(top)]
+    rows += [
+        row("hold", 1 + at % top, byte(top + 1 + at), held_mode())
+        for at in range(top * (row_count - 1))
+    ]
+    waits = [row("wait", 1 + at, holder_wants(at), wanted_mode()) for at in range(top)]
+    others = [row("wait", 1 + at, other_wants(), wanted_mode()) for at in range(top, CROWD)]
+    waits = rng.choice([waits, waits[::-1]])
+    mixed = rng.sample(waits + others, CROWD)
+    rows += rng.choice([others + waits, waits + others, mixed])
+    serve(f"seed {seed}", rows, limit=20)  # README.md gives the worst of these about 10 s.
+
+
 with tempfile.TemporaryDirectory() as folder:
     program = f"{folder}/line"
     subprocess.run(["stet", "build", "testdata/line.stet", "-o", program], check=True)
     os.mkdir(f"{folder}/data")
-    check_chain_behind("500 backups", [WHOLE_FILE] * 500)
-    check_chain_behind("1 backup and 499 behind it", [WHOLE_FILE] + [byte(5000)] * 499)
-    check_chain_behind("10 backups", [WHOLE_FILE] * 10)
-    check_rows_that_nobody_wants()
+    if sys.argv[1:] == ["tangled"]:
+        for seed in range(30):
+            check_drawn_line(seed, is_tangled=True)
+    else:
+        check_chain_behind("500 backups", [WHOLE_FILE] * 500)
+        check_chain_behind("1 backup and 499 behind it", [WHOLE_FILE] + [byte(5000)] * 499)
+        check_chain_behind("10 backups", [WHOLE_FILE] * 10)
+        check_rows_that_nobody_wants()
+        for seed in range(10):
+            check_drawn_line(seed, is_tangled=False)
