@@ -5,6 +5,7 @@
 
 import tasks { Notify }
 import ./circles { has_no_circle, has_no_circle_without }
+import ./range { Range }
 import ./record { Holder, Record }
 import ./turns { Request }
 
@@ -58,6 +59,15 @@ pub fn Line.ahead_of(self, request: Request, record: Record) -> List<Request> {
   turns.requests_ahead(@requests + [request], record.spans, @requests.size)
 }
 
+// Whether any of these bytes is held by a descriptor that's in the line. If not, a new request for
+// them isn't waiting for any lock of the others, so it can't link one of them to another.
+pub fn Line.has_holder_in(self, range: Range, record: Record) -> Bool {
+  not @requests.is_empty()
+    and record.spans.any(
+      span => span.range.overlaps(range) and span.holders.any(holder => @alarms.has(holder))
+    )
+}
+
 // A circle of holders that a new request would complete, starting with its own.
 pub fn Line.circle_with(self, request: Request, record: Record) -> List<Holder>? {
   proved require not @has(request.holder)
@@ -67,7 +77,7 @@ pub fn Line.circle_with(self, request: Request, record: Record) -> List<Holder>?
     has_no_circle(@requests + [request], record.spans)
   }
 
-  if @requests.is_empty() { return none }
+  if not @has_holder_in(request.range, record) { return none }
   turns.circle_from(@requests + [request], record.spans, @requests.size)
 }
 

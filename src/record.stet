@@ -51,8 +51,8 @@ fn Span.continues_as(self, next: Span) -> Bool {
 // Whether this span keeps `holder` from locking `range` in `mode`.
 pub fn Span.blocks(self, holder: Holder, range: Range, mode: Mode) -> Bool {
   @range.overlaps(range)
-    and @is_held_besides(holder)
     and (mode is :exclusive or @mode is :exclusive)
+    and @is_held_besides(holder)
 }
 
 // The part of this span that nobody would hold once `holder` has released `range`.

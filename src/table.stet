@@ -489,7 +489,7 @@ pub LockTable is Locks {
     file.line.join(request, key)
 
     // An older request may now be waiting, through this one, for one that was behind it.
-    file.line.wake_those_due(file.record)
+    if file.line.has_holder_in(range, file.record) { file.line.wake_those_due(file.record) }
   }
 
   fn take_turn(edit self, descriptor: Descriptor) -> Turn fails Error uses Files, tasks {
@@ -822,7 +822,8 @@ pub LockTable is Locks {
       @forget(descriptor)
       if Files.close(descriptor) is :failed(error) { fail descriptor.error(:system(error)) }
     } else {
-      file.withdraw(descriptor.number)
+      // Without a lock or a request it's in nobody's way, so there's nobody to wake.
+      if file.line.position_of(descriptor.number) is not none { file.withdraw(descriptor.number) }
       _ = file.descriptors.swap_remove(descriptor.number)
       if Files.hand_back(descriptor) is :failed(error) { fail descriptor.error(:system(error)) }
     }

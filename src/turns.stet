@@ -3,17 +3,17 @@
 // It's worked out afresh from the requests and the locks, since any unlock or new request can
 // change who goes ahead of whom.
 
+import bitset { BitSet }
 import ./circles { has_no_circle, has_no_circle_without }
 import ./range { Mode, Range }
-import ./record { Holder, Span }
+import ./record { Holder, Span, is_merged }
+import ./sweep { Sweep }
 
 pub data Request { holder: Holder, range: Range, mode: Mode }
 
-fn Request.clashes_with(self, range: Range, mode: Mode) -> Bool {
-  @range.overlaps(range) and (@mode is :exclusive or mode is :exclusive)
+fn Request.conflicts_with(self, other: Request) -> Bool {
+  @range.overlaps(other.range) and (@mode is :exclusive or other.mode is :exclusive)
 }
-
-fn Request.conflicts_with(self, other: Request) -> Bool { @clashes_with(other.range, other.mode) }
 
 pub spec fn has_one_for_each_holder(requests: [Request]) -> Bool {
   every j in 0..requests.size {
@@ -63,6 +63,33 @@ proof fn extend_chain(requests: [Request], spans: [Span], from: Int, next: Int, 
   claim is_chained(requests, spans, from, to)
 }
 
+proof fn join_chains(requests: [Request], spans: [Span], from: Int, through: Int, to: Int) {
+  claim if is_chained(requests, spans, from, through) and is_chained(requests, spans, through, to) {
+    is_chained(requests, spans, from, to)
+  }
+}
+
+// What's chained to the first request is chained to wherever that one leads.
+proof fn extend_chains(
+  members: BitSet,
+  requests: [Request],
+  spans: [Span],
+  from: Int,
+  next: Int,
+  to: Int,
+) {
+  require are_chained(members, requests, spans, from)
+  require is_link(requests, spans, from, next), next == to or is_chained(requests, spans, next, to)
+  claim is_chained(requests, spans, from, to) and are_chained(members, requests, spans, to)
+
+  extend_chain(requests, spans, from, next, to)
+  prove every member: Int {
+    if members.has(member) { is_chained(requests, spans, member, to) }
+  } by {
+    join_chains(requests, spans, member, from, to)
+  }
+}
+
 // Each earlier request that conflicts with the one at `at` is waiting for that one's descriptor.
 pub spec fn may_go_ahead(requests: [Request], spans: [Span], at: Int) -> Bool {
   every earlier in 0..at {
@@ -95,7 +122,7 @@ pub spec fn is_circle(holders: [Holder], requests: [Request], spans: [Span]) -> 
 
 // The earlier requests that the one at `at` has to wait behind, oldest first.
 pub fn requests_ahead(requests: [Request], spans: [Span], at: Int) -> List<Request> {
-  proved require has_one_for_each_holder(requests)
+  proved require has_one_for_each_holder(requests) and is_merged(spans)
   require 0 <= at < requests.size
   claim if result.is_empty() { may_go_ahead(requests, spans, at) }
   claim every request in result {
@@ -122,7 +149,7 @@ pub fn requests_ahead(requests: [Request], spans: [Span], at: Int) -> List<Reque
 
 // Those of the positions whose requests needn't wait behind any other. They have to be in order.
 pub fn with_none_ahead(requests: [Request], spans: [Span], positions: [Int]) -> List<Int> {
-  proved require has_one_for_each_holder(requests)
+  proved require has_one_for_each_holder(requests) and is_merged(spans)
   require every at in positions { 0 <= at < requests.size }
   claim every at in result { 0 <= at < requests.size }
 
@@ -141,7 +168,7 @@ pub fn with_none_ahead(requests: [Request], spans: [Span], positions: [Int]) -> 
 // A circle that starts with the holder at `start`, in which each wants bytes that the next one's
 // lock is in the way of.
 pub fn circle_from(requests: [Request], spans: [Span], start: Int) -> List<Holder>? {
-  proved require has_one_for_each_holder(requests)
+  proved require has_one_for_each_holder(requests) and is_merged(spans)
   require 0 <= start < requests.size
   claim if result is some(circle) {
     is_circle(circle, requests, spans) and circle[0] == requests[start].holder
@@ -182,21 +209,46 @@ pub fn circle_from(requests: [Request], spans: [Span], start: Int) -> List<Holde
   circle
 }
 
-// For each request, those that wait directly for it. That's all those that its descriptor's locks
-// are in the way of, and those among the first `settled` that are behind it in the line.
-type Waits { requests: [Request], spans: [Span], waiters: List<List<Int>>, settled: Size = 0 }
+// Who waits for whom. Sets of positions are bits, since in a long line most may wait for most.
+type Waits {
+  requests: [Request],
+  spans: [Span],
+  // For each request, those that its descriptor's locks are in the way of.
+  waiters: List<List<Size>>,
+  // The rest is only worked out if it's needed. For each request that has taken its place, these
+  // are the ones that it's directly behind.
+  ahead: List<BitSet> = [],
+  // For each request, those that were waiting for it, directly or not, when it took its place.
+  // Until then it only has those that wait through locks alone.
+  passed: List<BitSet> = [],
+}
   claim @waiters.size == @requests.size
   claim every at in 0..@waiters.size {
     every waiter in @waiters[at] { is_link(@requests, @spans, waiter, at) }
   }
+  claim @ahead.size <= @passed.size and (@passed.is_empty() or @passed.size == @requests.size)
+  claim every at in 0..@ahead.size { are_rivals(@ahead[at], @requests, at) }
+  claim every at in 0..@passed.size { are_chained(@passed[at], @requests, @spans, at) }
+
+spec fn are_rivals(members: BitSet, requests: [Request], at: Int) -> Bool {
+  every member: Int {
+    if members.has(member) { is_earlier_rival(requests, member, at) }
+  }
+}
+
+spec fn are_chained(members: BitSet, requests: [Request], spans: [Span], to: Int) -> Bool {
+  every member: Int {
+    if members.has(member) { is_chained(requests, spans, member, to) }
+  }
+}
 
 fn Waits.for_locks(requests: [Request], spans: [Span]) -> Waits {
-  proved require has_one_for_each_holder(requests)
+  proved require has_one_for_each_holder(requests) and is_merged(spans)
   claim identical(result.requests, requests) and identical(result.spans, spans)
   claim are_all_held_up(result.waiters, requests, spans)
   claim has_all_held_up(result.waiters, requests, spans)
 
-  var positions = Map<Holder, Int>(), waiters = List.filled(requests.size, List<Int>())
+  var positions = Map<Holder, Int>(), waiters = List.filled(requests.size, List<Size>())
   for at, request in requests {
     invariant every holder, position in positions {
       0 <= position < at and requests[position].holder == holder
@@ -207,47 +259,43 @@ fn Waits.for_locks(requests: [Request], spans: [Span]) -> Waits {
     positions[request.holder] = at
   }
 
+  // `listed` keeps a request from being added again for each of a holder's ranges.
+  var sweep = Sweep(requests), listed = List.filled(requests.size, BitSet())
   for done, span in spans {
-    invariant are_all_held_up(waiters, requests, spans)
+    invariant identical(sweep.requests, requests) and listed.size == requests.size
+    invariant sweep.end == if done == 0 { 0 } else { spans[done - 1].range.end }
+    invariant are_all_held_up(waiters, requests, spans) and are_listed(listed, waiters)
     invariant has_all_held_up(waiters, requests, spans[..done])
 
-    // A holder that isn't waiting passes no wait on, so it's left out.
-    owners = span.holders.filter_map(holder => positions.get(holder))
-    prove every owner in 0..requests.size {
-      owners.has(owner) == span.holders.has(requests[owner].holder)
-    }
-
-    if owners.is_empty() { continue }
-    for at, request in requests {
-      invariant are_all_held_up(waiters, requests, spans)
+    sweep.move_to(span.range)
+    clashing = sweep.clashing(span.mode)
+    if clashing.is_empty() { continue }
+    for holder in span.holders {
+      invariant are_all_held_up(waiters, requests, spans) and are_listed(listed, waiters)
       invariant has_all_held_up(waiters, requests, spans[..done])
-      invariant every earlier in 0..at {
-        every owner in owners {
-          if owner != earlier and requests[earlier].is_at_odds_with(span.range, span.mode) {
-            waiters[owner].has(earlier)
+      invariant every owner in 0..requests.size {
+        if span.holders.has(requests[owner].holder) and not _rest.has(requests[owner].holder) {
+          every waiter in 0..requests.size {
+            if clashing.has(waiter) { listed[owner].has(waiter) }
           }
         }
       }
 
-      if not request.clashes_with(span.range, span.mode) { continue }
-      spec before = waiters
-      for count, owner in owners {
-        invariant are_all_held_up(waiters, requests, spans)
-        invariant every other in 0..requests.size {
-          every waiter in before[other] { waiters[other].has(waiter) }
-        }
-
-        invariant every other in owners[..count] { other == at or waiters[other].has(at) }
-
-        if owner != at { waiters[owner].push(at) }
-      }
+      // A holder that isn't waiting passes no wait on, so it's left out.
+      owner = positions.get(holder) else continue
+      if listed[owner].has_all(clashing) { continue }
+      var added = copy clashing
+      added.remove_all(listed[owner])
+      added.remove(owner)
+      waiters[owner].extend(added.list())
+      listed[owner].add_all(clashing)
     }
   }
 
   Waits { requests, spans, waiters }
 }
 
-spec fn are_all_held_up(waiters: [List<Int>], requests: [Request], spans: [Span]) -> Bool {
+spec fn are_all_held_up(waiters: [List<Size>], requests: [Request], spans: [Span]) -> Bool {
   waiters.size == requests.size and every at in 0..waiters.size {
     every waiter in waiters[at] {
       0 <= waiter < requests.size and requests[waiter].is_held_up_by(requests[at].holder, spans)
@@ -255,10 +303,18 @@ spec fn are_all_held_up(waiters: [List<Int>], requests: [Request], spans: [Span]
   }
 }
 
-spec fn has_all_held_up(waiters: [List<Int>], requests: [Request], spans: [Span]) -> Bool {
+spec fn has_all_held_up(waiters: [List<Size>], requests: [Request], spans: [Span]) -> Bool {
   waiters.size == requests.size and every at in 0..requests.size {
     every waiter in 0..requests.size {
       if requests[waiter].is_held_up_by(requests[at].holder, spans) { waiters[at].has(waiter) }
+    }
+  }
+}
+
+spec fn are_listed(listed: [BitSet], waiters: [List<Size>]) -> Bool {
+  listed.size == waiters.size and every at in 0..waiters.size {
+    every waiter in 0..waiters.size {
+      if listed[at].has(waiter) { waiter == at or waiters[at].has(waiter) }
     }
   }
 }
@@ -275,11 +331,10 @@ spec fn Waits.all_lead_to(self, next: Map<Int, Int>, target: Int) -> Bool {
       and 0 <= onward < @waiters.size
       and @waiters[onward].has(waiter)
       and (onward == target or next.has(onward))
-      and is_chained(@requests, @spans, waiter, target)
   }
 }
 
-// The requests that wait for `target`, directly or not, each with the next one on its way there.
+// The requests that wait for `target` through locks, each with the next one on its way there.
 fn Waits.leading_to(self, target: Int) -> Map<Int, Int> {
   require 0 <= target < @requests.size
   claim @all_lead_to(result, target)
@@ -307,7 +362,6 @@ fn Waits.leading_to(self, target: Int) -> Map<Int, Int> {
       invariant every found in @waiters[at][..done] { next.has(found) }
 
       if next.has(waiter) { continue }
-      proof extend_chain(@requests, @spans, waiter, at, target)
       next[waiter] = at
       pending.push(waiter)
     }
@@ -316,34 +370,127 @@ fn Waits.leading_to(self, target: Int) -> Map<Int, Int> {
   next
 }
 
-// The requests that the one at `at` goes ahead of, since they're waiting for its descriptor. Older
-// requests take their places first, so where either of two could give way, the newer goes ahead.
-fn Waits.passed_by(edit self, at: Int) -> Map<Int, Int> {
-  require 0 <= at < @requests.size
-  claim identical(@requests, old @requests) and identical(@spans, old @spans)
-  claim every waiter, _ in result { is_chained(@requests, @spans, waiter, at) }
+// For each request, those that wait for it through locks alone, directly or not.
+fn Waits.through_locks(self) -> List<BitSet> {
+  claim result.size == @requests.size
+  claim every at in 0..result.size { are_chained(result[at], @requests, @spans, at) }
 
-  // Usually its descriptor is in nobody's way, and the older ones' places make no difference.
-  if @waiters[at].is_empty() { return Map() }
-  while @settled < at {
-    passed = @leading_to(@settled)
-    for earlier in 0..@settled {
-      if @is_behind(@settled, earlier, passed) { @waiters[earlier].push(@settled) }
+  var all = List.filled(@requests.size, BitSet())
+  for at in reverse @awaited_first() {
+    invariant all.size == @requests.size
+    invariant every other in 0..all.size { are_chained(all[other], @requests, @spans, other) }
+
+    var found = BitSet()
+    for waiter in @waiters[at] {
+      invariant are_chained(found, @requests, @spans, at)
+
+      proof extend_chains(all[waiter], @requests, @spans, waiter, at, at)
+      if found.add(waiter) { found.add_all(all[waiter]) }
     }
 
-    @settled += 1
+    all[at] = found
   }
 
-  @leading_to(at)
+  all
 }
 
-fn Waits.is_behind(self, at: Int, earlier: Int, passed: Map<Int, Int>) -> Bool {
+// The positions, each after all those whose locks are in its way. A line has no circle, so none is
+// left out.
+fn Waits.awaited_first(self) -> List<Size> {
+  claim every at in result { at < @requests.size }
+
+  var awaited_counts = List.filled(@requests.size, 0), order = List<Size>()
+  for waiters in @waiters {
+    for waiter in waiters { awaited_counts[waiter] += 1 }
+  }
+
+  var ready = List.filled_by(@requests.size, at => Size(at)).filter(at => awaited_counts[at] == 0)
+  while ready.pop() is some(at) {
+    invariant every other in ready { other < @requests.size }
+
+    order.push(at)
+    for waiter in @waiters[at] {
+      awaited_counts[waiter] -= 1
+      if awaited_counts[waiter] == 0 { ready.push(waiter) }
+    }
+  }
+
+  order
+}
+
+// Of the earlier requests that conflict with the one at `at`, this has those that it goes ahead of,
+// since they're waiting for its descriptor. Older requests take their places first, so where either
+// of two could give way, the newer goes ahead.
+fn Waits.passed_by(edit self, at: Int) -> BitSet {
+  require 0 <= at < @requests.size
+  claim identical(@requests, old @requests) and identical(@spans, old @spans)
+  claim are_chained(result, @requests, @spans, at)
+
+  // Usually its locks are in the way of nobody, or of all that it conflicts with, and the older
+  // ones' places make no difference.
+  held_up = BitSet.of(@waiters[at])
+  prove are_chained(held_up, @requests, @spans, at) by {
+    prove every waiter in @waiters[at] { is_chained(@requests, @spans, waiter, at) } by {
+      extend_chain(@requests, @spans, waiter, at, at)
+    }
+  }
+
+  if held_up.is_empty() or not @is_behind_any(at, held_up) { return held_up }
+  if @passed.is_empty() { @passed = @through_locks() }
+  while @ahead.size <= at { @place_next() }
+  @passed[at]
+}
+
+// The next request, oldest first, takes its place behind those that it conflicts with and can't
+// pass.
+fn Waits.place_next(edit self) {
+  require @ahead.size < @passed.size
+  claim identical(@requests, old @requests) and identical(@spans, old @spans)
+  claim @passed.size == (old @passed).size
+
+  // An older request that's behind one that waits for this one is waiting for it too, and so are
+  // those that the older one passed. One that's already been found has brought those with it.
+  at = @ahead.size
+  var passed = copy @passed[at], ahead = BitSet()
+  if not passed.is_empty() {
+    for older in 0..at {
+      invariant are_chained(passed, @requests, @spans, at)
+
+      if passed.has(older) or not passed.has_any(@ahead[older]) { continue }
+      prove is_chained(@requests, @spans, older, at)
+          and are_chained(@passed[older], @requests, @spans, at) by {
+        prove every next: Int {
+          if passed.has(next) and @ahead[older].has(next) {
+            is_chained(@requests, @spans, older, at)
+              and are_chained(@passed[older], @requests, @spans, at)
+          }
+        } by {
+          extend_chains(@passed[older], @requests, @spans, older, next, at)
+        }
+      }
+
+      passed.add(older)
+      passed.add_all(@passed[older])
+    }
+  }
+
+  for earlier in 0..at {
+    invariant are_rivals(ahead, @requests, at)
+
+    if @is_behind(at, earlier, passed) { ahead.add(earlier) }
+  }
+
+  @passed[at] = passed
+  @ahead.push(ahead)
+}
+
+fn Waits.is_behind(self, at: Int, earlier: Int, passed: BitSet) -> Bool {
   require 0 <= earlier < at < @requests.size
 
   @requests[earlier].conflicts_with(@requests[at]) and not passed.has(earlier)
 }
 
-fn Waits.is_behind_any(self, at: Int, passed: Map<Int, Int>) -> Bool {
+fn Waits.is_behind_any(self, at: Int, passed: BitSet) -> Bool {
   require 0 <= at < @requests.size
 
   for earlier in 0..at {
