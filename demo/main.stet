@@ -28,8 +28,6 @@ fn deliver(name: Str, message: [u8]) {
   claim succeeds == (append returned _)
 
   loop {
-    invariant not (append returned _)
-
     var opened = List<Descriptor>()
     is_delivered = try_to_deliver(name, message, edit opened) catch error {
       finish(opened)

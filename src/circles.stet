@@ -32,10 +32,6 @@ pub proof fn none_without_locks(requests: [Request], spans: [Span]) {
 pub proof fn none_after_leaving(before: [Request], after: [Request], spans: [Span]) {
   require has_no_circle(before, spans), every request in after { before.has(request) }
   claim has_no_circle(after, spans)
-
-  prove every group: List<Holder> {
-    if is_stuck(group, after, spans) { is_stuck(group, before, spans) }
-  }
 }
 
 // Only `holder` has gained locks, if anyone has, and no lock was in the way of a request of its

@@ -67,11 +67,8 @@ pub fn Sweep.move_to(edit self, range: Range) {
 
   while @to_come.last() is some(at) and @requests[at].range.start < range.end {
     invariant @to_come.size <= (old @to_come).size and @to_come == (old @to_come)[..@to_come.size]
-    invariant are_exclusive(@exclusive_in_view, @in_view, @requests)
-    invariant every other in 0..@requests.size {
-      @to_come.has(other) or @requests[other].range.start < range.end
-    }
 
+    // What's in view has begun, and what isn't is either still to come or already past.
     invariant every other: Int {
       if @in_view.has(other) {
         0 <= other < @requests.size
@@ -97,6 +94,7 @@ pub fn Sweep.move_to(edit self, range: Range) {
       @to_leave.has(other) or @requests[other].range.end <= range.start
     }
 
+    // All that overlap the range are in view, and any others there are still to leave.
     invariant every other: Int {
       if @in_view.has(other) {
         0 <= other < @requests.size

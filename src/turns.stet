@@ -58,17 +58,6 @@ pub spec fn is_chained(requests: [Request], spans: [Span], from: Int, to: Int) -
   }
 }
 
-proof fn extend_chain(requests: [Request], spans: [Span], from: Int, next: Int, to: Int) {
-  require is_link(requests, spans, from, next), next == to or is_chained(requests, spans, next, to)
-  claim is_chained(requests, spans, from, to)
-}
-
-proof fn join_chains(requests: [Request], spans: [Span], from: Int, through: Int, to: Int) {
-  claim if is_chained(requests, spans, from, through) and is_chained(requests, spans, through, to) {
-    is_chained(requests, spans, from, to)
-  }
-}
-
 // What's chained to the first request is chained to wherever that one leads.
 proof fn extend_chains(
   members: BitSet,
@@ -81,13 +70,6 @@ proof fn extend_chains(
   require are_chained(members, requests, spans, from)
   require is_link(requests, spans, from, next), next == to or is_chained(requests, spans, next, to)
   claim is_chained(requests, spans, from, to) and are_chained(members, requests, spans, to)
-
-  extend_chain(requests, spans, from, next, to)
-  prove every member: Int {
-    if members.has(member) { is_chained(requests, spans, member, to) }
-  } by {
-    join_chains(requests, spans, member, from, to)
-  }
 }
 
 // Each earlier request that conflicts with the one at `at` is waiting for that one's descriptor.
@@ -262,7 +244,6 @@ fn Waits.for_locks(requests: [Request], spans: [Span]) -> Waits {
   // `listed` keeps a request from being added again for each of a holder's ranges.
   var sweep = Sweep(requests), listed = List.filled(requests.size, BitSet())
   for done, span in spans {
-    invariant identical(sweep.requests, requests) and listed.size == requests.size
     invariant sweep.end == if done == 0 { 0 } else { spans[done - 1].range.end }
     invariant are_all_held_up(waiters, requests, spans) and are_listed(listed, waiters)
     invariant has_all_held_up(waiters, requests, spans[..done])
@@ -377,9 +358,6 @@ fn Waits.through_locks(self) -> List<BitSet> {
 
   var all = List.filled(@requests.size, BitSet())
   for at in reverse @awaited_first() {
-    invariant all.size == @requests.size
-    invariant every other in 0..all.size { are_chained(all[other], @requests, @spans, other) }
-
     var found = BitSet()
     for waiter in @waiters[at] {
       invariant are_chained(found, @requests, @spans, at)
@@ -429,12 +407,6 @@ fn Waits.passed_by(edit self, at: Int) -> BitSet {
   // Usually its locks are in the way of nobody, or of all that it conflicts with, and the older
   // ones' places make no difference.
   held_up = BitSet.of(@waiters[at])
-  prove are_chained(held_up, @requests, @spans, at) by {
-    prove every waiter in @waiters[at] { is_chained(@requests, @spans, waiter, at) } by {
-      extend_chain(@requests, @spans, waiter, at, at)
-    }
-  }
-
   if held_up.is_empty() or not @is_behind_any(at, held_up) { return held_up }
   if @passed.is_empty() { @passed = @through_locks() }
   while @ahead.size <= at { @place_next() }
@@ -475,8 +447,6 @@ fn Waits.place_next(edit self) {
   }
 
   for earlier in 0..at {
-    invariant are_rivals(ahead, @requests, at)
-
     if @is_behind(at, earlier, passed) { ahead.add(earlier) }
   }
 
