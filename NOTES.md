@@ -24,7 +24,8 @@ None.
 13. While my locks are passed, other processes see no change in them, even for an instant.
 14. A pass moves all of the bytes that it should or, if it fails, none. It changes no third
     descriptor's locks.
-15. Untrusted code that I give only descriptors that read can never change a file.
+15. Untrusted code that I give only descriptors that read can never change a file. Giving it a
+    refusal or a list counts as giving it the descriptors inside.
 16. README.md's samples work in a new importer that grants just what README.md says to.
 17. If a delivery reports a failure, trying it again doesn't store the message twice, unless I was
     warned that it may still be there.

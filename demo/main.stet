@@ -60,6 +60,10 @@ fn try_to_deliver(name: Str, message: [u8], edit opened: List<Descriptor>) -> Bo
 // If the message can't be stored, any part that was written is cut off again. That takes a spare
 // descriptor of the same file, since one whose sync has failed can't change it.
 fn append(mailbox: Descriptor, spare: Descriptor, message: [u8]) {
+  claim if mailbox != spare {
+    succeeds == (Locks.write(mailbox) returned _ and Locks.sync(mailbox) returned _)
+  }
+
   end = Offset(Locks.size(mailbox))
   {
     Locks.write(mailbox, end, message)
