@@ -78,3 +78,19 @@ test "the agent warns if the disk won't let it take the message out" {
     expect outcome.exit_code == 1 and outcome.stderr.contains("the message may still be there")
   })
 }
+
+test "an empty message adds nothing, though it makes a mailbox that's missing" {
+  before = each("Old", "")
+  with_mailbox(before, () => {
+    expect run_command("ann", input: "") == CommandResult {}
+    expect read_file("mail/ann") == before
+  })
+}
+
+test "a name outside the folder, or in a folder that's missing, gets no mailbox" {
+  name = each("../ann", "box/ann")
+  with_mailbox("", () => {
+    expect run_command(name, input: "New").exit_code == 1
+    expect main_host().edit_disk(disk => disk.files.is_empty())
+  })
+}

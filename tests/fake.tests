@@ -1,5 +1,5 @@
-// The fake has to cope with as many files as an importer's test may want.
-import recordlocks { FileKey, Files, Locks, whole_file }
+// What only the fake does. It has to cope with as many files as an importer's test may want.
+import recordlocks { Error, FileKey, Files, Locks, Range, whole_file }
 
 with recordlocks
 
@@ -43,4 +43,15 @@ test "an inode's number is used again once it has no name and no descriptor, and
   if is_closed_first { Files.add_hard_link("second", "alias") } else { Locks.close(inbox) }
   expect Locks.open("third", :create).file == inbox.file
   expect Locks.open("fourth", :create).file != inbox.file
+}
+
+test "the largest size limits a file's contents, and not its locks" {
+  Files.max_file_size = 8
+  inbox = Locks.open("inbox", :create)
+  too_large = Error { name: "inbox", reason: :system(:too_large) }
+  expect Locks.write(inbox, 3, "Hello") succeeds
+  expect Locks.write(inbox, 4, "Hello") fails too_large
+  expect Locks.resize(inbox, 9) fails too_large
+  expect Files.contents("inbox") == "\0\0\0Hello".bytes
+  expect Locks.lock(inbox, Range(100, 200), :exclusive) succeeds
 }

@@ -1,6 +1,7 @@
 import recordlocks { Descriptor, Error, Files, Locks, Range, wait_for_lock }
 import sim
 import tasks
+import ./waiting { first_ten, held_by }
 
 with recordlocks
 
@@ -165,4 +166,25 @@ test "a writer gets in among readers whose locks overlap in time" {
     },
     () => tasks.each_index(3, task => keep_reading(10ms * task)),
   )
+}
+
+fn lock_and_panic(descriptor: Descriptor) {
+  Locks.lock(descriptor, first_ten, :exclusive) catch _ { return }
+  panic("stops the task")
+}
+
+test "a task that's stopped keeps its locks, until other code finds its descriptor" {
+  sim.allow_panics(1)
+  (d, b) = (Locks.open("inbox", :create), Locks.open("inbox", :write))
+  expect tasks.isolated(() => lock_and_panic(d)) fails tasks.StopReport { .. }
+  expect not Files.lock_elsewhere("inbox", first_ten, :shared)
+  held = held_by([d], first_ten, :exclusive)
+  expect Locks.close(b) fails Error { name: "inbox", reason: :would_drop_locks(held) }
+
+  found = Locks.held(b)[0].holders[0]
+  expect found == d
+  Locks.unlock(found, first_ten)
+  Locks.hand_back(found)
+  expect Locks.close(b) succeeds
+  expect Files.open_count() == 0
 }

@@ -1,5 +1,5 @@
 // Who waits behind whom in a file's line.
-import recordlocks { Error, LockRequest, Locks, Range, wait_for_lock, whole_file }
+import recordlocks { Error, Files, LockRequest, Locks, Range, wait_for_lock, whole_file }
 import ./waiting { first_ten, held_by, refusal_of, waiting, while_waiting, writer }
 
 with recordlocks
@@ -140,5 +140,50 @@ test "a circle of three is listed in order, and the others go on waiting" {
     }) is none
 
     Locks.unlock(b, whole_file)
+  }) is none
+}
+
+test "a request on one file is in nobody's way on another" {
+  (a, w, x) = (writer(), writer(), Locks.open("other", :create))
+  Locks.lock(a, first_ten, :shared)
+  expect while_waiting(w, first_ten, :exclusive, rest: () => {
+    Locks.lock(x, first_ten, :exclusive)
+    expect Locks.line(x).is_empty()
+    Locks.unlock(x, first_ten)
+    Locks.close(x)
+    expect waiting(a) == [w]
+    Locks.unlock(a, first_ten)
+  }) is none
+
+  expect Locks.held(a) == held_by([w], first_ten, :exclusive)
+}
+
+test "a deadlock across two files isn't seen, and lasts until a limit" {
+  (a1, b1) = (writer(), writer())
+  (a2, b2) = (Locks.open("other", :create), Locks.open("other", :write))
+  for holder in [a1, b2] { Locks.lock(holder, first_ten, :exclusive) }
+  start = Clock.monotonic()
+  expect while_waiting(b1, first_ten, :exclusive, 5s, () => {
+    expect refusal_of(a2, first_ten, :exclusive, 1s) == :timed_out
+    expect Clock.monotonic() - start == 1s
+    expect waiting(a1) == [b1] and Locks.held(a1) == held_by([a1], first_ten, :exclusive)
+    Locks.unlock(a1, first_ten)
+  }) is none
+
+  expect Clock.monotonic() - start == 1s and Locks.held(b1) == held_by([b1], first_ten, :exclusive)
+}
+
+test "a line stays with its file when a new one takes the name" {
+  (a, w) = (writer(), writer())
+  Locks.lock(a, first_ten, :exclusive)
+  expect while_waiting(w, first_ten, :exclusive, rest: () => {
+    Files.add_file("inbox")
+    n = writer()
+    Locks.lock(n, first_ten, :exclusive)
+    expect Locks.line(n).is_empty() and waiting(a) == [w]
+
+    Locks.unlock(a, first_ten)
+    expect waiting(a).is_empty() and Locks.held(a) == held_by([w], first_ten, :exclusive)
+    expect Locks.held(n) == held_by([n], first_ten, :exclusive)
   }) is none
 }
