@@ -6,7 +6,7 @@ import recordlocks {
 }
 import system { Disk, FakeDisk, Fs }
 import unix { FileControl, FileInfo }
-import ./disk { mode_on_disk }
+import ./helpers/disks { mode_on_disk }
 
 with Fs, Disk, FileInfo, FileControl = FakeDisk.new()
 

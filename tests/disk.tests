@@ -3,22 +3,13 @@
 import file_details
 import grants
 import io
-import recordlocks {
-  DiskFiles, Error, Files, LockTable, Locks, Mode, Range, max_offset, whole_file,
-}
+import recordlocks { DiskFiles, Error, Files, LockTable, Locks, Range, max_offset, whole_file }
 import system { Disk, FakeDisk, Fs }
 import unix { FileControl, FileInfo }
-import ./worlds { Countdown, Faults, FlakyDisk }
+import ./helpers/disks { Countdown, Faults, FlakyDisk, mode_on_disk }
 
 with Fs, Disk, FileInfo, FileControl = FakeDisk.new()
 with Files = DiskFiles.new(grants.writable(".")), Locks = LockTable.new()
-
-// Finds the lock on a byte by what another process can get.
-pub fn mode_on_disk(byte: Int, name: Str = "inbox") -> Mode? {
-  outsider = io.open_to_write("./{name}", durable: false)
-  if Disk.lock(outsider.handle, byte, 1, :shared) is not :done { return :exclusive }
-  if Disk.lock(outsider.handle, byte, 1, :exclusive) is not :done { :shared } else { none }
-}
 
 test "hard and symbolic links lead to one lock record" {
   inbox = Locks.open("inbox", :create)

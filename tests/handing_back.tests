@@ -4,7 +4,8 @@ import grants
 import recordlocks { DiskFiles, Error, Files, HeldRange, LockTable, Locks, Range, whole_file }
 import system { Disk, FakeDisk, Fs }
 import unix { FileControl, FileInfo }
-import ./worlds { Countdown, DiskWorld, FakeWorld, Faults, FlakyDisk, World }
+import ./helpers/disks { Countdown, Faults, FlakyDisk }
+import ./helpers/worlds { DiskWorld, FakeWorld, World }
 
 with recordlocks
 with Fs, Disk, FileInfo, FileControl = FakeDisk.new(), Faults = Countdown {}

@@ -2,7 +2,8 @@
 import recordlocks { Descriptor, Error, Files, Locks, Range, Reason, whole_file }
 import sim
 import tasks
-import ./waiting { first_ten, held_by, refusal_of, waiting, while_waiting, writer }
+import ./helpers/locks { first_ten, held_by, writer }
+import ./helpers/waits { refusal_of, use_exact_clock, waiting, while_waiting }
 
 with recordlocks
 
@@ -37,6 +38,7 @@ fn wait_until_ended(w: Descriptor, ending: Ending) -> Reason? {
 }
 
 test "a reader behind a writer is served as soon as the writer's wait ends" {
+  use_exact_clock()
   (ending, reason) = each(
     (Ending.limit, some(Reason.timed_out)),
     (:cancel, :canceled),
@@ -67,6 +69,7 @@ test "a reader behind a writer is served as soon as the writer's wait ends" {
 }
 
 test "a wait that's canceled just as its turn comes gets nothing, and passes the turn on" {
+  use_exact_clock()
   (a, b, c) = (writer(), writer(), writer())
   Locks.lock(a, first_ten, :exclusive)
   _ = tasks.all(
@@ -91,6 +94,7 @@ test "a wait that's canceled just as its turn comes gets nothing, and passes the
 }
 
 test "the override keeps the others' places" {
+  use_exact_clock()
   (a, b, c) = (writer(), writer(), writer())
   Locks.lock(a, first_ten, :exclusive)
   expect while_waiting(b, first_ten, :exclusive, rest: () => {
@@ -105,6 +109,7 @@ test "the override keeps the others' places" {
 }
 
 test "if the system fails a lock when its turn comes, the next request is served" {
+  use_exact_clock()
   (a, b, c) = (writer(), writer(), writer())
   Locks.lock(a, first_ten, :exclusive)
   expect while_waiting(b, first_ten, :exclusive, rest: () => {
@@ -118,6 +123,7 @@ test "if the system fails a lock when its turn comes, the next request is served
 }
 
 test "a request doesn't keep its descriptor from being given up, which ends the wait at once" {
+  use_exact_clock()
   (b, c) = (writer(), writer())
   expect Files.lock_elsewhere("inbox", Range(0, 1), :exclusive)
   start = Clock.monotonic()
@@ -133,6 +139,7 @@ test "a request doesn't keep its descriptor from being given up, which ends the 
 }
 
 test "closing a file's only descriptor ends its wait" {
+  use_exact_clock()
   b = writer()
   expect Files.lock_elsewhere("inbox", whole_file, :exclusive)
   expect while_waiting(b, first_ten, :shared, rest: () => Locks.close(b)) == :closed
@@ -140,6 +147,7 @@ test "closing a file's only descriptor ends its wait" {
 }
 
 test "the bytes that an unlock released before it failed go to their waiter" {
+  use_exact_clock()
   (a, b) = (writer(), writer())
   for range in [first_ten, Range(20, 30)] { Locks.lock(a, range, :exclusive) }
   expect while_waiting(b, first_ten, :exclusive, rest: () => {

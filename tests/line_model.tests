@@ -7,12 +7,12 @@ import recordlocks {
   Descriptor, DiskFiles, Error, Files, LockRequest, LockTable, Locks, Mode, Range, Reason,
   whole_file,
 }
-import sim
 import system { Disk, FakeDisk, Fs }
 import tasks { Notify }
 import unix { FileControl, FileInfo }
-import ./waiting { refusal_of, settle }
-import ./worlds { Countdown, DiskWorld, FakeWorld, Faults, World }
+import ./helpers/disks { Countdown, Faults }
+import ./helpers/waits { refusal_of, settle, use_exact_clock }
+import ./helpers/worlds { DiskWorld, FakeWorld, World }
 
 with Fs, Disk, FileInfo, FileControl = FakeDisk.new(),
   Faults = Countdown {},
@@ -304,7 +304,7 @@ fn Model.drain(edit self) {
 }
 
 fn follow<W: World>(take world: W, steps: [Step]) {
-  sim.set_max_delay(0ms)
+  use_exact_clock()
   world.add_file("inbox", "")
   world.add_hard_link("inbox", "alias")
   given = Notify.new()

@@ -9,7 +9,8 @@ import recordlocks {
 }
 import system { Disk, FakeDisk, Fs, FsError }
 import unix { FileControl, FileInfo }
-import ./worlds { Countdown, DiskWorld, FakeWorld, Faults, FlakyDisk, World }
+import ./helpers/disks { Countdown, Faults, FlakyDisk }
+import ./helpers/worlds { DiskWorld, FakeWorld, World }
 
 with Fs, Disk, FileInfo, FileControl = FakeDisk.new(), Faults = Countdown {}
 

@@ -3,8 +3,9 @@ import grants
 import recordlocks { Descriptor, DiskFiles, Error, Files, LockTable, Locks, Range, whole_file }
 import system { Disk, FakeDisk, Fs }
 import unix { FileControl, FileInfo }
-import ./waiting { first_ten, held_by, writer }
-import ./worlds { Countdown, DiskWorld, FakeWorld, Faults, FlakyDisk, World }
+import ./helpers/disks { Countdown, Faults, FlakyDisk }
+import ./helpers/locks { first_ten, held_by, writer }
+import ./helpers/worlds { DiskWorld, FakeWorld, World }
 
 with recordlocks
 with Fs, Disk, FileInfo, FileControl = FakeDisk.new(), Faults = Countdown {}

@@ -3,12 +3,11 @@ import grants
 import recordlocks { DiskFiles, Error, Files, LockTable, Locks, Range, whole_file }
 import system { Disk, FakeDisk, Fs }
 import unix { FileControl, FileInfo }
-import ./waiting { first_ten, held_by, waiting, while_waiting, writer }
+import ./helpers/locks { byte, first_ten, held_by, writer }
+import ./helpers/waits { use_exact_clock, waiting, while_waiting }
 
 with recordlocks
 with Fs, Disk, FileInfo, FileControl = FakeDisk.new()
-
-fn byte(at: Int) -> Range { Range(at, at + 1) }
 
 fn goes_on_as_a_writer() {
   (w, b, r) = (writer(), writer(), Locks.open("inbox", :read))
@@ -26,6 +25,7 @@ fn goes_on_as_a_writer() {
 }
 
 test "a reader goes on as a writer, ahead of one that's waiting" {
+  use_exact_clock()
   goes_on_as_a_writer()
   with Files = DiskFiles.new(grants.writable(".")), Locks = LockTable.new() {
     goes_on_as_a_writer()
@@ -33,6 +33,7 @@ test "a reader goes on as a writer, ahead of one that's waiting" {
 }
 
 test "a receiver that's waiting for the bytes is served, in the mode that it asked for" {
+  use_exact_clock()
   (a, w, b) = (writer(), writer(), writer())
   mode = each(recordlocks.Mode.all)
   Locks.lock(a, first_ten, :exclusive)
@@ -48,6 +49,7 @@ test "a receiver that's waiting for the bytes is served, in the mode that it ask
 }
 
 test "a receiver keeps what it was passed when its wait fails" {
+  use_exact_clock()
   (a, b) = (writer(), writer())
   Locks.lock(a, first_ten, :exclusive)
   expect while_waiting(b, first_ten, :exclusive, 1s, () => Locks.pass(a, b, byte(0))) == :timed_out
@@ -55,6 +57,7 @@ test "a receiver keeps what it was passed when its wait fails" {
 }
 
 test "a giver's request stays its own, and no longer goes ahead" {
+  use_exact_clock()
   (a, b, c, w) = (writer(), writer(), writer(), writer())
   for reader in [a, c] { Locks.lock(reader, first_ten, :shared) }
   expect while_waiting(w, first_ten, :exclusive, rest: () => {
@@ -70,6 +73,7 @@ test "a giver's request stays its own, and no longer goes ahead" {
 }
 
 test "a pass can make a third descriptor's request go ahead" {
+  use_exact_clock()
   (a, b, c, w) = (writer(), writer(), writer(), writer())
   Locks.lock(a, byte(0), :exclusive)
   Locks.lock(c, byte(20), :exclusive)
@@ -90,6 +94,7 @@ test "a pass can make a third descriptor's request go ahead" {
 }
 
 test "a pass that would complete a circle is refused, and any other isn't" {
+  use_exact_clock()
   (a, b, c) = (writer(), writer(), writer())
   Locks.lock(a, first_ten, :exclusive)
   Locks.lock(c, byte(20), :exclusive)
@@ -110,6 +115,7 @@ test "a pass that would complete a circle is refused, and any other isn't" {
 }
 
 test "a giver that's upgrading can't pass its share to one that's waiting for it" {
+  use_exact_clock()
   (a, b, c) = (writer(), writer(), writer())
   for reader in [a, c] { Locks.lock(reader, byte(0), :shared) }
   Locks.lock(a, byte(20), :exclusive)
@@ -126,6 +132,7 @@ test "a giver that's upgrading can't pass its share to one that's waiting for it
 }
 
 test "a reader is told that it only reads, even if the pass would complete a circle" {
+  use_exact_clock()
   (a, c, r) = (writer(), writer(), Locks.open("inbox", :read))
   for (holder, at) in [(a, 0), (c, 20)] { Locks.lock(holder, byte(at), :exclusive) }
   expect while_waiting(r, byte(20), :shared, 1s, () => {

@@ -1,7 +1,8 @@
 import recordlocks { Descriptor, Error, Files, Locks, Range, wait_for_lock }
 import sim
 import tasks
-import ./waiting { first_ten, held_by }
+import ./helpers/locks { first_ten, held_by }
+import ./helpers/waits { use_exact_clock }
 
 with recordlocks
 
@@ -156,7 +157,7 @@ fn keep_reading(start: Duration) {
 }
 
 test "a writer gets in among readers whose locks overlap in time" {
-  sim.set_max_delay(0ms)
+  use_exact_clock()
   writer = Locks.open("inbox", :create)
   _ = tasks.all(
     () => {

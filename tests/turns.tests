@@ -1,12 +1,12 @@
 // Who waits behind whom in a file's line.
 import recordlocks { Error, Files, LockRequest, Locks, Range, wait_for_lock, whole_file }
-import ./waiting { first_ten, held_by, refusal_of, waiting, while_waiting, writer }
+import ./helpers/locks { byte, first_ten, held_by, writer }
+import ./helpers/waits { refusal_of, use_exact_clock, waiting, while_waiting }
 
 with recordlocks
 
-fn byte(at: Int) -> Range { Range(at, at + 1) }
-
 test "neither a reader nor a plain lock gets past a waiting writer" {
+  use_exact_clock()
   (a, w, r, c) = (writer(), writer(), writer(), writer())
   Locks.lock(a, first_ten, :shared)
   expect while_waiting(w, first_ten, :exclusive, rest: () => {
@@ -31,6 +31,7 @@ test "neither a reader nor a plain lock gets past a waiting writer" {
 }
 
 test "a plain lock can't slip in between an unlock and the waiters' turns" {
+  use_exact_clock()
   (a, b, c) = (writer(), writer(), writer())
   Locks.lock(a, first_ten, :exclusive)
   expect while_waiting(b, byte(1), :shared, rest: () => {
@@ -48,6 +49,7 @@ test "a plain lock can't slip in between an unlock and the waiters' turns" {
 }
 
 test "an upgrade goes ahead of those that are waiting for its descriptor" {
+  use_exact_clock()
   (a, w, r) = (writer(), writer(), writer())
   Locks.lock(a, first_ten, :shared)
   expect while_waiting(w, first_ten, :exclusive, rest: () => {
@@ -68,6 +70,7 @@ test "an upgrade goes ahead of those that are waiting for its descriptor" {
 }
 
 test "an upgrade that lets go of its shared lock no longer goes ahead" {
+  use_exact_clock()
   (a, b, w) = (writer(), writer(), writer())
   for reader in [a, b] { Locks.lock(reader, first_ten, :shared) }
   expect while_waiting(w, first_ten, :exclusive, rest: () => {
@@ -83,6 +86,7 @@ test "an upgrade that lets go of its shared lock no longer goes ahead" {
 }
 
 test "a new request can make an older one go ahead" {
+  use_exact_clock()
   (w, x, y) = (writer(), writer(), writer())
   Locks.lock(x, byte(0), :exclusive)
   Locks.lock(y, byte(20), :exclusive)
@@ -102,6 +106,7 @@ test "a new request can make an older one go ahead" {
 }
 
 test "a request that has gone ahead of another isn't waiting for what that one is" {
+  use_exact_clock()
   (w, x, y, z) = (writer(), writer(), writer(), writer())
   for (holder, at) in [(x, 0), (y, 1), (z, 10)] { Locks.lock(holder, byte(at), :exclusive) }
   expect while_waiting(w, first_ten, :exclusive, 1s, () => {
@@ -114,6 +119,7 @@ test "a request that has gone ahead of another isn't waiting for what that one i
 }
 
 test "the second of two readers that upgrade is told of the deadlock" {
+  use_exact_clock()
   (a, b) = (writer(), writer())
   for reader in [a, b] { Locks.lock(reader, first_ten, :shared) }
   expect while_waiting(a, first_ten, :exclusive, rest: () => {
@@ -127,6 +133,7 @@ test "the second of two readers that upgrade is told of the deadlock" {
 }
 
 test "a circle of three is listed in order, and the others go on waiting" {
+  use_exact_clock()
   (a, b, c) = (writer(), writer(), writer())
   for at, holder in [a, b, c] { Locks.lock(holder, byte(at), :exclusive) }
   expect while_waiting(a, byte(1), :exclusive, rest: () => {
@@ -144,6 +151,7 @@ test "a circle of three is listed in order, and the others go on waiting" {
 }
 
 test "a request on one file is in nobody's way on another" {
+  use_exact_clock()
   (a, w, x) = (writer(), writer(), Locks.open("other", :create))
   Locks.lock(a, first_ten, :shared)
   expect while_waiting(w, first_ten, :exclusive, rest: () => {
@@ -159,6 +167,7 @@ test "a request on one file is in nobody's way on another" {
 }
 
 test "a deadlock across two files isn't seen, and lasts until a limit" {
+  use_exact_clock()
   (a1, b1) = (writer(), writer())
   (a2, b2) = (Locks.open("other", :create), Locks.open("other", :write))
   for holder in [a1, b2] { Locks.lock(holder, first_ten, :exclusive) }
@@ -174,6 +183,7 @@ test "a deadlock across two files isn't seen, and lasts until a limit" {
 }
 
 test "a line stays with its file when a new one takes the name" {
+  use_exact_clock()
   (a, w) = (writer(), writer())
   Locks.lock(a, first_ten, :exclusive)
   expect while_waiting(w, first_ten, :exclusive, rest: () => {

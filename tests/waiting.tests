@@ -1,65 +1,12 @@
-import recordlocks {
-  Descriptor, Error, Files, HeldRange, LockRequest, Locks, Mode, Range, Reason, wait_for_lock,
-  whole_file,
-}
-import sim
+import recordlocks { Error, Files, LockRequest, Locks, Range, whole_file }
 import tasks
+import ./helpers/locks { first_ten, held_by, writer }
+import ./helpers/waits { refusal_of, use_exact_clock, waiting, while_waiting }
 
 with recordlocks
 
-// Opens "inbox" for writing. From here on, only a sleep moves the clock.
-pub fn writer() -> Descriptor {
-  sim.set_max_delay(0ms)
-  Locks.open("inbox", :create)
-}
-
-// Lets the other tasks run until they're all waiting, and takes no time.
-pub fn settle() {
-  for _ in 0..10 { _ = tasks.sleep(0s) }
-}
-
-// Waits for a lock, and returns why that failed.
-pub fn refusal_of(
-  descriptor: Descriptor,
-  range: Range,
-  mode: Mode,
-  limit: Duration = forever,
-) -> Reason? {
-  wait_for_lock(descriptor, range, mode, limit) catch error { return error.reason }
-  none
-}
-
-// Runs `rest` while the descriptor waits in a task of its own. Returns why that wait failed.
-pub fn while_waiting(
-  descriptor: Descriptor,
-  range: Range,
-  mode: Mode,
-  limit: Duration = forever,
-  rest: fn() fails Error,
-) -> Reason? {
-  (_, refusal) = tasks.all(
-    () => {
-      settle()
-      rest()
-    },
-    () => refusal_of(descriptor, range, mode, limit),
-  )
-
-  refusal
-}
-
-pub fn waiting(descriptor: Descriptor) -> List<Descriptor> {
-  settle()
-  Locks.line(descriptor).map(request => request.descriptor)
-}
-
-pub fn held_by(holders: List<Descriptor>, range: Range, mode: Mode) -> List<HeldRange> {
-  [HeldRange { range, mode, holders }]
-}
-
-pub const first_ten = Range(0, 10)
-
 test "a wait gets nothing until all of its bytes are free, and then gets them at once" {
+  use_exact_clock()
   a = writer()
   Locks.lock(a, Range(0, 100), :exclusive)
   Files.add_hard_link("inbox", "alias")
@@ -79,6 +26,7 @@ test "a wait gets nothing until all of its bytes are free, and then gets them at
 }
 
 test "a wait is served within a tenth of a second of another process's unlock, without spinning" {
+  use_exact_clock()
   b = writer()
   expect Files.lock_elsewhere("inbox", whole_file, :exclusive)
   hold = each(1ms, 51ms, 2s)
@@ -94,6 +42,7 @@ test "a wait is served within a tenth of a second of another process's unlock, w
 }
 
 test "a wait gives up at its limit, and keeps what it had" {
+  use_exact_clock()
   (a, b) = (writer(), writer())
   Locks.lock(b, first_ten, :shared)
   if each(true, false) {
@@ -110,6 +59,7 @@ test "a wait gives up at its limit, and keeps what it had" {
 }
 
 test "a limit of zero tries once" {
+  use_exact_clock()
   b = writer()
   expect Files.lock_elsewhere("inbox", Range(0, 1), :exclusive)
   expect refusal_of(b, first_ten, :shared, 0s) == :timed_out and Files.lock.calls.size == 1
@@ -117,6 +67,7 @@ test "a limit of zero tries once" {
 }
 
 test "a wait whose way clears just before its limit is served" {
+  use_exact_clock()
   b = writer()
   expect Files.lock_elsewhere("inbox", whole_file, :exclusive)
   expect while_waiting(b, first_ten, :exclusive, 70ms, () => {
@@ -126,6 +77,7 @@ test "a wait whose way clears just before its limit is served" {
 }
 
 test "any other failure of a plain lock ends a wait at once" {
+  use_exact_clock()
   a = writer()
   Locks.lock(a, first_ten, :exclusive)
   (reader, closed, start) = (Locks.open("inbox", :read), writer(), Clock.monotonic())
@@ -138,6 +90,7 @@ test "any other failure of a plain lock ends a wait at once" {
 }
 
 test "a task that's past its deadline gets no lock, even a free one" {
+  use_exact_clock()
   a = writer()
   tasks.limit_waits(1s, () => {
     _ = tasks.sleep(2s)
@@ -148,6 +101,7 @@ test "a task that's past its deadline gets no lock, even a free one" {
 }
 
 test "a reader that waits is told so, even if it asks for an exclusive lock" {
+  use_exact_clock()
   (a, reader) = (writer(), Locks.open("inbox", :read))
   Locks.lock(a, first_ten, :exclusive)
   expect while_waiting(reader, first_ten, :shared, 1s, () => {
@@ -156,6 +110,7 @@ test "a reader that waits is told so, even if it asks for an exclusive lock" {
 }
 
 test "a descriptor that waits can't ask for another lock, but its other calls work" {
+  use_exact_clock()
   (a, b) = (writer(), writer())
   Locks.lock(a, first_ten, :exclusive)
   Locks.lock(b, Range(20, 30), :exclusive)
