@@ -2,20 +2,29 @@
 // test/transcripts.py replays the same ones on a real disk, so the three can't drift apart.
 //
 // A line is a call and its answer, or a `$` and what another program does to the folder.
-import file_details
-import recordlocks { FakeFiles }
 import system { Disk, FakeDisk, Fs }
 import unix { FileControl, FileInfo }
+import /tests/helpers/disks { Setup, on_disk }
+import /tests/helpers/worlds { DiskWorld, FakeWorld, World }
 
 const transcripts = embed "transcripts/"
 
-fn replay_each(run_outside: fn([Text]) fails io.Error) {
+fn run_outside<W: World>(world: W, command: [Text]) {
+  match command {
+    ["mkdir", name] => world.add_folder(name)
+    ["rm", name] => world.remove(name)
+    ["ln", from, to] | ["ln", "-f", from, to] => world.add_hard_link(from, to)
+    else => panic("no such command")
+  }
+}
+
+fn replay_each<W: World>(world: W) {
   (_, transcript) = transcripts[each(0..transcripts.size)]
   var descriptors = Map<Text, Descriptor>()
   for line in transcript.utf8_lossy().lines() {
     if line.is_blank() or line.starts_with("#") { continue }
     if line.strip_prefix("$") is some(command) {
-      run_outside(words_of(command))
+      run_outside(world, words_of(command))
     } else {
       (call, _) = line.cut_text(" => ")
       expect "{call} => {answer_to(words_of(call), edit descriptors)}" == line
@@ -23,29 +32,9 @@ fn replay_each(run_outside: fn([Text]) fails io.Error) {
   }
 }
 
-test "the fake gives each transcript's answers" {
-  with Files = FakeFiles.new(), Locks = LockTable.new() {
-    replay_each(words => match words {
-      ["mkdir", name] => Files.add_folder(name)
-      ["rm", name] => Files.remove(name)
-      ["ln", from, to] | ["ln", "-f", from, to] => Files.add_hard_link(from, to)
-      else => panic("no such command")
-    })
-  }
-}
+test "the fake gives each transcript's answers" with recordlocks { replay_each(FakeWorld {}) }
 
 test "DiskFiles gives each transcript's answers"
     with Fs, Disk, FileInfo, FileControl = FakeDisk.new() {
-  with Files = DiskFiles.new(grants.writable(".")), Locks = LockTable.new() {
-    replay_each(words => match words {
-      ["mkdir", name] => io.make_folders("./{name}")
-      ["rm", name] => io.remove("./{name}")
-      ["ln", from, to] => file_details.make_hard_link("./{from}", "./{to}")
-      ["ln", "-f", from, to] => {
-        io.remove("./{to}")
-        file_details.make_hard_link("./{from}", "./{to}")
-      }
-      else => panic("no such command")
-    })
-  }
+  with Setup = on_disk() { replay_each(DiskWorld {}) }
 }

@@ -1,14 +1,12 @@
 // Each test runs on the package's fake and on DiskFiles, so that the two can't drift apart.
-import grants
-import io
-import recordlocks {
-  DiskFiles, Error, FakeFiles, Files, LockTable, Locks, Mode, Range, max_offset, whole_file,
-}
+import recordlocks { Error, Locks, Range, max_offset, whole_file }
 import system { Disk, FakeDisk, Fs }
 import unix { FileControl, FileInfo }
-import ./helpers/disks { mode_on_disk }
+import ./helpers/disks { Countdown, Faults, FlakyDisk, Setup, on_disk }
+import ./helpers/worlds { DiskWorld, FakeWorld, World }
 
-with Fs, Disk, FileInfo, FileControl = FakeDisk.new()
+with recordlocks
+with Fs, Disk, FileInfo, FileControl = FakeDisk.new(), Faults = Countdown {}
 
 fn writes_and_reads() {
   inbox = Locks.open("inbox", :create)
@@ -24,6 +22,11 @@ fn writes_and_reads() {
   Locks.resize(inbox, 3)
   Locks.resize(inbox, 4)
   expect Locks.read(reader, whole_file) == "\0\0h\0".bytes
+}
+
+test "what's written through one descriptor is read through another" {
+  writes_and_reads()
+  with Setup = on_disk() { writes_and_reads() }
 }
 
 fn refuses_what_it_must() {
@@ -43,7 +46,12 @@ fn refuses_what_it_must() {
   expect Locks.size(reader) == 0
 }
 
-fn keeps_its_locks(system_mode: fn(Int) -> Mode? fails io.Error) {
+test "a closed or read-only descriptor can't change a file" {
+  refuses_what_it_must()
+  with Setup = on_disk() { refuses_what_it_must() }
+}
+
+fn keeps_its_locks<W: World>(take world: W) {
   writer = Locks.open("inbox", :create)
   reader = Locks.open("inbox", :read)
   Locks.lock(writer, Range(0, 2), :exclusive)
@@ -58,25 +66,21 @@ fn keeps_its_locks(system_mode: fn(Int) -> Mode? fails io.Error) {
   }
 
   expect Locks.held(writer) == before
-  expect [0, 1, 2, 3, 4].map(system_mode) == [:exclusive, :exclusive, none, :shared, none]
+  expect [0, 1, 2, 3, 4].map(byte => world.mode_at("inbox", byte))
+    == [:exclusive, :exclusive, none, :shared, none]
 }
 
 test "working on the contents leaves the locks alone" {
-  with Files = FakeFiles.new(), Locks = LockTable.new() {
-    keeps_its_locks(byte => Files.mode_at("inbox", byte))
-  }
-
-  with Files = DiskFiles.new(grants.writable(".")), Locks = LockTable.new() {
-    keeps_its_locks(byte => mode_on_disk(byte))
-  }
+  keeps_its_locks(FakeWorld {})
+  with Setup = on_disk() { keeps_its_locks(DiskWorld {}) }
 }
 
-fn gives_up_after_a_failed_sync(fail_next_sync: fn()) {
+fn gives_up_after_a_failed_sync<W: World>(take world: W) {
   inbox = Locks.open("inbox", :create)
   spare = Locks.open("inbox", :write)
   Locks.lock(inbox, whole_file, :exclusive)
   Locks.write(inbox, 0, "hello")
-  fail_next_sync()
+  world.fail_next(0, false)
   failure = Error { name: "inbox", reason: :system(:other) }
   for _ in 0..2 { expect Locks.sync(inbox) fails failure }
   expect Locks.write(inbox, 0, "x") fails failure
@@ -94,29 +98,12 @@ fn gives_up_after_a_failed_sync(fail_next_sync: fn()) {
 }
 
 test "after a failed sync, only another descriptor can change the file" {
-  with Files = FakeFiles.new(), Locks = LockTable.new() {
-    gives_up_after_a_failed_sync(() => Files.fail_next(:other))
-  }
-
-  with Files = DiskFiles.new(grants.writable(".")), Locks = LockTable.new() {
-    gives_up_after_a_failed_sync(() => { Fs.failing_syncs = 1 })
-  }
-}
-
-test "what's written through one descriptor is read through another" {
-  with Files = FakeFiles.new(), Locks = LockTable.new() { writes_and_reads() }
-  with Files = DiskFiles.new(grants.writable(".")), Locks = LockTable.new() { writes_and_reads() }
-}
-
-test "a closed or read-only descriptor can't change a file" {
-  with Files = FakeFiles.new(), Locks = LockTable.new() { refuses_what_it_must() }
-  with Files = DiskFiles.new(grants.writable(".")), Locks = LockTable.new() {
-    refuses_what_it_must()
-  }
+  gives_up_after_a_failed_sync(FakeWorld {})
+  with Disk = FlakyDisk {}, Setup = on_disk() { gives_up_after_a_failed_sync(DiskWorld {}) }
 }
 
 test "a failing disk is reported" {
-  with Files = DiskFiles.new(grants.writable(".")), Locks = LockTable.new() {
+  with Setup = on_disk() {
     inbox = Locks.open("inbox", :create)
     Locks.write(inbox, 0, "x")
     if each(true, false) { Disk.size.answer_next(:failed(:other)) } else { Fs.failing_calls = [0] }

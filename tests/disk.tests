@@ -1,15 +1,14 @@
 // DiskFiles, on std's fake disk. Another process is played by a handle that the package doesn't
 // know of.
 import file_details
-import grants
 import io
-import recordlocks { DiskFiles, Error, Files, LockTable, Locks, Range, max_offset, whole_file }
+import recordlocks { Error, LockTable, Locks, Range, max_offset, whole_file }
 import system { Disk, FakeDisk, Fs }
 import unix { FileControl, FileInfo }
-import ./helpers/disks { Countdown, Faults, FlakyDisk, mode_on_disk }
+import ./helpers/disks { Countdown, Faults, FlakyDisk, Setup, mode_on_disk, on_disk }
 
 with Fs, Disk, FileInfo, FileControl = FakeDisk.new()
-with Files = DiskFiles.new(grants.writable(".")), Locks = LockTable.new()
+with Setup = on_disk()
 
 test "hard and symbolic links lead to one lock record" {
   inbox = Locks.open("inbox", :create)
@@ -75,10 +74,7 @@ test "if the reader can't let go, it keeps its locks until they're released" {
 }
 
 test "an outage while a writer takes over leaves nothing locked after an unlock" {
-  with Faults = Countdown {},
-      Disk = FlakyDisk {},
-      Files = DiskFiles.new(grants.writable(".")),
-      Locks = LockTable.new() {
+  with Faults = Countdown {}, Disk = FlakyDisk {}, Setup = on_disk() {
     writer = Locks.open("inbox", :create)
     reader = Locks.open("inbox", :read)
     Locks.lock(reader, Range(0, 1), :shared)

@@ -1,10 +1,9 @@
 // Each test runs on the package's fake, which has to put off every close of a locked file, and on
 // DiskFiles, which only puts off the carrier's.
-import grants
-import recordlocks { DiskFiles, Error, Files, HeldRange, LockTable, Locks, Range, whole_file }
+import recordlocks { Error, Files, HeldRange, Locks, Range, whole_file }
 import system { Disk, FakeDisk, Fs }
 import unix { FileControl, FileInfo }
-import ./helpers/disks { Countdown, Faults, FlakyDisk }
+import ./helpers/disks { Countdown, Faults, FlakyDisk, Setup, on_disk }
 import ./helpers/worlds { DiskWorld, FakeWorld, World }
 
 with recordlocks
@@ -31,9 +30,7 @@ fn keeps_the_lock<W: World>(take world: W) {
 
 test "handing back a hard link keeps another descriptor's lock" {
   keeps_the_lock(FakeWorld {})
-  with Files = DiskFiles.new(grants.writable(".")), Locks = LockTable.new() {
-    keeps_the_lock(DiskWorld {})
-  }
+  with Setup = on_disk() { keeps_the_lock(DiskWorld {}) }
 }
 
 test "a descriptor that holds a lock can't be handed back" {
@@ -81,9 +78,7 @@ fn closes_all_by_the_override<W: World>(take world: W) {
 
 test "the override closes what was handed back" {
   closes_all_by_the_override(FakeWorld {})
-  with Files = DiskFiles.new(grants.writable(".")), Locks = LockTable.new() {
-    closes_all_by_the_override(DiskWorld {})
-  }
+  with Setup = on_disk() { closes_all_by_the_override(DiskWorld {}) }
 }
 
 // The first lock is taken through the descriptor that's handed back, so a disk puts its close off
@@ -112,7 +107,7 @@ fn hides_a_failed_close<W: World>(take world: W, is_forced: Bool, own_calls: Siz
 test "nobody is told if a close that was put off fails" {
   is_forced = each(true, false)
   hides_a_failed_close(FakeWorld {}, is_forced, own_calls: 1)
-  with Disk = FlakyDisk {}, Files = DiskFiles.new(grants.writable(".")), Locks = LockTable.new() {
+  with Disk = FlakyDisk {}, Setup = on_disk() {
     hides_a_failed_close(DiskWorld {}, is_forced, own_calls: if is_forced { 2 } else { 1 })
   }
 }
@@ -150,7 +145,7 @@ fn reports_a_failed_sync<W: World>(take world: W, is_first_to_lock: Bool) {
 test "a failed sync is reported, and isn't passed on to a later descriptor" {
   is_first_to_lock = each(true, false)
   reports_a_failed_sync(FakeWorld {}, is_first_to_lock)
-  with Disk = FlakyDisk {}, Files = DiskFiles.new(grants.writable(".")), Locks = LockTable.new() {
+  with Disk = FlakyDisk {}, Setup = on_disk() {
     reports_a_failed_sync(DiskWorld {}, is_first_to_lock)
   }
 }
@@ -194,9 +189,7 @@ fn opens_what_has_the_name_now<W: World>(take world: W, is_replaced: Bool) {
 test "a later open reaches the file that the name leads to now" {
   is_replaced = each(true, false)
   opens_what_has_the_name_now(FakeWorld {}, is_replaced)
-  with Files = DiskFiles.new(grants.writable(".")), Locks = LockTable.new() {
-    opens_what_has_the_name_now(DiskWorld {}, is_replaced)
-  }
+  with Setup = on_disk() { opens_what_has_the_name_now(DiskWorld {}, is_replaced) }
 }
 
 fn gives_the_access_asked_for() {
@@ -212,7 +205,5 @@ fn gives_the_access_asked_for() {
 
 test "a later open has just the access that was asked for" {
   gives_the_access_asked_for()
-  with Files = DiskFiles.new(grants.writable(".")), Locks = LockTable.new() {
-    gives_the_access_asked_for()
-  }
+  with Setup = on_disk() { gives_the_access_asked_for() }
 }

@@ -1,16 +1,12 @@
 // Runs generated locks and waits on the package and on a model of one file, which keeps single
 // bytes and is written from the rules alone. After each step it compares the answers, the line, the
 // record and what the system holds. model.tests covers names, contents and failures.
-import grants
 import random
-import recordlocks {
-  Descriptor, DiskFiles, Error, Files, LockRequest, LockTable, Locks, Mode, Range, Reason,
-  whole_file,
-}
+import recordlocks { Descriptor, Error, LockRequest, Locks, Mode, Range, Reason }
 import system { Disk, FakeDisk, Fs }
 import tasks { Notify }
 import unix { FileControl, FileInfo }
-import ./helpers/disks { Countdown, Faults }
+import ./helpers/disks { Countdown, Faults, Setup, on_disk }
 import ./helpers/waits { refusal_of, settle, use_exact_clock }
 import ./helpers/worlds { DiskWorld, FakeWorld, World }
 
@@ -359,7 +355,5 @@ test "the line agrees with the model on the fake, over a long walk" (seed: Int) 
 }
 
 test "the line agrees with the model on a disk, over a long walk" (seed: Int) {
-  with Files = DiskFiles.new(grants.writable(".")), Locks = LockTable.new() {
-    follow(DiskWorld {}, long_walk(seed))
-  }
+  with Setup = on_disk() { follow(DiskWorld {}, long_walk(seed)) }
 }

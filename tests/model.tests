@@ -1,15 +1,11 @@
 // Runs generated calls on the package and on a list of single locked bytes. After each call it
 // compares the answer, the lock records, the contents, and the locks and descriptors that the
 // system really has.
-import grants
 import random
-import recordlocks {
-  Access, Descriptor, DiskFiles, Error, Files, HeldRange, LockTable, Locks, Mode, Range, Reason,
-  whole_file,
-}
+import recordlocks { Access, Descriptor, Error, HeldRange, Locks, Mode, Range, Reason, whole_file }
 import system { Disk, FakeDisk, Fs, FsError }
 import unix { FileControl, FileInfo }
-import ./helpers/disks { Countdown, Faults, FlakyDisk }
+import ./helpers/disks { Countdown, Faults, FlakyDisk, Setup, on_disk }
 import ./helpers/worlds { DiskWorld, FakeWorld, World }
 
 with Fs, Disk, FileInfo, FileControl = FakeDisk.new(), Faults = Countdown {}
@@ -459,9 +455,7 @@ test "the package agrees with the model on its fake" (steps: List<Step>) with re
 }
 
 test "the package agrees with the model on a disk" (steps: List<Step>) {
-  with Disk = FlakyDisk {}, Files = DiskFiles.new(grants.writable(".")), Locks = LockTable.new() {
-    follow(DiskWorld {}, steps)
-  }
+  with Disk = FlakyDisk {}, Setup = on_disk() { follow(DiskWorld {}, steps) }
 }
 
 // Generated lists are short and spread evenly over the steps. They seldom have a reader hold
@@ -547,7 +541,5 @@ test "the package agrees with the model on its fake, over a long walk" (seed: In
 }
 
 test "the package agrees with the model on a disk, over a long walk" (seed: Int) {
-  with Disk = FlakyDisk {}, Files = DiskFiles.new(grants.writable(".")), Locks = LockTable.new() {
-    follow(DiskWorld {}, long_walk(seed))
-  }
+  with Disk = FlakyDisk {}, Setup = on_disk() { follow(DiskWorld {}, long_walk(seed)) }
 }

@@ -1,8 +1,12 @@
 // The package's fake has to open and refuse the same names as DiskFiles.
-import grants
-import recordlocks { Access, DiskFiles, Error, FakeFiles, Files, LockTable, Locks }
+import recordlocks { Access, Error, Locks }
 import system { Disk, FakeDisk, Fs }
 import unix { FileControl, FileInfo }
+import ./helpers/disks { Setup, on_disk }
+import ./helpers/worlds { DiskWorld, FakeWorld, World }
+
+with recordlocks
+with Fs, Disk, FileInfo, FileControl = FakeDisk.new()
 
 table Part | text: Str {
   file     | "inbox"
@@ -22,18 +26,14 @@ fn outcome_of(name: Str, access: Access) -> Text {
   "ok"
 }
 
-test "the fake opens and refuses the same names as a disk" (opens: List<(Parts, Access)>)
-    with Fs, Disk, FileInfo, FileControl = FakeDisk.new() {
-  calls = opens.map(((parts, access)) => (parts.map(part => part.text).join("/"), access))
-  on_fake = with Files = FakeFiles.new(), Locks = LockTable.new() {
-    for name in ["inbox", "archive/inbox"] { Files.add_file(name) }
-    calls.map(((name, access)) => outcome_of(name, access))
-  }
+fn outcomes_of<W: World>(world: W, opens: [(Parts, Access)]) -> List<Text> {
+  for name in ["inbox", "archive/inbox"] { world.add_file(name, "") }
+  opens.map(((parts, access)) => outcome_of(parts.map(part => part.text).join("/"), access))
+}
 
-  for name in ["inbox", "archive/inbox"] { Fs.files[name] = [] }
-  with Files = DiskFiles.new(grants.writable(".")), Locks = LockTable.new() {
-    expect calls.map(((name, access)) => outcome_of(name, access)) == on_fake
-  }
+test "the fake opens and refuses the same names as a disk" (opens: List<(Parts, Access)>) {
+  on_fake = outcomes_of(FakeWorld {}, opens)
+  with Setup = on_disk() { expect outcomes_of(DiskWorld {}, opens) == on_fake }
 }
 
 fn limits_the_size_of_a_name() {
@@ -43,10 +43,7 @@ fn limits_the_size_of_a_name() {
   }
 }
 
-test "the fake and a disk both refuse a name that's too long"
-    with Fs, Disk, FileInfo, FileControl = FakeDisk.new() {
-  with Files = FakeFiles.new(), Locks = LockTable.new() { limits_the_size_of_a_name() }
-  with Files = DiskFiles.new(grants.writable(".")), Locks = LockTable.new() {
-    limits_the_size_of_a_name()
-  }
+test "the fake and a disk both refuse a name that's too long" {
+  limits_the_size_of_a_name()
+  with Setup = on_disk() { limits_the_size_of_a_name() }
 }

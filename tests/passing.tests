@@ -1,9 +1,8 @@
 // Passing locks from one descriptor to another, while nobody is waiting.
-import grants
-import recordlocks { Descriptor, DiskFiles, Error, Files, LockTable, Locks, Range, whole_file }
+import recordlocks { Descriptor, Error, Files, Locks, Range, whole_file }
 import system { Disk, FakeDisk, Fs }
 import unix { FileControl, FileInfo }
-import ./helpers/disks { Countdown, Faults, FlakyDisk }
+import ./helpers/disks { Countdown, Faults, FlakyDisk, Setup, on_disk }
 import ./helpers/locks { first_ten, held_by, writer }
 import ./helpers/worlds { DiskWorld, FakeWorld, World }
 
@@ -35,9 +34,7 @@ fn passes_to_a_hard_link<W: World>(take world: W) {
 
 test "locks pass to a hard link, a part at a time, and outlast the giver" {
   passes_to_a_hard_link(FakeWorld {})
-  with Files = DiskFiles.new(grants.writable(".")), Locks = LockTable.new() {
-    passes_to_a_hard_link(DiskWorld {})
-  }
+  with Setup = on_disk() { passes_to_a_hard_link(DiskWorld {}) }
 }
 
 fn holds_shared_bytes_once<W: World>(take world: W) {
@@ -62,9 +59,7 @@ fn holds_shared_bytes_once<W: World>(take world: W) {
 
 test "bytes keep their modes, and those that the two shared are held once" {
   holds_shared_bytes_once(FakeWorld {})
-  with Files = DiskFiles.new(grants.writable(".")), Locks = LockTable.new() {
-    holds_shared_bytes_once(DiskWorld {})
-  }
+  with Setup = on_disk() { holds_shared_bytes_once(DiskWorld {}) }
 }
 
 test "a reader can only be given shared bytes" {
@@ -135,9 +130,7 @@ fn carries_on_after_a_failed_sync<W: World>(take world: W) {
 
 test "a writer whose sync has failed moves to a fresh descriptor, and lets nobody in" {
   carries_on_after_a_failed_sync(FakeWorld {})
-  with Disk = FlakyDisk {}, Files = DiskFiles.new(grants.writable(".")), Locks = LockTable.new() {
-    carries_on_after_a_failed_sync(DiskWorld {})
-  }
+  with Disk = FlakyDisk {}, Setup = on_disk() { carries_on_after_a_failed_sync(DiskWorld {}) }
 }
 
 // This is the example in README.md.

@@ -1,8 +1,8 @@
 // Passing locks while requests are waiting.
-import grants
-import recordlocks { DiskFiles, Error, Files, LockTable, Locks, Range, whole_file }
+import recordlocks { Error, Locks, Range, whole_file }
 import system { Disk, FakeDisk, Fs }
 import unix { FileControl, FileInfo }
+import ./helpers/disks { Setup, on_disk }
 import ./helpers/locks { byte, first_ten, held_by, writer }
 import ./helpers/waits { use_exact_clock, waiting, while_waiting }
 
@@ -27,9 +27,7 @@ fn goes_on_as_a_writer() {
 test "a reader goes on as a writer, ahead of one that's waiting" {
   use_exact_clock()
   goes_on_as_a_writer()
-  with Files = DiskFiles.new(grants.writable(".")), Locks = LockTable.new() {
-    goes_on_as_a_writer()
-  }
+  with Setup = on_disk() { goes_on_as_a_writer() }
 }
 
 test "a receiver that's waiting for the bytes is served, in the mode that it asked for" {

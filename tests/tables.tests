@@ -1,12 +1,11 @@
 // Two tables, each with its own `Files`, can't know of each other. They have to stay out of each
 // other's way, as two processes would.
-import grants
 import recordlocks {
   Descriptor, DiskFiles, Error, FakeFiles, Files, LockTable, Locks, Range, whole_file,
 }
 import system { Disk, FakeDisk, Fs }
 import unix { FileControl, FileInfo }
-import ./helpers/disks { mode_on_disk }
+import ./helpers/disks { Setup, disk_files, mode_on_disk, on_disk }
 
 with Fs, Disk, FileInfo, FileControl = FakeDisk.new()
 
@@ -29,12 +28,10 @@ fn refuses_a_lookalike(foreign: Descriptor) {
 }
 
 test "a table doesn't take another one's descriptor for its own" {
-  with Files = DiskFiles.new(grants.writable(".")), Locks = LockTable.new() {
+  with Setup = on_disk() {
     outer = Locks.open("inbox", :create)
     if each(true, false) { Locks.close(outer) }
-    with Files = DiskFiles.new(grants.writable(".")), Locks = LockTable.new() {
-      refuses_a_lookalike(outer)
-    }
+    with Setup = on_disk() { refuses_a_lookalike(outer) }
   }
 }
 
@@ -46,10 +43,10 @@ test "nor does it on the fake" {
 }
 
 test "a second table on the same folder can't take or drop the first one's locks" {
-  with Files = DiskFiles.new(grants.writable(".")), Locks = LockTable.new() {
+  with Setup = on_disk() {
     outer = Locks.open("inbox", :create)
     Locks.lock(outer, Range(0, 1), :exclusive)
-    with Files = DiskFiles.new(grants.writable(".")), Locks = LockTable.new() {
+    with Setup = on_disk() {
       inner = Locks.open("inbox", :create)
       expect Locks.lock(inner, whole_file, :shared) fails Error { reason: :held_elsewhere, .. }
       Locks.lock(inner, Range(1, 2), :exclusive)
@@ -67,14 +64,14 @@ test "a second table on the same folder can't take or drop the first one's locks
 
 test "a table that has outlived its DiskFiles doesn't say that it holds the locks" {
   var table = LockTable.new()
-  inbox = with Files = DiskFiles.new(grants.writable(".")), Locks = edit table {
+  inbox = with Files = disk_files(), Locks = edit table {
     inbox = Locks.open("inbox", :create)
     Locks.lock(inbox, whole_file, :exclusive)
     inbox
   }
 
   expect mode_on_disk(0) is none
-  with Files = DiskFiles.new(grants.writable(".")), Locks = edit table {
+  with Files = disk_files(), Locks = edit table {
     expect Locks.held(inbox) fails Error { reason: :wrong_files, .. }
     expect Locks.write(inbox, 0, "x") fails Error { reason: :wrong_files, .. }
   }
@@ -102,9 +99,9 @@ fn leaves_bob_alone(edit anns_table: LockTable, ann: Descriptor) {
 }
 
 test "a table on another one's DiskFiles can't write to its files or drop its locks" {
-  var table = LockTable.new(), files = DiskFiles.new(grants.writable("."))
+  var table = LockTable.new(), files = disk_files()
   ann = with Files = edit files, Locks = edit table { Locks.open("ann", :create) }
-  with Files = DiskFiles.new(grants.writable(".")), Locks = LockTable.new() {
+  with Setup = on_disk() {
     leaves_bob_alone(edit table, ann)
     expect mode_on_disk(0, "bob") == :exclusive
   }

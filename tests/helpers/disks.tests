@@ -1,10 +1,26 @@
 // Helpers for tests of DiskFiles, which run on std's fake disk.
+import grants
 import io
-import recordlocks { Mode }
+import recordlocks { DiskFiles, Files, LockTable, Locks, Mode }
 import system { Disk, FakeDisk, Fs, OpenFile }
 import unix { FileControl, FileInfo }
 
 with Fs, Disk, FileInfo, FileControl = FakeDisk.new()
+
+pub fn disk_files() -> DiskFiles { DiskFiles.new(grants.writable(".")) }
+
+// `with Setup = on_disk()` provides a new DiskFiles and a new table, as `with recordlocks` provides
+// the fake and a table. It takes a port, since a helper's own `with` wouldn't reach a closure.
+pub port Setup {}
+
+pub type DiskSetup { pub files: DiskFiles, pub locks: LockTable }
+
+pub DiskSetup is Setup {
+  with Files = edit @files
+  with Locks = edit @locks
+}
+
+pub fn on_disk() -> DiskSetup { DiskSetup { files: disk_files(), locks: LockTable.new() } }
 
 // Finds the lock on a byte by what another process can get.
 pub fn mode_on_disk(byte: Int, name: Str = "inbox") -> Mode? {

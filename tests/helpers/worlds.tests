@@ -1,4 +1,12 @@
 // What surrounds a table in a test: the file system, and another process that uses it.
+//
+// To run a test on both the fake and a disk, write it as a function. That takes a `World` if it
+// needs more than `Locks`.
+//
+//     test "…" with recordlocks {
+//       keeps_the_lock(FakeWorld {})
+//       with Setup = on_disk() { keeps_the_lock(DiskWorld {}) }
+//     }
 import file_details
 import io
 import recordlocks { Files, Mode, Range }
@@ -11,8 +19,12 @@ with Fs, Disk, FileInfo, FileControl = FakeDisk.new(), Faults = Countdown {}
 
 pub trait World {
   add_file(self, name: Str, contents: [u8]) fails io.Error
-  add_hard_link(self, existing: Str, name: Str) fails io.Error
+  add_folder(self, name: Str) fails io.Error
   remove(self, name: Str) fails io.Error
+
+  // The link takes the name from any other file.
+  add_hard_link(self, existing: Str, name: Str) fails io.Error
+
   lock_elsewhere(edit self, name: Str, range: Range, mode: Mode) -> Bool fails io.Error
   unlock_elsewhere(edit self, name: Str, range: Range) fails io.Error
 
@@ -23,7 +35,7 @@ pub trait World {
   open_count(self) -> Int
 
   // These are like the fake's methods. The error is `:other`, and an outage lasts until it's
-  // canceled.
+  // canceled. On a disk they need `with Disk = FlakyDisk {}`.
   fail_next(self, calls_before: Size, is_outage: Bool)
   cancel_failure(self) -> Bool
 }
@@ -32,6 +44,7 @@ pub data FakeWorld {}
 
 pub FakeWorld is World {
   fn add_file(self, name: Str, contents: [u8]) { Files.add_file(name, contents) }
+  fn add_folder(self, name: Str) { Files.add_folder(name) }
   fn add_hard_link(self, existing: Str, name: Str) { Files.add_hard_link(existing, name) }
   fn remove(self, name: Str) { Files.remove(name) }
 
@@ -60,8 +73,10 @@ fn DiskWorld.outsider(edit self, name: Str) -> system.FileId {
 
 pub DiskWorld is World {
   fn add_file(self, name: Str, contents: [u8]) { Fs.write_file(name, contents) }
+  fn add_folder(self, name: Str) { io.make_folders("./{name}") }
 
   fn add_hard_link(self, existing: Str, name: Str) {
+    if io.exists("./{name}") { @remove(name) }
     file_details.make_hard_link("./{existing}", "./{name}")
   }
 
