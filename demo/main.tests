@@ -89,7 +89,7 @@ test "giving up on a mailbox that the program has locked leaves nothing open" {
   expect Files.open_count() == 1
 }
 
-test "a disk doesn't have to wait for the unlock" {
+test "on a disk, giving up closes the descriptor at once, while the program keeps its lock" {
   with Files = DiskFiles.new(grants.writable(".")), Locks = LockTable.new() {
     ann = Locks.open("ann", :create)
     Locks.lock(ann, Range(0, 10), :shared)

@@ -101,16 +101,3 @@ test "after a failed sync, only another descriptor can change the file" {
   gives_up_after_a_failed_sync(FakeWorld {})
   with Disk = FlakyDisk {}, Setup = on_disk() { gives_up_after_a_failed_sync(DiskWorld {}) }
 }
-
-test "a failing disk is reported" {
-  with Setup = on_disk() {
-    inbox = Locks.open("inbox", :create)
-    Locks.write(inbox, 0, "x")
-    if each(true, false) { Disk.size.answer_next(:failed(:other)) } else { Fs.failing_calls = [0] }
-    expect Locks.read(inbox, whole_file) fails Error { name: "inbox", reason: :system(:other) }
-    Disk.size.answer_next(:failed(:other))
-    expect Locks.size(inbox) fails Error { name: "inbox", reason: :system(:other) }
-    Fs.failing_syncs = 1
-    expect Locks.sync(inbox) fails Error { name: "inbox", reason: :system(:other) }
-  }
-}

@@ -136,6 +136,17 @@ test "an unlock that the disk fails leaves the lock recorded" {
   expect Locks.held(inbox).size == 1 and mode_on_disk(0) == :exclusive
 }
 
+test "a read, a size or a sync that the disk fails is reported" {
+  inbox = Locks.open("inbox", :create)
+  Locks.write(inbox, 0, "x")
+  if each(true, false) { Disk.size.answer_next(:failed(:other)) } else { Fs.failing_calls = [0] }
+  expect Locks.read(inbox, whole_file) fails Error { name: "inbox", reason: :system(:other) }
+  Disk.size.answer_next(:failed(:other))
+  expect Locks.size(inbox) fails Error { name: "inbox", reason: :system(:other) }
+  Fs.failing_syncs = 1
+  expect Locks.sync(inbox) fails Error { name: "inbox", reason: :system(:other) }
+}
+
 test "a close that the disk fails is reported" {
   inbox = Locks.open("inbox", :create)
   Disk.close.answer_next(:failed(:other))

@@ -3,11 +3,6 @@ import recordlocks { Error, FileKey, Files, Locks, Range, whole_file }
 
 with recordlocks
 
-test "the fake makes 5,000 mailboxes quickly" {
-  for user in 0..5_000 { _ = Locks.open("box{user}", :create) }
-  expect Files.open_count() == 5_000
-}
-
 // This wouldn't end within a test's time limit if any of these calls looked at every file.
 test "nothing that the fake does with a file depends on how many others there are" {
   count = 50_000
@@ -29,6 +24,25 @@ test "nothing that the fake does with a file depends on how many others there ar
   }
 
   expect keys.size == count and Files.open_count() == count
+}
+
+// test/real_locks.py runs as many on a real disk.
+test "100,000 jobs leave no more open than one does" {
+  a = Locks.open("db", :create)
+  Locks.lock(a, Range(0, 1), :shared)
+  for job in 0..100_000 {
+    writer = Locks.open("db", :write)
+    expect writer.number == job + 2
+    Locks.lock(writer, Range(10, 20), :exclusive)
+    Locks.unlock(writer, Range(10, 20))
+    Locks.hand_back(writer)
+    expect Files.open_count() <= 2
+  }
+
+  expect not Files.lock_elsewhere("db", Range(0, 1), :exclusive)
+  Locks.unlock(a, whole_file)
+  Locks.close(a)
+  expect Files.open_count() == 0
 }
 
 test "an inode's number is used again once it has no name and no descriptor, and not before" {

@@ -1,6 +1,6 @@
 // Each test runs on the package's fake, which has to put off every close of a locked file, and on
 // DiskFiles, which only puts off the carrier's.
-import recordlocks { Error, Files, HeldRange, Locks, Range, whole_file }
+import recordlocks { Error, HeldRange, Locks, Range, whole_file }
 import system { Disk, FakeDisk, Fs }
 import unix { FileControl, FileInfo }
 import ./helpers/disks { Countdown, Faults, FlakyDisk, Setup, on_disk }
@@ -33,7 +33,7 @@ test "handing back a hard link keeps another descriptor's lock" {
   with Setup = on_disk() { keeps_the_lock(DiskWorld {}) }
 }
 
-test "a descriptor that holds a lock can't be handed back" {
+fn refuses_a_holder<W: World>(world: W) {
   (a, b) = (Locks.open("inbox", :create), Locks.open("inbox", :write))
   for descriptor in [a, b] { Locks.lock(descriptor, Range(0, 10), :shared) }
   Locks.lock(a, Range(20, 30), :exclusive)
@@ -43,28 +43,44 @@ test "a descriptor that holds a lock can't be handed back" {
   ]
 
   expect Locks.hand_back(b) fails Error { name: "inbox", reason: :would_drop_locks(held) }
-  expect Locks.descriptors(a) == [a, b] and Locks.held(b) == held and Files.open_count() == 2
+  expect Locks.descriptors(a) == [a, b] and Locks.held(b) == held and world.open_count() == 2
 }
 
-test "on a file with no locks it's a plain close" {
+test "a descriptor that holds a lock can't be handed back" {
+  refuses_a_holder(FakeWorld {})
+  with Setup = on_disk() { refuses_a_holder(DiskWorld {}) }
+}
+
+fn closes_at_once<W: World>(world: W, is_healthy: Bool) {
   inbox = Locks.open("inbox", :create)
-  if each(true, false) {
+  if is_healthy {
     Locks.hand_back(inbox)
   } else {
-    Files.fail_next(:other)
+    world.fail_next(0, false)
     expect Locks.hand_back(inbox) fails Error { reason: :system(:other), .. }
   }
 
   expect Locks.size(inbox) fails Error { reason: :closed, .. }
-  expect Files.open_count() == 0
+  expect world.open_count() == 0
 }
 
-test "a refused close isn't finished when the last lock goes" {
+test "on a file with no locks it's a plain close" {
+  is_healthy = each(true, false)
+  closes_at_once(FakeWorld {}, is_healthy)
+  with Disk = FlakyDisk {}, Setup = on_disk() { closes_at_once(DiskWorld {}, is_healthy) }
+}
+
+fn leaves_a_refused_close<W: World>(world: W) {
   (a, b) = (Locks.open("inbox", :create), Locks.open("inbox", :read))
   Locks.lock(a, whole_file, :shared)
   expect Locks.close(b) fails Error { reason: :would_drop_locks(_), .. }
   Locks.unlock(a, whole_file)
-  expect Locks.descriptors(b) == [a, b] and Files.open_count() == 2
+  expect Locks.descriptors(b) == [a, b] and world.open_count() == 2
+}
+
+test "a refused close isn't finished when the last lock goes" {
+  leaves_a_refused_close(FakeWorld {})
+  with Setup = on_disk() { leaves_a_refused_close(DiskWorld {}) }
 }
 
 fn closes_all_by_the_override<W: World>(take world: W) {
@@ -112,13 +128,18 @@ test "nobody is told if a close that was put off fails" {
   }
 }
 
-test "an override that the system fails still closes what was handed back" {
+fn closes_all_by_a_failed_override<W: World>(world: W) {
   a = Locks.open("inbox", :create)
   Locks.lock(a, whole_file, :exclusive)
   Locks.hand_back(Locks.open("inbox", :read))
-  Files.fail_next(:other)
+  world.fail_next(0, false)
   expect recordlocks.close_dropping_locks(a) fails Error { reason: :system(:other), .. }
-  expect Files.open_count() == 0
+  expect world.open_count() == 0
+}
+
+test "an override that the system fails still closes what was handed back" {
+  closes_all_by_a_failed_override(FakeWorld {})
+  with Disk = FlakyDisk {}, Setup = on_disk() { closes_all_by_a_failed_override(DiskWorld {}) }
 }
 
 fn reports_a_failed_sync<W: World>(take world: W, is_first_to_lock: Bool) {
@@ -148,24 +169,6 @@ test "a failed sync is reported, and isn't passed on to a later descriptor" {
   with Disk = FlakyDisk {}, Setup = on_disk() {
     reports_a_failed_sync(DiskWorld {}, is_first_to_lock)
   }
-}
-
-test "100,000 jobs leave no more open than one does" {
-  a = Locks.open("db", :create)
-  Locks.lock(a, Range(0, 1), :shared)
-  for job in 0..100_000 {
-    writer = Locks.open("db", :write)
-    expect writer.number == job + 2
-    Locks.lock(writer, Range(10, 20), :exclusive)
-    Locks.unlock(writer, Range(10, 20))
-    Locks.hand_back(writer)
-    expect Files.open_count() <= 2
-  }
-
-  expect not Files.lock_elsewhere("db", Range(0, 1), :exclusive)
-  Locks.unlock(a, whole_file)
-  Locks.close(a)
-  expect Files.open_count() == 0
 }
 
 fn opens_what_has_the_name_now<W: World>(take world: W, is_replaced: Bool) {

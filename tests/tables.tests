@@ -117,8 +117,3 @@ test "nor can a table on another one's fake" {
     expect Files.mode_at("bob", 0) == :exclusive
   }
 }
-
-test "a descriptor can be a key" with recordlocks {
-  inbox = Locks.open("inbox", :create)
-  expect Set.of([inbox, Locks.open("inbox", :create), inbox]).size == 2
-}

@@ -1,5 +1,5 @@
 // The values that the package gives its callers.
-import recordlocks { Error, Reason }
+import recordlocks { Error, Locks, Reason }
 
 fn message(take reason: Reason) -> Text { "{Error { name: "inbox", reason }}" }
 
@@ -8,4 +8,9 @@ test message {
   :canceled        => "inbox: the wait for a lock was canceled"
   :second_table    => "inbox: another lock table is already in use"
   :wrong_files     => "inbox: the lock table belongs to another Files"
+}
+
+test "a descriptor can be a key" with recordlocks {
+  inbox = Locks.open("inbox", :create)
+  expect Set.of([inbox, Locks.open("inbox", :create), inbox]).size == 2
 }
