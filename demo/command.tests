@@ -94,3 +94,15 @@ test "a name outside the folder, or in a folder that's missing, gets no mailbox"
     expect main_host().edit_disk(disk => disk.files.is_empty())
   })
 }
+
+test "if the mailbox's folder can't be synced, the report has the name that was given" {
+  name = each("ann", "box/ann")
+  with_mailbox("", () => {
+    scenarios.write_file("mail/box/bob", "Old")
+
+    // Making mail/ and opening the mailbox come first.
+    main_host().edit_disk(disk => { disk.failing_changes = [2] })
+    expect run_command(name, input: "New").stderr
+      == "error: \"{name}\": the system reported an error\n"
+  })
+}

@@ -5,6 +5,7 @@ import grants
 import io
 import recordlocks { Descriptor, DiskFiles, Error, Files, LockTable, Locks, Offset, whole_file }
 
+const mail_folder: Path = "mail"
 const lock_limit = 30s
 
 // Appends standard input to a mailbox in the folder mail/.
@@ -18,8 +19,8 @@ fn main() -> u8 {
 
   options = cli.read<Options>("deliver") catch error { return cli.report(error) }
   message = io.read_stdin()
-  io.make_folders("mail")
-  folder = grants.writable("mail")
+  io.make_folders(mail_folder)
+  folder = grants.writable(mail_folder)
   with Files = DiskFiles.new(folder), Locks = LockTable.new() { deliver(options.mailbox, message) }
   0
 }
@@ -52,9 +53,15 @@ fn try_to_deliver(name: Str, message: [u8], edit opened: List<Descriptor>) -> Bo
 
   // The mailbox may be new, and its name has to survive a power cut too. That comes before the
   // message, so that a failure leaves nothing to undo.
-  grants.writable("mail").sync_parent(name)
+  sync_name(name)
   append(mailbox, spare, message)
   true
+}
+
+// A failure has the mailbox's name as it was given, like those of `Locks`.
+fn sync_name(name: Str) {
+  path = mail_folder.inside(name) else panic("a name that could be opened is inside the folder")
+  io.sync_parent(path) catch error { fail io.Error { ..error, path: name } }
 }
 
 // If the message can't be stored, any part that was written is cut off again. That takes a spare
