@@ -15,7 +15,7 @@ import ./src/circles
 import ./src/line { Line }
 import ./src/range as ranges
 import ./src/record { Record, Span }
-import ./src/turns { Request }
+import ./src/request { Request, is_earlier_rival, may_go_ahead }
 
 pub type Mode = ranges.Mode
 pub type Offset = ranges.Offset

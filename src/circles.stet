@@ -2,7 +2,30 @@
 
 import ./range { Mode }
 import ./record { Holder, Span, holds }
-import ./turns { Request, waits_for_lock_of }
+import ./request { Request }
+
+pub spec fn waits_for_lock_of(
+  waiter: Holder,
+  holder: Holder,
+  requests: [Request],
+  spans: [Span],
+) -> Bool {
+  any request in requests {
+    request.holder == waiter and request.is_held_up_by(holder, spans)
+  }
+}
+
+// Each wants bytes that the next one's lock is in the way of, and the first comes after the last.
+pub spec fn is_circle(holders: [Holder], requests: [Request], spans: [Span]) -> Bool {
+  not holders.is_empty() and every at in 0..holders.size {
+    waits_for_lock_of(
+      holders[at],
+      holders[if at + 1 < holders.size { at + 1 } else { 0 }],
+      requests,
+      spans,
+    )
+  }
+}
 
 // Each member wants bytes that a member's lock is in the way of. A circle is such a group.
 pub spec fn is_stuck(group: [Holder], requests: [Request], spans: [Span]) -> Bool {

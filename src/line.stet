@@ -4,15 +4,16 @@
 // own task takes the lock. So a task that's canceled or stopped meanwhile has nothing to undo.
 
 import tasks { Notify }
-import ./circles { has_no_circle, has_no_circle_without }
+import ./circles { has_no_circle, has_no_circle_without, is_circle }
 import ./range { Range }
 import ./record { Holder, Record }
-import ./turns { Request }
+import ./request { Request, has_one_for_each_holder, is_earlier_rival, may_go_ahead }
+import ./turns
 
 // The requests are oldest first.
 pub type Line { pub readonly requests: List<Request> = [], alarms: Map<Holder, Alarm> = Map() }
   claim every request in @requests { @alarms.has(request.holder) }
-  claim turns.has_one_for_each_holder(@requests)
+  claim has_one_for_each_holder(@requests)
 
 // How to wake a request's task. Unless it's asleep, the task will try again by itself.
 data Alarm { key: Notify, is_asleep: Bool }
@@ -34,10 +35,10 @@ pub fn Line.has_key(self, holder: Holder, key: Notify) -> Bool { @alarms.get(hol
 pub fn Line.is_due(self, at: Int, record: Record) -> Bool {
   require 0 <= at < @requests.size
   claim if result {
-    not is_blocked(@requests[at], record) and turns.may_go_ahead(@requests, record.spans, at)
+    not is_blocked(@requests[at], record) and may_go_ahead(@requests, record.spans, at)
   } else {
     (any holder: Holder { @requests[at].is_held_up_by(holder, record.spans) })
-      or any earlier in 0..at { turns.is_earlier_rival(@requests, earlier, at) }
+      or any earlier in 0..at { is_earlier_rival(@requests, earlier, at) }
   }
 
   not is_blocked(@requests[at], record)
@@ -48,7 +49,7 @@ pub fn Line.is_due(self, at: Int, record: Record) -> Bool {
 pub fn Line.ahead_of(self, request: Request, record: Record) -> List<Request> {
   proved require not @has(request.holder)
   claim if result.is_empty() {
-    turns.may_go_ahead(@requests + [request], record.spans, @requests.size)
+    may_go_ahead(@requests + [request], record.spans, @requests.size)
   }
 
   claim every earlier in result {
@@ -72,7 +73,7 @@ pub fn Line.has_holder_in(self, range: Range, record: Record) -> Bool {
 pub fn Line.circle_with(self, request: Request, record: Record) -> List<Holder>? {
   proved require not @has(request.holder)
   claim if result is some(circle) {
-    turns.is_circle(circle, @requests + [request], record.spans) and circle[0] == request.holder
+    is_circle(circle, @requests + [request], record.spans) and circle[0] == request.holder
   } else if has_no_circle(@requests, record.spans) {
     has_no_circle(@requests + [request], record.spans)
   }
@@ -84,7 +85,7 @@ pub fn Line.circle_with(self, request: Request, record: Record) -> List<Holder>?
 // A circle that the holder would be in if the file had this record, starting with that holder.
 pub fn Line.circle_through(self, holder: Holder, record: Record) -> List<Holder>? {
   claim if result is some(circle) {
-    turns.is_circle(circle, @requests, record.spans) and circle[0] == holder
+    is_circle(circle, @requests, record.spans) and circle[0] == holder
   } else if has_no_circle_without(holder, @requests, record.spans) {
     has_no_circle(@requests, record.spans)
   }

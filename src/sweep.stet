@@ -3,7 +3,7 @@
 
 import bitset { BitSet }
 import ./range { Mode, Offset, Range }
-import ./turns { Request }
+import ./request { Request }
 
 // A request is known by its position in the line.
 pub type Sweep {

@@ -246,7 +246,7 @@ pub proof fn exclusive_means_alone(
 // A file's descriptors never wait for each other's locks in a circle.
 pub proof fn never_in_a_circle(locks: LockTable, key: FileKey, numbers: List<Int>) {
   claim if locks.files.get(key) is some(file) {
-    not turns.is_circle(numbers, file.line.requests, file.record.spans)
+    not circles.is_circle(numbers, file.line.requests, file.record.spans)
   }
 }
 
@@ -399,7 +399,7 @@ pub LockTable is Locks {
     spec line = (old self).line_of(descriptor.file)
     claim if succeeds {
       not (old self).is_waiting(descriptor)
-        and turns.may_go_ahead(
+        and may_go_ahead(
           line + [Request { holder: descriptor.number, range, mode }],
           (old self).files[descriptor.file].record.spans,
           line.size,
@@ -468,7 +468,7 @@ pub LockTable is Locks {
         and (mode is :shared or descriptor.access is not :read)
         and fails {
       fails Error { reason: :would_deadlock(listed), .. }
-        and turns.is_circle(
+        and circles.is_circle(
           listed.map(member => member.number),
           (old self).line_of(descriptor.file)
             + [Request { holder: descriptor.number, range, mode }],
@@ -502,7 +502,7 @@ pub LockTable is Locks {
       @has_withdrawn(old self, descriptor.file, descriptor.number) and every at, request in line {
         if request.holder == descriptor.number {
           @has_granted(old self, descriptor, request.range, request.mode)
-            and turns.may_go_ahead(line, (old self).files[descriptor.file].record.spans, at)
+            and may_go_ahead(line, (old self).files[descriptor.file].record.spans, at)
         }
       }
     } else {
@@ -522,10 +522,9 @@ pub LockTable is Locks {
     claim if succeeds and result is :not_due {
       every at, request in line {
         request.holder != descriptor.number
-          or ((any earlier in 0..at { turns.is_earlier_rival(line, earlier, at) })
-            or any holder: Int {
-              request.is_held_up_by(holder, (old self).files[descriptor.file].record.spans)
-            })
+          or ((any earlier in 0..at { is_earlier_rival(line, earlier, at) }) or any holder: Int {
+            request.is_held_up_by(holder, (old self).files[descriptor.file].record.spans)
+          })
       }
     }
 
@@ -680,7 +679,7 @@ pub LockTable is Locks {
       fails Error { reason: :read_only, .. }
     } else if fails {
       fails Error { reason: :would_deadlock(listed), .. }
-        and turns.is_circle(
+        and circles.is_circle(
           listed.map(member => member.number),
           (old self).line_of(giver.file),
           (old self).files[giver.file].record.after_pass(

@@ -4,59 +4,12 @@
 // change who goes ahead of whom.
 
 import bitset { BitSet }
-import ./circles { has_no_circle, has_no_circle_without }
-import ./range { Mode, Range }
+import ./circles { has_no_circle, has_no_circle_without, is_circle, waits_for_lock_of }
 import ./record { Holder, Span, is_merged }
+import ./request {
+  Request, has_one_for_each_holder, is_chained, is_earlier_rival, is_link, may_go_ahead,
+}
 import ./sweep { Sweep }
-
-pub data Request { holder: Holder, range: Range, mode: Mode }
-
-fn Request.conflicts_with(self, other: Request) -> Bool {
-  @range.overlaps(other.range) and (@mode is :exclusive or other.mode is :exclusive)
-}
-
-pub spec fn has_one_for_each_holder(requests: [Request]) -> Bool {
-  every j in 0..requests.size {
-    every i in 0..j { requests[i].holder != requests[j].holder }
-  }
-}
-
-// They have a byte in common, and aren't both shared.
-pub spec fn Request.is_at_odds_with(self, range: Range, mode: Mode) -> Bool {
-  max(@range.start, range.start) < min(@range.end, range.end)
-    and (@mode, mode) != (:shared, :shared)
-}
-
-pub spec fn Request.is_held_up_by(self, holder: Holder, spans: [Span]) -> Bool {
-  holder != @holder and any span in spans {
-    span.holders.has(holder) and @is_at_odds_with(span.range, span.mode)
-  }
-}
-
-pub spec fn is_earlier_rival(requests: [Request], earlier: Int, at: Int) -> Bool {
-  0 <= earlier < at < requests.size
-    and requests[at].is_at_odds_with(requests[earlier].range, requests[earlier].mode)
-}
-
-// The second's descriptor has a lock in the first's way, or an earlier request that conflicts.
-spec fn is_link(requests: [Request], spans: [Span], from: Int, to: Int) -> Bool {
-  0 <= from < requests.size
-    and 0 <= to < requests.size
-    and (requests[from].is_held_up_by(requests[to].holder, spans)
-      or is_earlier_rival(requests, to, from))
-}
-
-// A chain of one or more links leads from the first request to the second. That is, the first is in
-// every set that has all that link to the second, or to one of its own members.
-pub spec fn is_chained(requests: [Request], spans: [Span], from: Int, to: Int) -> Bool {
-  opaque
-
-  every members: Set<Int> {
-    members.has(from) or any a: Int, b: Int {
-      is_link(requests, spans, a, b) and (b == to or members.has(b)) and not members.has(a)
-    }
-  }
-}
 
 // What's chained to the first request is chained to wherever that one leads.
 proof fn extend_chains(
@@ -70,36 +23,6 @@ proof fn extend_chains(
   require are_chained(members, requests, spans, from)
   require is_link(requests, spans, from, next), next == to or is_chained(requests, spans, next, to)
   claim is_chained(requests, spans, from, to) and are_chained(members, requests, spans, to)
-}
-
-// Each earlier request that conflicts with the one at `at` is waiting for that one's descriptor.
-pub spec fn may_go_ahead(requests: [Request], spans: [Span], at: Int) -> Bool {
-  every earlier in 0..at {
-    if is_earlier_rival(requests, earlier, at) { is_chained(requests, spans, earlier, at) }
-  }
-}
-
-pub spec fn waits_for_lock_of(
-  waiter: Holder,
-  holder: Holder,
-  requests: [Request],
-  spans: [Span],
-) -> Bool {
-  any request in requests {
-    request.holder == waiter and request.is_held_up_by(holder, spans)
-  }
-}
-
-// Each wants bytes that the next one's lock is in the way of, and the first comes after the last.
-pub spec fn is_circle(holders: [Holder], requests: [Request], spans: [Span]) -> Bool {
-  not holders.is_empty() and every at in 0..holders.size {
-    waits_for_lock_of(
-      holders[at],
-      holders[if at + 1 < holders.size { at + 1 } else { 0 }],
-      requests,
-      spans,
-    )
-  }
 }
 
 // The earlier requests that the one at `at` has to wait behind, oldest first.

@@ -1,6 +1,7 @@
 // Compares who waits for whom with a plain model, in lines far longer than tests/line_model.tests
 // can follow.
 import random
+import ./range { Mode, Range }
 import ./record { Record }
 
 fn are_at_odds(request: Request, range: Range, mode: Mode) -> Bool {
