@@ -7,8 +7,9 @@ import tasks { Notify }
 import ./circles { has_no_circle, has_no_circle_without, is_circle }
 import ./range { Range }
 import ./record { Holder, Record }
-import ./request { Request, has_one_for_each_holder, is_earlier_rival, may_go_ahead }
+import ./request { Position, Request, has_one_for_each_holder, is_earlier_rival, may_go_ahead }
 import ./turns
+import ./waits
 
 // The requests are oldest first.
 pub type Line { pub readonly requests: List<Request> = [], alarms: Map<Holder, Alarm> = Map() }
@@ -24,7 +25,7 @@ pub spec fn Line.has(self, holder: Holder) -> Bool {
   any request in @requests { request.holder == holder }
 }
 
-pub fn Line.position_of(self, holder: Holder) -> Int? {
+pub fn Line.position_of(self, holder: Holder) -> Position? {
   @requests.find_where(request => request.holder == holder)
 }
 
@@ -32,8 +33,8 @@ pub fn Line.position_of(self, holder: Holder) -> Int? {
 pub fn Line.has_key(self, holder: Holder, key: Notify) -> Bool { @alarms.get(holder)?.key == key }
 
 // Whether no lock or request of this program is in the way of the request at `at`.
-pub fn Line.is_due(self, at: Int, record: Record) -> Bool {
-  require 0 <= at < @requests.size
+pub fn Line.is_due(self, at: Position, record: Record) -> Bool {
+  require at < @requests.size
   claim if result {
     not is_blocked(@requests[at], record) and may_go_ahead(@requests, record.spans, at)
   } else {
@@ -79,7 +80,7 @@ pub fn Line.circle_with(self, request: Request, record: Record) -> List<Holder>?
   }
 
   if not @has_holder_in(request.range, record) { return none }
-  turns.circle_from(@requests + [request], record.spans, @requests.size)
+  waits.circle_from(@requests + [request], record.spans, @requests.size)
 }
 
 // A circle that the holder would be in if the file had this record, starting with that holder.
@@ -90,7 +91,7 @@ pub fn Line.circle_through(self, holder: Holder, record: Record) -> List<Holder>
     has_no_circle(@requests, record.spans)
   }
 
-  turns.circle_from(@requests, record.spans, try @position_of(holder))
+  waits.circle_from(@requests, record.spans, try @position_of(holder))
 }
 
 pub fn Line.join(edit self, request: Request, key: Notify) {
@@ -110,8 +111,8 @@ pub fn Line.remove(edit self, holder: Holder) {
 }
 
 // The task of the request at `at` won't try again until it's woken.
-pub fn Line.put_to_sleep(edit self, at: Int) {
-  require 0 <= at < @requests.size
+pub fn Line.put_to_sleep(edit self, at: Position) {
+  require at < @requests.size
   claim identical(@requests, old @requests)
 
   @alarms[@requests[at].holder].is_asleep = true
@@ -122,7 +123,7 @@ pub fn Line.wake_those_due(edit self, record: Record) {
   claim identical(@requests, old @requests)
 
   if @requests.is_empty() { return }
-  var unblocked = List<Int>()
+  var unblocked = List<Position>()
   for at, request in @requests {
     if @alarms[request.holder].is_asleep and not is_blocked(request, record) { unblocked.push(at) }
   }

@@ -5,6 +5,10 @@ import ./record { Holder, Span }
 
 pub data Request { holder: Holder, range: Range, mode: Mode }
 
+// Where a request is in its line, counting from the oldest. It's a `Size`, since that's what a
+// `BitSet` holds. Claims take any `Int` instead, so that they can speak of every number.
+pub type Position = Size
+
 pub fn Request.conflicts_with(self, other: Request) -> Bool {
   @range.overlaps(other.range) and (@mode is :exclusive or other.mode is :exclusive)
 }

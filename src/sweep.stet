@@ -3,17 +3,16 @@
 
 import bitset { BitSet }
 import ./range { Mode, Offset, Range }
-import ./request { Request }
+import ./request { Position, Request }
 
-// A request is known by its position in the line.
 pub type Sweep {
   pub readonly requests: [Request],
   // The bytes that are in view.
   pub readonly start: Offset = 0,
   pub readonly end: Offset = 0,
   // Those that have yet to come into view, and to leave it. The next one is last.
-  to_come: List<Size>,
-  to_leave: List<Size>,
+  to_come: List<Position>,
+  to_leave: List<Position>,
   in_view: BitSet = BitSet(),
   exclusive_in_view: BitSet = BitSet(),
 }
@@ -27,7 +26,7 @@ pub type Sweep {
   }
   claim are_exclusive(@exclusive_in_view, @in_view, @requests)
 
-spec fn are_to_come(list: [Size], requests: [Request], end: Int) -> Bool {
+spec fn are_to_come(list: [Position], requests: [Request], end: Int) -> Bool {
   (every at in list { at < requests.size and requests[at].range.start >= end })
     and (every at in 0..requests.size { requests[at].range.start < end or list.has(at) })
     and every j in 0..list.size {
@@ -37,7 +36,7 @@ spec fn are_to_come(list: [Size], requests: [Request], end: Int) -> Bool {
     }
 }
 
-spec fn are_to_leave(list: [Size], requests: [Request], start: Int) -> Bool {
+spec fn are_to_leave(list: [Position], requests: [Request], start: Int) -> Bool {
   (every at in list { at < requests.size })
     and (every at in 0..requests.size { requests[at].range.end <= start or list.has(at) })
     and every j in 0..list.size {
@@ -55,7 +54,7 @@ spec fn are_exclusive(exclusive: BitSet, all: BitSet, requests: [Request]) -> Bo
 pub fn Sweep.new(requests: [Request]) -> Sweep {
   claim identical(result.requests, requests) and result.start == 0 and result.end == 0
 
-  var to_come = List.filled_by(requests.size, at => Size(at)), to_leave = copy to_come
+  var to_come = List.filled_by(requests.size, at => Position(at)), to_leave = copy to_come
   to_come.sort_by_int(at => -requests[at].range.start)
   to_leave.sort_by_int(at => -requests[at].range.end)
   Sweep { requests, to_come, to_leave }

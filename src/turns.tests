@@ -2,7 +2,8 @@
 // can follow.
 import random
 import ./range { Mode, Range }
-import ./record { Record }
+import ./record { Holder, Record }
+import ./waits { circle_from }
 
 fn are_at_odds(request: Request, range: Range, mode: Mode) -> Bool {
   request.range.intersection(range) is not none and (request.mode, mode) != (:shared, :shared)
@@ -33,12 +34,12 @@ fn waiting_for(links: [List<Int>], target: Int) -> List<Bool> {
 fn modeled_ahead(requests: [Request], spans: [Span]) -> List<List<Request>> {
   var links = lock_links(requests, spans), all = List<List<Request>>()
   for at, request in requests {
-    passed = waiting_for(links, at)
+    is_waiting = waiting_for(links, at)
     ahead = List
       .filled_by(at, earlier => earlier)
       .filter(
         earlier => are_at_odds(requests[earlier], request.range, request.mode)
-          and not passed[earlier]
+          and not is_waiting[earlier]
       )
     links[at].extend(ahead)
     all.push(ahead.map(earlier => requests[earlier]))
@@ -78,7 +79,7 @@ test "a long line agrees with the model" (seed: Int) {
   }
 
   unblocked = List
-    .filled_by(requests.size, at => at)
+    .filled_by(requests.size, at => Position(at))
     .filter(at => not record.blocks(requests[at].holder, requests[at].range, requests[at].mode))
   asleep = unblocked.filter(_ => rng.below(4) > 0)
   expect with_none_ahead(requests, record.spans, asleep)
