@@ -12,9 +12,9 @@ import io
 import system { Disk, FsError }
 import tasks { Notify }
 import ./src/circles
-import ./src/line { Line }
+import ./src/file_locks { Deadlock, FileLocks }
 import ./src/range as ranges
-import ./src/record { Record, Span }
+import ./src/record { Span }
 import ./src/request { Request, is_earlier_rival, may_go_ahead }
 
 pub type Mode = ranges.Mode

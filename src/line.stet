@@ -101,13 +101,15 @@ pub fn Line.join(edit self, request: Request, key: Notify) {
   @alarms[request.holder] = Alarm { key, is_asleep: false }
 }
 
-// Takes the holder's request out, if it has one, and wakes its task to find that out.
-pub fn Line.remove(edit self, holder: Holder) {
+// Takes the holder's request out and wakes its task to find that out. Returns whether it had one.
+pub fn Line.remove(edit self, holder: Holder) -> Bool {
   claim @requests == (old @requests).filter(request => request.holder != holder)
+  claim result or @requests == old @requests
 
-  alarm = @alarms.swap_remove(holder) else return
+  alarm = @alarms.swap_remove(holder) else return false
   @requests.retain(request => request.holder != holder)
   alarm.key.wake_all()
+  true
 }
 
 // The task of the request at `at` won't try again until it's woken.
@@ -118,7 +120,7 @@ pub fn Line.put_to_sleep(edit self, at: Position) {
   @alarms[@requests[at].holder].is_asleep = true
 }
 
-// This has to follow each change to the line or to the record.
+// Wakes each request that's asleep and has nothing in its way. `FileLocks` decides when.
 pub fn Line.wake_those_due(edit self, record: Record) {
   claim identical(@requests, old @requests)
 

@@ -43,17 +43,12 @@ pub shared type LockTable {
 unique type NoCopies {}
 
 // What all the descriptors of one file share. They're keyed by number.
-type SharedFile {
-  descriptors: Map<Int, Descriptor> = Map(),
-  record: Record = Record(),
-  line: Line = Line(),
-}
+type SharedFile { descriptors: Map<Int, Descriptor> = Map(), locks: FileLocks = FileLocks() }
   claim every number, descriptor in @descriptors { descriptor.number == number }
   claim every holder: Int, byte: Int, mode: Mode {
-    if record.holds(@record.spans, holder, byte, mode) { @descriptors.has(holder) }
+    if record.holds(@locks.record.spans, holder, byte, mode) { @descriptors.has(holder) }
   }
-  claim every request in @line.requests { @descriptors.has(request.holder) }
-  claim circles.has_no_circle(@line.requests, @record.spans)
+  claim every request in @locks.line.requests { @descriptors.has(request.holder) }
 
 pub fn LockTable.new() -> LockTable { LockTable {} }
 
@@ -88,7 +83,7 @@ fn LockTable.check_request(self, descriptor: Descriptor, mode: Mode) fails Error
   claim if succeeds { mode is :shared or descriptor.access is not :read }
 
   @check_open(descriptor)
-  if @files[descriptor.file].line.position_of(descriptor.number) is not none {
+  if @files[descriptor.file].locks.line.position_of(descriptor.number) is not none {
     fail descriptor.error(:already_waiting)
   }
 
@@ -97,16 +92,17 @@ fn LockTable.check_request(self, descriptor: Descriptor, mode: Mode) fails Error
 
 spec fn LockTable.holds(self, descriptor: Descriptor, byte: Int, mode: Mode) -> Bool {
   @is_open(descriptor)
-    and record.holds(@files[descriptor.file].record.spans, descriptor.number, byte, mode)
+    and record.holds(@files[descriptor.file].locks.record.spans, descriptor.number, byte, mode)
 }
 
 spec fn LockTable.holds_any(self, descriptor: Descriptor) -> Bool {
-  @is_open(descriptor)
-    and any span in @files[descriptor.file].record.spans { span.holders.has(descriptor.number) }
+  @is_open(descriptor) and any span in @files[descriptor.file].locks.record.spans {
+    span.holders.has(descriptor.number)
+  }
 }
 
 spec fn LockTable.is_waiting(self, descriptor: Descriptor) -> Bool {
-  @is_open(descriptor) and @files[descriptor.file].line.has(descriptor.number)
+  @is_open(descriptor) and @files[descriptor.file].locks.line.has(descriptor.number)
 }
 
 spec fn LockTable.lets_write(self, descriptor: Descriptor) -> Bool {
@@ -118,7 +114,7 @@ spec fn Reason.lists_no_descriptor(self) -> Bool {
 }
 
 spec fn LockTable.line_of(self, key: FileKey) -> [Request] {
-  if @files.get(key) is some(file) { file.line.requests } else { [] }
+  if @files.get(key) is some(file) { file.locks.line.requests } else { [] }
 }
 
 spec fn have_the_same_lines(a: LockTable, b: LockTable) -> Bool {
@@ -192,7 +188,7 @@ spec fn LockTable.is_harmless(self, descriptor: Descriptor, range: Range, mode: 
 }
 
 spec fn LockTable.has_locks_on(self, key: FileKey) -> Bool {
-  @files.get(key) is some(file) and not file.record.spans.is_empty()
+  @files.get(key) is some(file) and not file.locks.record.spans.is_empty()
 }
 
 spec fn LockTable.is_on_its_own_files(self) -> Bool {
@@ -246,7 +242,7 @@ pub proof fn exclusive_means_alone(
 // A file's descriptors never wait for each other's locks in a circle.
 pub proof fn never_in_a_circle(locks: LockTable, key: FileKey, numbers: List<Int>) {
   claim if locks.files.get(key) is some(file) {
-    not circles.is_circle(numbers, file.line.requests, file.record.spans)
+    not circles.is_circle(numbers, file.locks.line.requests, file.locks.record.spans)
   }
 }
 
@@ -267,12 +263,12 @@ fn SharedFile.held(self) -> List<HeldRange> {
   claim every who: Descriptor, byte: Int, how: Mode {
     lists(result, who, byte, how)
       == (@descriptors.get(who.number) == who
-        and record.holds(@record.spans, who.number, byte, how))
+        and record.holds(@locks.record.spans, who.number, byte, how))
   }
 
   claim every i in 1..result.size { result[i - 1].range.end <= result[i].range.start }
 
-  @record.spans.map(span => @describe(span))
+  @locks.record.spans.map(span => @describe(span))
 }
 
 fn SharedFile.describe_request(self, request: Request) -> LockRequest {
@@ -281,40 +277,13 @@ fn SharedFile.describe_request(self, request: Request) -> LockRequest {
   LockRequest { descriptor: @descriptors[request.holder], range: request.range, mode: request.mode }
 }
 
-fn SharedFile.acquire(edit self, number: Int, range: Range, mode: Mode) {
-  proved require @descriptors.has(number)
-    and not @record.spans.any(span => span.blocks(number, range, mode))
-  proved require every request in @line.requests {
-    request.holder != number or (request.range, request.mode) == (range, mode)
-  }
+fn SharedFile.describe_deadlock(self, deadlock: Deadlock) -> Reason {
+  proved require every number in deadlock.circle { @descriptors.has(number) }
+  claim result is :would_deadlock(members)
+    and members.map(member => member.number) == deadlock.circle
+    and every at, member in members { member == @descriptors[deadlock.circle[at]] }
 
-  @record.acquire(number, range, mode)
-  proof circles.none_after_change(@line.requests, old @record.spans, @record.spans, number)
-}
-
-// Releases the bytes, and wakes the requests whose way that clears.
-fn SharedFile.release(edit self, number: Int, range: Range) {
-  claim identical(@descriptors, old @descriptors) and @line.requests == old @line.requests
-  claim every who: Int, byte: Int, how: Mode {
-    record.holds(@record.spans, who, byte, how)
-      == (record.holds(old @record.spans, who, byte, how)
-        and not (who == number and range.has(byte)))
-  }
-
-  @record.release(number, range)
-  proof circles.none_after_change(@line.requests, old @record.spans, @record.spans, number)
-  @line.wake_those_due(@record)
-}
-
-// Takes a descriptor's request out of the line, if it has one.
-fn SharedFile.withdraw(edit self, number: Int) {
-  claim identical(@descriptors, old @descriptors) and identical(@record, old @record)
-  claim @line.requests == (old @line.requests).filter(request => request.holder != number)
-  claim not @line.has(number)
-
-  @line.remove(number)
-  proof circles.none_after_leaving(old @line.requests, @line.requests, @record.spans)
-  @line.wake_those_due(@record)
+  :would_deadlock(deadlock.circle.map(number => @descriptors[number]))
 }
 
 // Forgets the descriptor, its request and all of its file's locks.
@@ -333,9 +302,7 @@ fn LockTable.forget(edit self, descriptor: Descriptor) {
   claim @has_withdrawn(old self, descriptor.file, descriptor.number)
 
   edit file = @files[descriptor.file]
-  file.record = Record()
-  proof circles.none_without_locks(file.line.requests, file.record.spans)
-  file.withdraw(descriptor.number)
+  file.locks.close(descriptor.number)
   _ = file.descriptors.swap_remove(descriptor.number)
   if file.descriptors.is_empty() { _ = @files.swap_remove(descriptor.file) }
 }
@@ -387,7 +354,7 @@ pub LockTable is Locks {
     claim before Files.lock(through, asked, asked_mode, held) {
       (through, asked, asked_mode) == (descriptor, range, mode)
         and (old self).is_open(descriptor)
-        and identical(held, (old self).files[descriptor.file].record.spans[..])
+        and identical(held, (old self).files[descriptor.file].locks.record.spans[..])
     }
 
     // The system is never asked to change a lock that another descriptor relies on.
@@ -401,7 +368,7 @@ pub LockTable is Locks {
       not (old self).is_waiting(descriptor)
         and may_go_ahead(
           line + [Request { holder: descriptor.number, range, mode }],
-          (old self).files[descriptor.file].record.spans,
+          (old self).files[descriptor.file].locks.record.spans,
           line.size,
         )
     }
@@ -413,12 +380,12 @@ pub LockTable is Locks {
         and not (old self).is_on_other_files()
         and (mode is :shared or descriptor.access is not :read)
         and Files.lock never called {
-      any span in (old self).files[descriptor.file].record.spans {
+      any span in (old self).files[descriptor.file].locks.record.spans {
         max(span.range.start, range.start) < min(span.range.end, range.end)
           and (span.mode, mode) != (:shared, :shared)
           and any holder in span.holders { holder != descriptor.number }
       }
-        or any request in (old self).files[descriptor.file].line.requests {
+        or any request in (old self).files[descriptor.file].locks.line.requests {
           max(request.range.start, range.start) < min(request.range.end, range.end)
             and (request.mode, mode) != (:shared, :shared)
         }
@@ -426,23 +393,22 @@ pub LockTable is Locks {
 
     @check_request(descriptor, mode)
     edit file = @files[descriptor.file]
-    in_the_way = file.record.spans.filter(span => span.blocks(descriptor.number, range, mode))
+    in_the_way = file.locks.record.spans.filter(span => span.blocks(descriptor.number, range, mode))
     if not in_the_way.is_empty() {
       fail descriptor.error(:held_here(in_the_way.map(span => file.describe(span))))
     }
 
-    ahead = file.line.ahead_of(Request { holder: descriptor.number, range, mode }, file.record)
+    request = Request { holder: descriptor.number, range, mode }
+    ahead = file.locks.line.ahead_of(request, file.locks.record)
     if not ahead.is_empty() {
-      fail descriptor.error(:waiters_ahead(ahead.map(request => file.describe_request(request))))
+      fail descriptor.error(:waiters_ahead(ahead.map(earlier => file.describe_request(earlier))))
     }
 
-    match Files.lock(descriptor, range, mode, file.record.spans) {
-      :done => file.acquire(descriptor.number, range, mode)
+    match Files.lock(descriptor, range, mode, file.locks.record.spans) {
+      :done => file.locks.acquire(request)
       :busy => fail descriptor.error(:held_elsewhere)
       :failed(error) => fail descriptor.error(:system(error))
     }
-
-    file.line.wake_those_due(file.record)  // The bytes may have been exclusive, and now be shared.
   }
 
   fn join_line(edit self, descriptor: Descriptor, range: Range, mode: Mode, key: Notify) fails Error
@@ -472,24 +438,16 @@ pub LockTable is Locks {
           listed.map(member => member.number),
           (old self).line_of(descriptor.file)
             + [Request { holder: descriptor.number, range, mode }],
-          (old self).files[descriptor.file].record.spans,
+          (old self).files[descriptor.file].locks.record.spans,
         )
         and listed[0] == descriptor
     }
 
     @check_request(descriptor, mode)
     edit file = @files[descriptor.file]
-    request = Request { holder: descriptor.number, range, mode }
-    if file.line.circle_with(request, file.record) is some(circle) {
-      members = circle.map(number => file.descriptors[number])
-      prove members.map(member => member.number) == circle
-      fail descriptor.error(:would_deadlock(members))
+    file.locks.join(Request { holder: descriptor.number, range, mode }, key) catch deadlock {
+      fail descriptor.error(file.describe_deadlock(deadlock))
     }
-
-    file.line.join(request, key)
-
-    // An older request may now be waiting, through this one, for one that was behind it.
-    if file.line.has_holder_in(range, file.record) { file.line.wake_those_due(file.record) }
   }
 
   fn take_turn(edit self, descriptor: Descriptor) -> Turn fails Error uses Files, tasks {
@@ -502,7 +460,7 @@ pub LockTable is Locks {
       @has_withdrawn(old self, descriptor.file, descriptor.number) and every at, request in line {
         if request.holder == descriptor.number {
           @has_granted(old self, descriptor, request.range, request.mode)
-            and may_go_ahead(line, (old self).files[descriptor.file].record.spans, at)
+            and may_go_ahead(line, (old self).files[descriptor.file].locks.record.spans, at)
         }
       }
     } else {
@@ -514,7 +472,7 @@ pub LockTable is Locks {
       through == descriptor
         and (old self).is_open(descriptor)
         and line.has(Request { holder: descriptor.number, range, mode })
-        and identical(held, (old self).files[descriptor.file].record.spans[..])
+        and identical(held, (old self).files[descriptor.file].locks.record.spans[..])
         and (old self).is_harmless(descriptor, range, mode)
     }
 
@@ -523,41 +481,41 @@ pub LockTable is Locks {
       every at, request in line {
         request.holder != descriptor.number
           or ((any earlier in 0..at { is_earlier_rival(line, earlier, at) }) or any holder: Int {
-            request.is_held_up_by(holder, (old self).files[descriptor.file].record.spans)
+            request.is_held_up_by(holder, (old self).files[descriptor.file].locks.record.spans)
           })
       }
     }
 
     @check_open(descriptor)
     edit file = @files[descriptor.file]
-    at = file.line.position_of(descriptor.number) else panic("only a close ends another's wait")
-    if not file.line.is_due(at, file.record) {
-      file.line.put_to_sleep(at)
+    at = file.locks.line.position_of(descriptor.number)
+      else panic("only a close ends another's wait")
+    if not file.locks.line.is_due(at, file.locks.record) {
+      file.locks.put_to_sleep(at)
       return :not_due
     }
 
-    Request { range, mode, .. } = file.line.requests[at]
-    match Files.lock(descriptor, range, mode, file.record.spans) {
-      :done => file.acquire(descriptor.number, range, mode)
+    Request { range, mode, .. } = file.locks.line.requests[at]
+    match Files.lock(descriptor, range, mode, file.locks.record.spans) {
+      :done => file.locks.serve(at)
       :busy => return :held_elsewhere
       :failed(error) => fail descriptor.error(:system(error))
     }
 
-    file.withdraw(descriptor.number)
     :served
   }
 
   // By now the descriptor may be closed, or be in the line for another wait.
   fn leave_line(edit self, file: FileKey, number: Int, key: Notify) uses tasks {
     claim never uses Files
-    claim if (old @files).get(file) is some(found) and found.line.has_key(number, key) {
+    claim if (old @files).get(file) is some(found) and found.locks.line.has_key(number, key) {
       @has_withdrawn(old self, file, number)
     } else {
       identical(self, old self)
     }
 
-    if edit @files.get(file) is some(found) and found.line.has_key(number, key) {
-      found.withdraw(number)
+    if edit @files.get(file) is some(found) and found.locks.line.has_key(number, key) {
+      found.locks.withdraw(number)
     }
   }
 
@@ -589,7 +547,7 @@ pub LockTable is Locks {
 
     // No byte is left locked in the system for nobody.
     claim if succeeds {
-      every span in (old self).files[descriptor.file].record.spans {
+      every span in (old self).files[descriptor.file].locks.record.spans {
         if span.freed_by(descriptor.number, range) is some(freed) {
           Files.unlock(descriptor, freed) returned :done
         }
@@ -613,11 +571,11 @@ pub LockTable is Locks {
 
     @check_open(descriptor)
     edit file = @files[descriptor.file]
-    for at in 0..file.record.spans.size {
+    for at in 0..file.locks.record.spans.size {
       invariant identical(file, (old self).files[descriptor.file])
 
       // The system has released what it had to of the earlier spans.
-      invariant every span in file.record.spans[..at] {
+      invariant every span in file.locks.record.spans[..at] {
         if span.freed_by(descriptor.number, range) is some(freed) {
           Files.unlock(descriptor, freed) returned :done
         }
@@ -627,25 +585,25 @@ pub LockTable is Locks {
         answer is :done
           and at > 0
           and range.start <= freed.start
-          and freed.end <= min(range.end, file.record.spans[at - 1].range.end)
+          and freed.end <= min(range.end, file.locks.record.spans[at - 1].range.end)
       }
 
-      freed = file.record.spans[at].freed_by(descriptor.number, range) else continue
+      freed = file.locks.record.spans[at].freed_by(descriptor.number, range) else continue
       if Files.unlock(descriptor, freed) is :failed(error) {
-        spec mode = file.record.spans[at].mode
-        prove file.record.spans[at].gives(descriptor.number, freed.start, mode)
+        spec mode = file.locks.record.spans[at].mode
+        prove file.locks.record.spans[at].gives(descriptor.number, freed.start, mode)
         if Range.checked(range.start, freed.start) is some(done) {
-          file.release(descriptor.number, done)
+          file.locks.release(descriptor.number, done)
         }
 
         // The bytes that the system failed to release are still held, so the file has a lock left.
-        prove record.holds(file.record.spans, descriptor.number, freed.start, mode)
+        prove record.holds(file.locks.record.spans, descriptor.number, freed.start, mode)
         fail descriptor.error(:system(error))
       }
     }
 
-    file.release(descriptor.number, range)
-    if file.record.spans.is_empty() { Files.close_handed_back(descriptor.file) }
+    file.locks.release(descriptor.number, range)
+    if file.locks.record.spans.is_empty() { Files.close_handed_back(descriptor.file) }
   }
 
   // The system's locks belong to the process and not to a descriptor, so it isn't told.
@@ -682,7 +640,7 @@ pub LockTable is Locks {
         and circles.is_circle(
           listed.map(member => member.number),
           (old self).line_of(giver.file),
-          (old self).files[giver.file].record.after_pass(
+          (old self).files[giver.file].locks.record.after_pass(
             giver.number, receiver.number, range,
           ).spans,
         )
@@ -694,27 +652,13 @@ pub LockTable is Locks {
     @check_files(giver.name)
     if receiver.file != giver.file { fail receiver.error(:different_file) }
     edit file = @files[giver.file]
-    if receiver.access is :read and file.record.has_exclusive(giver.number, range) {
+    if receiver.access is :read and file.locks.record.has_exclusive(giver.number, range) {
       fail receiver.error(:read_only)
     }
 
-    // Those that were waiting for these bytes will be waiting for the receiver, which may be
-    // waiting for them.
-    passed = file.record.after_pass(giver.number, receiver.number, range)
-    if file.line.circle_through(receiver.number, passed) is some(circle) {
-      members = circle.map(number => file.descriptors[number])
-      prove members.map(member => member.number) == circle
-      fail receiver.error(:would_deadlock(members))
+    file.locks.pass(giver.number, receiver.number, range) catch deadlock {
+      fail receiver.error(file.describe_deadlock(deadlock))
     }
-
-    proof circles.none_without_receiver(
-      file.line.requests, file.record.spans, passed.spans, receiver.number,
-    )
-    file.record = passed
-
-    // The giver's lock may have been in the way of the receiver's request, and who goes ahead of
-    // whom may have changed.
-    file.line.wake_those_due(file.record)
   }
 
   fn close(edit self, descriptor: Descriptor) fails Error uses Files, tasks {
@@ -759,7 +703,10 @@ pub LockTable is Locks {
 
     @check_open(descriptor)
     file = @files[descriptor.file]
-    if not file.record.spans.is_empty() { fail descriptor.error(:would_drop_locks(file.held())) }
+    if not file.locks.record.spans.is_empty() {
+      fail descriptor.error(:would_drop_locks(file.held()))
+    }
+
     @forget(descriptor)
     if Files.close(descriptor) is :failed(error) { fail descriptor.error(:system(error)) }
   }
@@ -813,16 +760,15 @@ pub LockTable is Locks {
 
     @check_open(descriptor)
     edit file = @files[descriptor.file]
-    if file.record.spans.any(span => span.holders.has(descriptor.number)) {
+    if file.locks.record.spans.any(span => span.holders.has(descriptor.number)) {
       fail descriptor.error(:would_drop_locks(file.held()))
     }
 
-    if file.record.spans.is_empty() {
+    if file.locks.record.spans.is_empty() {
       @forget(descriptor)
       if Files.close(descriptor) is :failed(error) { fail descriptor.error(:system(error)) }
     } else {
-      // Without a lock or a request it's in nobody's way, so there's nobody to wake.
-      if file.line.position_of(descriptor.number) is not none { file.withdraw(descriptor.number) }
+      file.locks.withdraw(descriptor.number)
       _ = file.descriptors.swap_remove(descriptor.number)
       if Files.hand_back(descriptor) is :failed(error) { fail descriptor.error(:system(error)) }
     }
@@ -907,7 +853,7 @@ pub LockTable is Locks {
 
     @check_open(descriptor)
     file = @files[descriptor.file]
-    file.line.requests.map(request => file.describe_request(request))
+    file.locks.line.requests.map(request => file.describe_request(request))
   }
 
   // Each call on the contents makes its own system call and no other, so it can't touch a lock.
