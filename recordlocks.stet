@@ -5,7 +5,14 @@ pub module
 // A panic in a shared value ends the whole process, and its locks with it.
 must only panic explicitly
 
-part src/disk, src/error, src/files, src/table, src/waiting
+part src/disk
+part src/error
+part src/files
+part src/operations
+part src/shared_file
+part src/table
+part src/table_terms
+part src/waiting
 
 import grants
 import io

@@ -133,7 +133,7 @@ def check_every_call():
                 answer = re.search(r"-> (\S+)", rest)
                 open_to_guests[name] = answer and answer[1]
 
-    # No answer has a descriptor in it. src/table.stet claims that no failure of these has, either.
+    # No answer has a descriptor in it. src/operations.stet claims that no failure of these has, either.
     assert open_to_guests == {
         "Locks.size": "Int",
         "Locks.read": "List<u8>",
