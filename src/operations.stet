@@ -10,13 +10,7 @@ pub LockTable is Locks {
     claim if succeeds and old @first_origin is none { @first_origin == result.origin.value }
     claim if succeeds { @is_open(result) and not (old self).is_open(result) }
     claim if succeeds { result.number > old @last_number }
-    claim if succeeds {
-      every other: Descriptor {
-        other == result or @is_open(other) == (old self).is_open(other)
-      }
-    }
-
-    claim hold_the_same(self, old self)
+    claim if succeeds { @has_kept_others_open(old self, result) }
     claim if fails { identical(self, old self) }
     claim never uses Files except [Files.first_origin, Files.open]
 
@@ -36,19 +30,23 @@ pub LockTable is Locks {
 
   fn lock(edit self, descriptor: Descriptor, range: Range, mode: Mode) fails Error
       uses Files, tasks {
+    spec wanted = Request { holder: descriptor.number, range, mode }
+    spec line = (old self).line_of(descriptor.file)
+    spec spans = (old self).spans_of(descriptor.file)
+
     claim never uses Files except [Files.first_origin, Files.lock]
 
     // A lock is recorded exactly when the system has granted it.
     claim succeeds == (Files.lock(descriptor, range, mode) returned :done)
     claim if fails { identical(self, old self) }
     claim if succeeds { @has_granted(old self, descriptor, range, mode) }
-    claim if succeeds { mode is :shared or descriptor.access is not :read }
+    claim if succeeds { descriptor.may_lock(mode) }
 
     // The system is asked for just this lock, and is told of all that the file has.
     claim before Files.lock(through, asked, asked_mode, held) {
       (through, asked, asked_mode) == (descriptor, range, mode)
         and (old self).is_open(descriptor)
-        and identical(held, (old self).files[descriptor.file].locks.record.spans[..])
+        and identical(held, spans)
     }
 
     // The system is never asked to change a lock that another descriptor relies on.
@@ -57,32 +55,15 @@ pub LockTable is Locks {
     }
 
     // It doesn't jump the line.
-    spec line = (old self).line_of(descriptor.file)
     claim if succeeds {
-      not (old self).is_waiting(descriptor)
-        and may_go_ahead(
-          line + [Request { holder: descriptor.number, range, mode }],
-          (old self).files[descriptor.file].locks.record.spans,
-          line.size,
-        )
+      not (old self).is_waiting(descriptor) and may_go_ahead(line + [wanted], spans, line.size)
     }
 
     // A valid request reaches the system, unless another descriptor's lock or request is in the
     // way.
-    claim if (old self).is_open(descriptor)
-        and not (old self).is_waiting(descriptor)
-        and not (old self).is_on_other_files()
-        and (mode is :shared or descriptor.access is not :read)
-        and Files.lock never called {
-      any span in (old self).files[descriptor.file].locks.record.spans {
-        max(span.range.start, range.start) < min(span.range.end, range.end)
-          and (span.mode, mode) != (:shared, :shared)
-          and any holder in span.holders { holder != descriptor.number }
-      }
-        or any request in (old self).files[descriptor.file].locks.line.requests {
-          max(request.range.start, range.start) < min(request.range.end, range.end)
-            and (request.mode, mode) != (:shared, :shared)
-        }
+    claim if (old self).is_valid_request(descriptor, mode) and Files.lock never called {
+      (any holder: Int { wanted.is_held_up_by(holder, spans) })
+        or any earlier in line { wanted.is_at_odds_with(earlier.range, earlier.mode) }
     }
 
     @check_request(descriptor, mode)
@@ -107,32 +88,27 @@ pub LockTable is Locks {
 
   fn join_line(edit self, descriptor: Descriptor, range: Range, mode: Mode, key: Notify) fails Error
       uses Files, tasks {
+    spec joined =
+      (old self).line_of(descriptor.file) + [Request { holder: descriptor.number, range, mode }]
+
     claim never uses Files except [Files.first_origin]
     claim if fails { identical(self, old self) }
-    claim if succeeds { mode is :shared or descriptor.access is not :read }
+    claim if succeeds { descriptor.may_lock(mode) }
 
     // The request goes to the back of its own file's line.
     claim if succeeds {
-      @line_of(descriptor.file)
-          == (old self).line_of(descriptor.file)
-            + [Request { holder: descriptor.number, range, mode }]
-        and every other: FileKey {
-          other == descriptor.file or @line_of(other) == (old self).line_of(other)
-        }
+      @line_of(descriptor.file) == joined and every other: FileKey {
+        other == descriptor.file or @line_of(other) == (old self).line_of(other)
+      }
     }
 
     // A valid request is only refused for a deadlock, and the circle that it lists is real.
-    claim if (old self).is_open(descriptor)
-        and not (old self).is_waiting(descriptor)
-        and not (old self).is_on_other_files()
-        and (mode is :shared or descriptor.access is not :read)
-        and fails {
+    claim if (old self).is_valid_request(descriptor, mode) and fails {
       fails Error { reason: :would_deadlock(listed), .. }
         and circles.is_circle(
           listed.map(member => member.number),
-          (old self).line_of(descriptor.file)
-            + [Request { holder: descriptor.number, range, mode }],
-          (old self).files[descriptor.file].locks.record.spans,
+          joined,
+          (old self).spans_of(descriptor.file),
         )
         and listed[0] == descriptor
     }
@@ -145,16 +121,18 @@ pub LockTable is Locks {
   }
 
   fn take_turn(edit self, descriptor: Descriptor) -> Turn fails Error uses Files, tasks {
+    spec line = (old self).line_of(descriptor.file)
+    spec spans = (old self).spans_of(descriptor.file)
+
     claim never uses Files except [Files.first_origin, Files.lock]
 
     // It's served exactly when the system has granted the lock. Until then it gains nothing.
-    spec line = (old self).line_of(descriptor.file)
     claim (succeeds and result is :served) == (Files.lock returned :done)
     claim if succeeds and result is :served {
       @has_withdrawn(old self, descriptor.file, descriptor.number) and every at, request in line {
         if request.holder == descriptor.number {
           @has_granted(old self, descriptor, request.range, request.mode)
-            and may_go_ahead(line, (old self).files[descriptor.file].locks.record.spans, at)
+            and may_go_ahead(line, spans, at)
         }
       }
     } else {
@@ -166,7 +144,7 @@ pub LockTable is Locks {
       through == descriptor
         and (old self).is_open(descriptor)
         and line.has(Request { holder: descriptor.number, range, mode })
-        and identical(held, (old self).files[descriptor.file].locks.record.spans[..])
+        and identical(held, spans)
         and (old self).is_harmless(descriptor, range, mode)
     }
 
@@ -174,9 +152,8 @@ pub LockTable is Locks {
     claim if succeeds and result is :not_due {
       every at, request in line {
         request.holder != descriptor.number
-          or ((any earlier in 0..at { is_earlier_rival(line, earlier, at) }) or any holder: Int {
-            request.is_held_up_by(holder, (old self).files[descriptor.file].locks.record.spans)
-          })
+          or ((any earlier in 0..at { is_earlier_rival(line, earlier, at) })
+            or any holder: Int { request.is_held_up_by(holder, spans) })
       }
     }
 
@@ -241,7 +218,7 @@ pub LockTable is Locks {
 
     // No byte is left locked in the system for nobody.
     claim if succeeds {
-      every span in (old self).files[descriptor.file].locks.record.spans {
+      every span in (old self).spans_of(descriptor.file) {
         if span.freed_by(descriptor.number, range) is some(freed) {
           Files.unlock(descriptor, freed) returned :done
         }
@@ -381,18 +358,10 @@ pub LockTable is Locks {
         and (old self).is_listed_in(descriptor.file, held)
     }
 
-    // Nobody loses a lock, either in the table or in the system.
-    claim hold_the_same(self, old self)
-    claim before Files.close(closed) {
-      every who: Descriptor, byte: Int, how: Mode {
-        if (old self).holds(who, byte, how) { who.file != closed.file }
-      }
-    }
+    // Nobody loses a lock to a close in the system.
+    claim before Files.close(closed) { (old self).is_safe_to_close(closed.file) }
 
-    claim every other: Descriptor {
-      other == descriptor or @is_open(other) == (old self).is_open(other)
-    }
-
+    claim @has_kept_others_open(old self, descriptor)
     claim @has_kept_others_waiting(old self, descriptor)
 
     @check_open(descriptor)
@@ -429,9 +398,7 @@ pub LockTable is Locks {
         or Files.hand_back returned :failed(_))
     claim before Files.close(closed) { closed == descriptor and (old self).is_open(descriptor) }
     claim before Files.hand_back(given) { given == descriptor and (old self).is_open(descriptor) }
-    claim every other: Descriptor {
-      other == descriptor or @is_open(other) == (old self).is_open(other)
-    }
+    claim @has_kept_others_open(old self, descriptor)
 
     // The refusal has the list that a close's would.
     claim if (old self).holds_any(descriptor) and not (old self).is_on_other_files() {
@@ -440,13 +407,8 @@ pub LockTable is Locks {
         and (old self).is_listed_in(descriptor.file, held)
     }
 
-    // Nobody loses a lock, either in the table or to a close in the system.
-    claim hold_the_same(self, old self)
-    claim before Files.close(closed) {
-      every who: Descriptor, byte: Int, how: Mode {
-        if (old self).holds(who, byte, how) { who.file != closed.file }
-      }
-    }
+    // Nobody loses a lock to a close in the system.
+    claim before Files.close(closed) { (old self).is_safe_to_close(closed.file) }
 
     // Nothing is left open for a file that has no locks.
     claim if not @has_locks_on(descriptor.file) { Files.hand_back never called }
@@ -484,9 +446,7 @@ pub LockTable is Locks {
     }
 
     claim (old self).is_on_other_files() or not @is_open(descriptor)
-    claim every other: Descriptor {
-      other == descriptor or @is_open(other) == (old self).is_open(other)
-    }
+    claim @has_kept_others_open(old self, descriptor)
 
     // The file's locks are no longer recorded as held, and other files keep theirs.
     claim every who: Descriptor, byte: Int, how: Mode {

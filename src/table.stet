@@ -75,7 +75,7 @@ fn LockTable.check_writable(self, descriptor: Descriptor) fails Error {
 // Makes the checks that a lock has to pass whether or not it waits.
 fn LockTable.check_request(self, descriptor: Descriptor, mode: Mode) fails Error {
   claim if succeeds { @is_open(descriptor) and not @is_waiting(descriptor) }
-  claim if succeeds { mode is :shared or descriptor.access is not :read }
+  claim if succeeds { descriptor.may_lock(mode) }
 
   @check_open(descriptor)
   if @files[descriptor.file].locks.line.position_of(descriptor.number) is not none {

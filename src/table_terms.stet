@@ -1,7 +1,6 @@
 part of recordlocks
 
-// The terms that a table's claims use, and two laws that hold of every table. None of this is
-// built.
+// The terms that a table's claims use, and two laws that hold of every table. It's all proof code.
 
 spec fn LockTable.holds(self, descriptor: Descriptor, byte: Int, mode: Mode) -> Bool {
   @is_open(descriptor)
@@ -22,8 +21,29 @@ spec fn LockTable.lets_write(self, descriptor: Descriptor) -> Bool {
   @is_open(descriptor) and descriptor.access is :write | :create
 }
 
+spec fn Descriptor.may_lock(self, mode: Mode) -> Bool { mode is :shared or @access is not :read }
+
+// Only other locks and requests, or the system, can keep the descriptor from a lock in this mode.
+spec fn LockTable.is_valid_request(self, descriptor: Descriptor, mode: Mode) -> Bool {
+  @is_open(descriptor)
+    and not @is_waiting(descriptor)
+    and not @is_on_other_files()
+    and descriptor.may_lock(mode)
+}
+
+// No other descriptor has been opened or closed.
+spec fn LockTable.has_kept_others_open(self, before: LockTable, descriptor: Descriptor) -> Bool {
+  every other: Descriptor {
+    other == descriptor or @is_open(other) == before.is_open(other)
+  }
+}
+
 spec fn Reason.lists_no_descriptor(self) -> Bool {
   self is :closed | :read_only | :second_table | :wrong_files | :system(_)
+}
+
+spec fn LockTable.spans_of(self, key: FileKey) -> [Span] {
+  if @files.get(key) is some(file) { file.locks.record.spans } else { [] }
 }
 
 spec fn LockTable.line_of(self, key: FileKey) -> [Request] {
@@ -102,6 +122,13 @@ spec fn LockTable.is_harmless(self, descriptor: Descriptor, range: Range, mode: 
 
 spec fn LockTable.has_locks_on(self, key: FileKey) -> Bool {
   @files.get(key) is some(file) and not file.locks.record.spans.is_empty()
+}
+
+// No descriptor would lose a lock if the system closed one of this file's.
+spec fn LockTable.is_safe_to_close(self, key: FileKey) -> Bool {
+  every who: Descriptor, byte: Int, how: Mode {
+    if @holds(who, byte, how) { who.file != key }
+  }
 }
 
 spec fn LockTable.is_on_its_own_files(self) -> Bool {
