@@ -3,11 +3,11 @@
 
 With `tangled`, it draws only lines in which the tasks want wide ranges that overlap.
 """
-import os
 import random
-import subprocess
 import sys
 import tempfile
+
+from programs import Program
 
 CROWD = 1000
 WHOLE_FILE = (0, 1 << 61)
@@ -18,28 +18,24 @@ def byte(at):
 
 
 def row(verb, descriptor, span, mode="exclusive"):
-    return f"{verb} {descriptor} {span[0]} {span[1]} {mode}\n"
+    return f"{verb} {descriptor} {span[0]} {span[1]} {mode}"
 
 
 def serve(name, rows, limit=10):
     """Returns the descriptors in the order in which they were served. It goes by processor time,
     which a busy machine doesn't add to, and starts at the first wait."""
-    pipes = {"stdin": subprocess.PIPE, "stdout": subprocess.PIPE}
-    with subprocess.Popen([program], cwd=folder, text=True, **pipes) as line:
-        line.stdin.writelines(rows)
+    with program.start() as line:
+        line.send(*rows)
         line.stdin.close()
-        assert line.stdout.readline() == "asking\n"
-        with open(f"/proc/{line.pid}/stat") as stat:
-            ticks = sum(map(int, stat.read().rpartition(")")[2].split()[11:13]))
-        endings = [ending.split(maxsplit=1) for ending in line.stdout]
-        _, status, usage = os.wait4(line.pid, 0)
-        line.returncode = os.waitstatus_to_exitcode(status)
+        assert line.answer() == "asking"
+        before = line.cpu_time().with_kernel
+        endings = [ending.split(maxsplit=1) for ending in line.last_answers()]
+        seconds = line.cpu_time().with_kernel - before
 
-    seconds = usage.ru_utime + usage.ru_stime - ticks / os.sysconf("SC_CLK_TCK")
-    served = [int(descriptor) for descriptor, outcome in endings if outcome == "served\n"]
+    served = [int(descriptor) for descriptor, outcome in endings if outcome == "served"]
     report = f"{name}: {len(served)} were served, in {seconds:.2f} s"
     print(report, flush=True)
-    assert line.returncode == 0 and len(served) == CROWD and seconds < limit, report
+    assert len(served) == CROWD and seconds < limit, report
     return served
 
 
@@ -105,9 +101,7 @@ def check_drawn_line(seed, is_tangled):
 
 
 with tempfile.TemporaryDirectory() as folder:
-    program = f"{folder}/line"
-    subprocess.run(["stet", "build", "testdata/line.stet", "-o", program], check=True)
-    os.mkdir(f"{folder}/data")
+    program = Program("line", folder)
     if sys.argv[1:] == ["tangled"]:
         for seed in range(30):
             check_drawn_line(seed, is_tangled=True)

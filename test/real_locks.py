@@ -4,9 +4,10 @@ import fcntl
 import os
 import resource
 import select
-import subprocess
 import tempfile
 import time
+
+from programs import Program
 
 MAX_OFFSET = 1 << 61
 MANY = 10_000
@@ -14,14 +15,8 @@ JOBS = 100_000
 PASSES = 100_000
 
 
-def call(line):
-    driver.stdin.write(line + "\n")
-    driver.stdin.flush()
-    return driver.stdout.readline().rstrip("\n")
-
-
 def expect(line, wanted="ok"):
-    answer = call(line)
+    answer = driver.ask(line)
     assert answer == wanted, f"{line}: {answer}"
 
 
@@ -93,7 +88,7 @@ def check_contents():
 def open_count():
     """How many descriptors the driver has for the file."""
     file = os.fstat(inbox.fileno())
-    return sum(os.path.samestat(fd.stat(), file) for fd in os.scandir(f"/proc/{driver.pid}/fd"))
+    return sum(os.path.samestat(stat, file) for stat in driver.open_files())
 
 
 def check_handing_back_the_first_to_lock():
@@ -118,10 +113,10 @@ def check_many_jobs(access):
     job = ["open inbox write", "lock inbox 10 20 exclusive", "unlock inbox 10 20", "hand_back inbox"]
     batch = job * 100
     for _ in range(JOBS // 100):
-        print(*batch, sep="\n", file=driver.stdin, flush=True)
+        driver.send(*batch)
         for line in batch:
-            answer = driver.stdout.readline()
-            assert answer == "ok\n", f"{line}: {answer}"
+            answer = driver.answer()
+            assert answer == "ok", f"{line}: {answer}"
         assert open_count() <= 2
 
     expect_locks("s.", [0, 10])
@@ -140,11 +135,11 @@ def check_passing_back_and_forth():
     while tries < 100:
         assert time.monotonic() - began < 60, f"it only tried {tries} times"
         asked = time.monotonic()
-        print(f"pass_back_and_forth inbox alias {PASSES}", file=driver.stdin, flush=True)
+        driver.send(f"pass_back_and_forth inbox alias {PASSES}")
         while not select.select([driver.stdout], [], [], 0)[0]:
             assert not can_lock(0, fcntl.LOCK_SH)
             tries += 1
-        assert driver.stdout.readline() == "ok\n"
+        assert driver.answer() == "ok"
         seconds = time.monotonic() - asked
         assert seconds < 5, f"the passes took {seconds:.2f} s"
 
@@ -154,17 +149,11 @@ def check_passing_back_and_forth():
     assert open_count() == 0
 
 
-def cpu_seconds():
-    """The driver's own time, which leaves out the kernel's and which a busy machine doesn't add to."""
-    with open(f"/proc/{driver.pid}/stat") as stat:
-        return int(stat.read().rpartition(")")[2].split()[11]) / os.sysconf("SC_CLK_TCK")
-
-
 def expect_quickly(line, wanted="ok"):
     """A call takes about 0.01 s, or 0.5 s if it goes through the ranges once for each of them."""
-    before = cpu_seconds()
-    answer = call(line)
-    seconds = cpu_seconds() - before
+    before = driver.cpu_time().own
+    answer = driver.ask(line)
+    seconds = driver.cpu_time().own - before
     assert answer.startswith(wanted), f"{line}: {answer[:200]}"
     assert seconds < 0.2, f"{line} took {seconds:.2f} s"
 
@@ -198,13 +187,10 @@ def check_many_ranges(access, mode, picture):
 
 
 with tempfile.TemporaryDirectory() as folder:
-    program = f"{folder}/driver"
-    subprocess.run(["stet", "build", "testdata/driver.stet", "-o", program], check=True)
-    os.mkdir(f"{folder}/data")
-    inbox = open(f"{folder}/data/inbox", "w+")
-    os.link(f"{folder}/data/inbox", f"{folder}/data/alias")
-    pipes = {"stdin": subprocess.PIPE, "stdout": subprocess.PIPE}
-    with subprocess.Popen([program], cwd=folder, text=True, **pipes) as driver:
+    program = Program("driver", folder)
+    inbox = open(program.data() / "inbox", "w+")
+    os.link(program.data() / "inbox", program.data() / "alias")
+    with program.start() as driver:
         check_closing()
         check_other_process()
         check_contents()
@@ -215,4 +201,3 @@ with tempfile.TemporaryDirectory() as folder:
         check_passing_back_and_forth()
         check_many_ranges("write", "exclusive", "x.x..")
         check_many_ranges("read", "shared", "s.s..")
-    assert driver.returncode == 0

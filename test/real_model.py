@@ -8,13 +8,22 @@ import fcntl
 import os
 import random
 import struct
-import subprocess
 import tempfile
+
+from programs import Program
 
 SIZE = 6
 NAMES = ["inbox", "alias", "other"]
 FLOCK = struct.Struct("hhqqi4x")
 MODES = {fcntl.F_UNLCK: None, fcntl.F_RDLCK: "shared", fcntl.F_WRLCK: "exclusive"}
+
+# A step that's added crowds out the others, so the earlier walks go without it. Each row has the
+# seeds, and the weights of handing back and of passing.
+WALKS = [
+    (range(0, 100), 0, 0),  # Descriptors live long, since none is handed back.
+    (range(100, 300), 3, 0),  # Each lock stays with the descriptor that took it.
+    (range(300, 400), 3, 8),  # These take every kind of step.
+]
 
 
 class File:
@@ -51,20 +60,17 @@ class Descriptor:
 
 
 class Walk:
-    def __init__(self, seed, driver, folder):
+    def __init__(self, seed, hand_back_weight, pass_weight, driver, folder):
         self.rng, self.driver, self.folder = random.Random(seed), driver, folder
         self.files, self.names, self.descriptors = [], {}, {}
         self.history = [f"seed {seed}"]
-        # Handing back cuts a descriptor's life short, so the first walks go without it.
-        self.hand_back_weight = 0 if seed < 100 else 3
-        self.pass_weight = 0 if seed < 300 else 8
+        self.hand_back_weight, self.pass_weight = hand_back_weight, pass_weight
         for name in ["inbox", "other"]:
             self.replace(name)
         self.link("inbox", "alias")
 
     def expect(self, line, wanted):
-        print(line, file=self.driver.stdin, flush=True)
-        answer = self.driver.stdout.readline().rstrip("\n")
+        answer = self.driver.ask(line)
         self.history.append(f"{line} => {answer}")
         assert answer == wanted if wanted == "ok" else wanted in answer, "\n".join(self.history)
         answers_seen[line.split()[0], wanted] += 1
@@ -188,8 +194,7 @@ class Walk:
         self.rng.choices(actions, weights)[0]()
 
     def compare(self):
-        fds = os.scandir(f"/proc/{self.driver.pid}/fd")
-        stats = [fd.stat() for fd in fds]
+        stats = self.driver.open_files()
         device = os.stat(self.folder).st_dev
         open_counts = collections.Counter(stat.st_ino for stat in stats if stat.st_dev == device)
         for file in self.files:
@@ -203,22 +208,23 @@ class Walk:
             left_overs_seen.add(left_over)
 
 
+def take_walk(seed, *weights):
+    with program.start(place=str(seed)) as driver:
+        walk = Walk(seed, *weights, driver, program.data(str(seed)))
+        for _ in range(200):
+            walk.step()
+            walk.compare()
+    for file in walk.files:
+        os.close(file.fd)
+
+
 answers_seen = collections.Counter()
 left_overs_seen = set()
 with tempfile.TemporaryDirectory() as top:
-    program = f"{top}/driver"
-    subprocess.run(["stet", "build", "testdata/driver.stet", "-o", program], check=True)
-    for seed in range(400):
-        os.makedirs(f"{top}/{seed}/data")
-        pipes = {"stdin": subprocess.PIPE, "stdout": subprocess.PIPE}
-        with subprocess.Popen([program], cwd=f"{top}/{seed}", text=True, **pipes) as driver:
-            walk = Walk(seed, driver, f"{top}/{seed}/data")
-            for _ in range(200):
-                walk.step()
-                walk.compare()
-        assert driver.returncode == 0
-        for file in walk.files:
-            os.close(file.fd)
+    program = Program("driver", top)
+    for seeds, *weights in WALKS:
+        for seed in seeds:
+            take_walk(seed, *weights)
 
 # The walks have to reach the rarer answers too.
 for answer in [

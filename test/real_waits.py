@@ -1,71 +1,56 @@
 #!/usr/bin/env python3
 """Checks waiting on a real disk and a real clock. This process is the other one."""
 import fcntl
-import os
-import subprocess
 import tempfile
 import time
+
+from programs import Program
 
 CROWD = 1000
 
 
-def start(*args):
-    return subprocess.Popen([program, *args], cwd=folder, text=True, stdout=subprocess.PIPE)
-
-
-def finish(waiter):
-    """Returns the processor time that it used."""
-    _, status, usage = os.wait4(waiter.pid, 0)
-    waiter.returncode = os.waitstatus_to_exitcode(status)
-    assert waiter.returncode == 0
-    return usage.ru_utime + usage.ru_stime
-
-
-def ask(access, limit_ms):
-    waiter = start("one", access, str(limit_ms))
-    assert waiter.stdout.readline() == "asking\n"
-    return waiter
-
-
 def check_served_after_release():
     fcntl.lockf(inbox, fcntl.LOCK_EX)
-    waiter = ask("write", 5000)
-    time.sleep(2)
-    released = time.monotonic()
-    fcntl.lockf(inbox, fcntl.LOCK_UN)
-    assert waiter.stdout.readline() == "served\n"
-    delay = time.monotonic() - released
-    assert delay < 0.1, f"it was served after {delay:.3f} s"
-    seconds = finish(waiter)
-    assert seconds < 0.2, f"it used {seconds:.3f} s of processor time"
+    with program.start("one", "write", "5000") as waiter:
+        assert waiter.answer() == "asking"
+        time.sleep(2)
+        released = time.monotonic()
+        fcntl.lockf(inbox, fcntl.LOCK_UN)
+        assert waiter.answer() == "served"
+        delay = time.monotonic() - released
+        assert delay < 0.1, f"it was served after {delay:.3f} s"
+        assert waiter.last_answers() == []
+        seconds = waiter.cpu_time().with_kernel
+        assert seconds < 0.2, f"it used {seconds:.3f} s of processor time"
 
 
 def check_refused(access, limit_ms, answer, least, most):
     fcntl.lockf(inbox, fcntl.LOCK_EX)
     began = time.monotonic()
-    waiter = ask(access, limit_ms)
-    asked = time.monotonic()
-    assert waiter.stdout.readline() == f"inbox: {answer}\n"
-    ended = time.monotonic()
-    assert ended - began >= least and ended - asked < most, f"it took {ended - asked:.3f} s"
-    finish(waiter)
+    with program.start("one", access, str(limit_ms)) as waiter:
+        assert waiter.answer() == "asking"
+        asked = time.monotonic()
+        assert waiter.answer() == f"inbox: {answer}"
+        ended = time.monotonic()
+        assert ended - began >= least and ended - asked < most, f"it took {ended - asked:.3f} s"
     fcntl.lockf(inbox, fcntl.LOCK_UN)
 
 
 def check_upgrade_by_passing():
-    waiter = start("upgrade")
-    assert waiter.stdout.read().splitlines() == [
-        "bytes 0..10 exclusive, held by descriptor 3 (inbox)",
-        "bytes 0..10 exclusive, wanted by descriptor 2 (inbox)",
-        "served",
-    ]
-    finish(waiter)
+    with program.start("upgrade") as waiter:
+        assert waiter.last_answers() == [
+            "bytes 0..10 exclusive, held by descriptor 3 (inbox)",
+            "bytes 0..10 exclusive, wanted by descriptor 2 (inbox)",
+            "served",
+        ]
 
 
 def check_crowd(crowd):
     inbox.truncate(0)
     began = time.monotonic()
-    seconds = finish(start(crowd, str(CROWD)))
+    with program.start(crowd, str(CROWD)) as waiter:
+        assert waiter.last_answers() == []
+        seconds = waiter.cpu_time().with_kernel
     # The heavier crowds go by processor time, which a busy machine doesn't add to.
     if crowd in ["writers", "readers"]:
         seconds = time.monotonic() - began
@@ -78,10 +63,8 @@ def check_crowd(crowd):
 
 
 with tempfile.TemporaryDirectory() as folder:
-    program = f"{folder}/waiter"
-    subprocess.run(["stet", "build", "testdata/waiter.stet", "-o", program], check=True)
-    os.mkdir(f"{folder}/data")
-    inbox = open(f"{folder}/data/inbox", "w+")
+    program = Program("waiter", folder)
+    inbox = open(program.data() / "inbox", "w+")
     check_served_after_release()
     check_refused("write", 1000, "timed out waiting for a lock", 1, 1.5)
     check_refused("write", 0, "timed out waiting for a lock", 0, 0.5)
