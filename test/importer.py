@@ -1,8 +1,10 @@
 """A new program that has added this package as an untrusted one, for the scripts beside this file."""
 import pathlib
+import re
 import subprocess
 
 PACKAGE = pathlib.Path.cwd()
+BUILD = ["build", "--dev", "-o", "app"]
 
 
 class Importer:
@@ -30,7 +32,16 @@ class Importer:
         assert outcome.returncode == 0, outcome.stdout
         return outcome.stdout
 
+    def build(self):
+        self.passes(*BUILD)
+
+    def expect_refusal(self, pattern):
+        """The program mustn't build, and the compiler has to give this reason."""
+        outcome = self.stet(*BUILD)
+        assert outcome.returncode != 0, f"it built, without: {pattern}"
+        assert re.search(pattern, outcome.stdout), outcome.stdout
+
     def run(self):
         """Builds the program and runs it, and returns what it printed."""
-        self.passes("build", "--dev", "-o", "app")
+        self.build()
         return subprocess.check_output(["./app"], cwd=self.folder, text=True)

@@ -55,12 +55,23 @@ LISTS = {
     OVERRIDE: (f"{OVERRIDE}(given).flat_map(held => held.holders)", [OVERRIDE]),
 }
 
+# Each way to gain a lock, with its arguments and what the compiler says to untrusted code.
+LOCKING = {
+    "Locks.lock": ("given, whole_file, :shared", "package-not-granted.*Locks.lock"),
+    "Locks.pass": ("given, given, whole_file", "package-not-granted.*Locks.pass"),
+    "recordlocks.wait_for_lock": (
+        "given, whole_file, :shared, 1s",
+        "wait_for_lock, and no `may` line can grant it",
+    ),
+}
 
-def invite(body, given="r", more=(), is_trusted=False):
-    grants = ", ".join(["recordlocks.Locks", *more])
-    app.configure("folder guest " + ("trusted" if is_trusted else f"restricted\n  may use {grants}"))
+
+def invite(body, given="r", uses=(), grants=(), is_trusted=False):
+    """The guest always uses `Locks` and is granted it, besides what's listed."""
+    granted = ", ".join(["recordlocks.Locks", *grants])
+    app.configure("folder guest " + ("trusted" if is_trusted else f"restricted\n  may use {granted}"))
     app.write("src/main.stet", PROGRAM.replace("GIVEN", given))
-    app.write("guest/guest.stet", GUEST.format(uses=", ".join(["Locks", *more]), body=body))
+    app.write("guest/guest.stet", GUEST.format(uses=", ".join(["Locks", *uses]), body=body))
 
 
 def inbox():
@@ -70,16 +81,26 @@ def inbox():
 def check_lists():
     for name, (listed, more) in LISTS.items():
         body = f'Locks.resize({listed}[0], 0)\n  "emptied"'
-        invite(body, more=more)
+        invite(body, uses=more, grants=more)
         log = app.stet("check").stdout
         assert f"{name}, and no `may` line can grant it" in log, f"{name}: {log}"
 
         # Trusted code can use what's listed. The override leaves the program no lock to release.
-        invite(body, more=more, is_trusted=True)
+        invite(body, uses=more, is_trusted=True)
         if name == OVERRIDE:
             app.passes("check")
         else:
             assert app.run() == "emptied\nserved\n" and inbox() == ""
+
+
+# The same code may wait for a lock, or pass one, as may take a plain one.
+def check_locking():
+    for name, (arguments, refusal) in LOCKING.items():
+        body = f'{name}({arguments})\n  "locked"'
+        invite(body, uses=[name, "tasks"], is_trusted=True)
+        app.build()
+        invite(body, uses=[name, "tasks"], grants=["files", "tasks"])
+        app.expect_refusal(refusal)
 
 
 def check_what_it_is_given():
@@ -149,3 +170,4 @@ with tempfile.TemporaryDirectory() as folder:
     check_what_it_is_given()
     check_every_call()
     check_lists()
+    check_locking()
