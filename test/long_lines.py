@@ -7,36 +7,17 @@ import random
 import sys
 import tempfile
 
+from lines import CROWD, WHOLE_FILE, byte, row, serve
 from programs import Program
 
-CROWD = 1000
-WHOLE_FILE = (0, 1 << 61)
 
-
-def byte(at):
-    return at, at + 1
-
-
-def row(verb, descriptor, span, mode="exclusive"):
-    return f"{verb} {descriptor} {span[0]} {span[1]} {mode}"
-
-
-def serve(name, rows, limit=10):
-    """Returns the descriptors in the order in which they were served. It goes by processor time,
-    which a busy machine doesn't add to, and starts at the first wait."""
-    with program.start() as line:
-        line.send(*rows)
-        line.stdin.close()
-        assert line.answer() == "asking"
-        before = line.cpu_time().with_kernel
-        endings = [ending.split(maxsplit=1) for ending in line.last_answers()]
-        seconds = line.cpu_time().with_kernel - before
-
-    served = [int(descriptor) for descriptor, outcome in endings if outcome == "served"]
-    report = f"{name}: {len(served)} were served, in {seconds:.2f} s"
+def serve_in_time(name, rows, limit=10):
+    """Returns the descriptors in the order in which they were served."""
+    served = serve(program, rows, wait_limit=30)
+    report = f"{name}: {len(served.order)} were served, in {served.cpu_in_line:.2f} s"
     print(report, flush=True)
-    assert len(served) == CROWD and seconds < limit, report
-    return served
+    assert len(served.order) == CROWD and served.cpu_in_line < limit, report
+    return served.order
 
 
 def check_chain_behind(name, others):
@@ -47,14 +28,14 @@ def check_chain_behind(name, others):
     rows += [row("hold", link, byte(link - 1)) for link in chain]
     rows += [row("wait", other, span) for other, span in zip(rest, others)]
     rows += [row("wait", link, byte(link)) for link in chain]
-    assert serve(name, rows) == [*reversed(chain), *rest]
+    assert serve_in_time(name, rows) == [*reversed(chain), *rest]
 
 
 def check_rows_that_nobody_wants():
     rows = [row("hold", 0, byte(0))]
     rows += [row("hold", 1 + at % CROWD, byte(1 + at)) for at in range(40 * CROWD)]
     rows += [row("wait", 1 + at, byte(0)) for at in range(CROWD)]
-    assert serve("40 rows each", rows) == list(range(1, CROWD + 1))
+    assert serve_in_time("40 rows each", rows) == list(range(1, CROWD + 1))
 
 
 def check_drawn_line(seed, is_tangled):
@@ -97,7 +78,7 @@ def check_drawn_line(seed, is_tangled):
     waits = rng.choice([waits, waits[::-1]])
     mixed = rng.sample(waits + others, CROWD)
     rows += rng.choice([others + waits, waits + others, mixed])
-    serve(f"seed {seed}", rows, limit=20)  # README.md gives the worst of these about 10 s.
+    serve_in_time(f"seed {seed}", rows, limit=20)  # README.md gives the worst about 10 s.
 
 
 with tempfile.TemporaryDirectory() as folder:

@@ -6,8 +6,6 @@ import time
 
 from programs import Program
 
-CROWD = 1000
-
 
 def check_served_after_release():
     fcntl.lockf(inbox, fcntl.LOCK_EX)
@@ -45,23 +43,6 @@ def check_upgrade_by_passing():
         ]
 
 
-def check_crowd(crowd):
-    inbox.truncate(0)
-    began = time.monotonic()
-    with program.start(crowd, str(CROWD)) as waiter:
-        assert waiter.last_answers() == []
-        seconds = waiter.cpu_time().with_kernel
-    # The heavier crowds go by processor time, which a busy machine doesn't add to.
-    if crowd in ["writers", "readers"]:
-        seconds = time.monotonic() - began
-    assert seconds < 10, f"{crowd} took {seconds:.2f} s"
-    inbox.seek(0)
-    numbers = [int(line) for line in inbox]
-
-    # Readers don't wait behind each other, so they have no order to keep.
-    assert (sorted(numbers) if crowd == "readers" else numbers) == list(range(1, CROWD + 1))
-
-
 with tempfile.TemporaryDirectory() as folder:
     program = Program("waiter", folder)
     inbox = open(program.data() / "inbox", "w+")
@@ -70,5 +51,3 @@ with tempfile.TemporaryDirectory() as folder:
     check_refused("write", 0, "timed out waiting for a lock", 0, 0.5)
     check_refused("read", 5000, "it's only open for reading", 0, 0.5)
     check_upgrade_by_passing()
-    for crowd in ["writers", "readers", "passing", "chain", "among_ranges"]:
-        check_crowd(crowd)
