@@ -32,7 +32,9 @@ pub fn requests_ahead(requests: [Request], spans: [Span], at: Position) -> List<
       }
     }
 
-    if turns.is_behind(at, earlier) { ahead.push(requests[earlier]) }
+    if requests[earlier].conflicts_with(requests[at]) and not turns.goes_ahead(at, earlier) {
+      ahead.push(requests[earlier])
+    }
   }
 
   ahead
@@ -84,33 +86,31 @@ data Place {
   waiting: BitSet,
 }
 
-fn Turns.is_behind(edit self, at: Position, earlier: Position) -> Bool {
+// Whether the earlier request is waiting for the descriptor of the one at `at`.
+fn Turns.goes_ahead(edit self, at: Position, earlier: Position) -> Bool {
   require earlier < at < @waits.requests.size
   claim identical(@waits, old @waits)
-  claim if result {
-    is_earlier_rival(@waits.requests, earlier, at)
-  } else if is_earlier_rival(@waits.requests, earlier, at) {
-    is_chained(@waits.requests, @waits.spans, earlier, at)
-  }
-
-  if not @waits.requests[earlier].conflicts_with(@waits.requests[at]) { return false }
+  claim if result { is_chained(@waits.requests, @waits.spans, earlier, at) }
 
   // Usually its locks are in the way of nobody, or of the earlier one, and then the search would
   // give these same answers.
-  if @waits.waiters[at].is_empty() { return true }
-  if @waits.is_held_up(earlier, at) { return false }
+  if @waits.waiters[at].is_empty() { return false }
+  if @waits.is_held_up(earlier, at) { return true }
 
   if @through_locks.is_empty() { @through_locks = waiting_through_locks(@waits) }
   while @places.size <= at { @place_next() }
-  not @places[at].waiting.has(earlier)
+  @places[at].waiting.has(earlier)
 }
 
 fn Turns.is_behind_any(edit self, at: Position) -> Bool {
   require at < @waits.requests.size
   claim identical(@waits, old @waits)
 
+  requests = @waits.requests
   for earlier in 0..at {
-    if @is_behind(at, earlier) { return true }
+    if requests[earlier].conflicts_with(requests[at]) and not @goes_ahead(at, earlier) {
+      return true
+    }
   }
 
   false
