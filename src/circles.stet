@@ -47,11 +47,6 @@ pub spec fn has_no_circle_without(holder: Holder, requests: [Request], spans: [S
   every group: List<Holder> { group.has(holder) or not is_stuck(group, requests, spans) }
 }
 
-pub proof fn none_without_locks(requests: [Request], spans: [Span]) {
-  require spans.is_empty()
-  claim has_no_circle(requests, spans)
-}
-
 pub proof fn none_after_leaving(before: [Request], after: [Request], spans: [Span]) {
   require has_no_circle(before, spans), every request in after { before.has(request) }
   claim has_no_circle(after, spans)

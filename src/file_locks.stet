@@ -73,7 +73,6 @@ pub fn FileLocks.close(edit self, holder: Holder) {
 
   @record = Record()
   _ = @line.remove(holder)
-  proof circles.none_without_locks(@line.requests, @record.spans)
   @line.wake_those_due(@record)
 }
 

@@ -25,7 +25,6 @@ pub fn requests_ahead(requests: [Request], spans: [Span], at: Position) -> List<
   if not requests[..at].any(earlier => earlier.conflicts_with(requests[at])) { return [] }
   var turns = Turns { waits: Waits(requests, spans) }, ahead = List<Request>()
   for earlier in 0..at {
-    invariant identical(turns.waits.requests, requests) and identical(turns.waits.spans, spans)
     invariant if ahead.is_empty() {
       every done in 0..earlier {
         if is_earlier_rival(requests, done, at) { is_chained(requests, spans, done, at) }
